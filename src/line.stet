@@ -1,0 +1,121 @@
+// A sewing line: its stations, its operations, and which station does each.
+//
+// The line's rules are claims on its type, so no other module can hold a line that breaks them.
+
+pub type Seconds = Decimal(2)
+
+// Stations and operations refer to each other by their positions in the line's lists.
+pub data Operation {
+  id: Text,
+  name: Text,
+  seconds: Seconds,
+  machine: Text?,     // Handwork needs none.
+  after: List<Size>,  // The operations that it depends on.
+  station: Size,
+}
+
+pub data Station { number: Int, machines: List<Text> }
+
+pub fn Station.can_do(self, operation: Operation) -> Bool {
+  claim result == (operation.machine is none or any m in @machines { operation.machine == m })
+
+  machine = operation.machine else return true
+  @machines.has(machine)
+}
+
+// Garments pass through the stations from first to last, and a station does its operations in the
+// order that they're listed.
+pub type Line {
+  pub readonly stations: List<Station>,
+  pub readonly operations: List<Operation>,
+  pub readonly loads: List<Seconds>,  // The seconds that each station spends on a garment.
+}
+  claim @loads.size == @stations.size > 0
+  claim is_well_formed(@stations, @operations)
+  claim has_machines(@stations, @operations)
+  claim is_in_order(@operations)
+  claim every station, load in @loads { load.units == work_at(@operations, station) }
+
+// Every position exists, and an operation is listed later than those that it depends on.
+pub spec fn is_well_formed(stations: [Station], operations: [Operation]) -> Bool {
+  every at, operation in operations {
+    operation.station < stations.size and every earlier in operation.after { earlier < at }
+  }
+}
+
+pub spec fn has_machines(stations: [Station], operations: [Operation]) -> Bool {
+  every operation in operations {
+    operation.station < stations.size and stations[operation.station].can_do(operation)
+  }
+}
+
+pub spec fn is_in_order(operations: [Operation]) -> Bool {
+  every operation in operations {
+    every earlier in operation.after {
+      earlier < operations.size and operations[earlier].station <= operation.station
+    }
+  }
+}
+
+// In hundredths of a second.
+pub spec fn work_at(operations: [Operation], station: Int) -> Int {
+  operations.sum(operation => if operation.station == station {
+    operation.seconds.units
+  } else {
+    0
+  })
+}
+
+pub type Fault = lacks_machine(operation: Size) | too_early(operation: Size, depends_on: Size)
+
+pub fn Line.new(take stations: List<Station>, take operations: List<Operation>) -> Line {
+  require stations.size > 0
+  require every at, operation in operations {
+    operation.station < stations.size and every earlier in operation.after { earlier < at }
+  }
+
+  claim succeeds == (has_machines(old stations, old operations) and is_in_order(old operations))
+  claim if succeeds {
+    result.stations == old stations and result.operations == old operations
+  }
+
+  var loads = List.filled(stations.size, Seconds(0))
+  for at, operation in operations {
+    invariant every station, load in loads { load.units == work_at(operations[..at], station) }
+
+    if not stations[operation.station].can_do(operation) { fail Fault.lacks_machine(at) }
+    if operation.after.first_where(e => operations[e].station > operation.station) is some(late) {
+      fail Fault.too_early(at, late)
+    }
+
+    loads[operation.station] += operation.seconds
+  }
+
+  Line { stations, operations, loads }
+}
+
+// The slowest station's seconds. The line finishes one garment in this time.
+pub fn Line.tallest(self) -> Seconds {
+  claim @loads.has(result) and every load in @loads { load <= result }
+
+  @loads.max() else panic("a line has a station")
+}
+
+pub fn Line.total(self) -> Seconds { @operations.sum(operation => operation.seconds) }
+
+// The operations at one station, in the order that they're done.
+pub fn Line.stack(self, station: Size) -> List<Size> {
+  // An operation is in its own station's stack, once, and in no other.
+  claim every at in result { at < @operations.size }
+  claim every at, operation in @operations { result.has(at) == (operation.station == station) }
+  claim every i in 0..result.size {
+    every j in 0..i { result[j] < result[i] }
+  }
+
+  var stack = List<Size>()
+  for at, operation in @operations {
+    if operation.station == station { stack.push(at) }
+  }
+
+  stack
+}
