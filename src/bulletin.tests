@@ -1,0 +1,96 @@
+const header = "id,operation,seconds,machine,after,station\n"
+
+fn mistake_in(rows: Str, stations: Str? = none) -> Text {
+  {
+    listed: List<Station>? = if stations is some(text) {
+      read_stations("station,machines\n{text}")
+    } else {
+      none
+    }
+
+    _ = read_line("{header}{rows}", listed)
+    "no mistake"
+  } catch mistake {
+    mistake.message
+  }
+}
+
+test "stations are in the order of their numbers, and have the machines that they use" {
+  line = read_line("{header}a,Join,20,Overlock,,10\nb,Mark,4.5,,,2\nc,Hem,9,OVERLOCK,a b,10\n")
+  expect line.stations
+    == [Station { number: 2, machines: [] }, Station { number: 10, machines: ["overlock"] }]
+  expect line.loads == [4.5, 29]
+  expect line.operations[2] == Operation {
+    id: "c",
+    name: "Hem",
+    seconds: 9,
+    machine: "overlock",
+    after: [0, 1],
+    station: 1,
+  }
+}
+
+test "rows keep their order, unless one depends on a later row" {
+  ids = read_line("{header}a,A,1,,,1\nb,B,1,,d,1\nc,C,1,,,1\nd,D,1,,,1\n").operations.map(o => o.id)
+  expect ids == ["a", "d", "b", "c"]
+}
+
+test "a list of stations gives spare machines and idle stations" {
+  stations = read_stations("station,machines\n2,\n1,Overlock; bar tack\n")
+  line = read_line("{header}a,Join,20,overlock,,1\n", stations)
+  expect line.stations.map(station => station.machines.join("+")) == ["overlock+bar tack", ""]
+  expect line.loads == [20, 0]
+}
+
+test "a spreadsheet's export is read" {
+  text = "\u{feff}Station; ID ;Operation;Note;Seconds;Machine;After\r\n1;a;\" Join\n seams \";x; 2.5 ;;\r\n;;;;;;\r\n"
+  expect read_line(text).operations == [
+    Operation { id: "a", name: "Join seams", seconds: 2.5, machine: none, after: [], station: 0 },
+  ]
+}
+
+test "a bad timing is refused" {
+  timing = each("0", "-3", "", "fast", "1.234", "1e400", "99999999999999999999")
+  expect mistake_in("a,A,{timing},,,1")
+    == "line 2: the seconds have to be above 0, with at most two decimals as in 12.75, not \"{timing}\""
+}
+
+test "a mistake in a row is named" {
+  expect mistake_in("") == "there are no operations"
+  expect mistake_in("a b,A,1,,,1")
+    == "line 2: the id has to be one word with no comma or semicolon, not \"a b\""
+  expect mistake_in("a,,1,,,1") == "line 2: the operation has no name"
+  expect mistake_in("a,A,1,x;y,,1") == "line 2: an operation needs at most one machine, not \"x;y\""
+  expect mistake_in("a,A,1,,,first")
+    == "line 2: the station has to be a whole number, not \"first\""
+  expect mistake_in("a,A,1,,,1\na,B,1,,,1") == "line 3: the id \"a\" is used twice"
+  expect mistake_in("a,A,90000000000000000,,,1\nb,B,90000000000000000,,,2")
+    == "line 3: the seconds add up to more than can be counted"
+  expect read_line("id,operation\n") fails Mistake { .. }
+  expect read_line("") fails Mistake { .. }
+}
+
+test "a required order that can't be kept is refused" {
+  expect mistake_in("a,A,1,,z,1") == "line 2: no operation has the id \"z\""
+  expect mistake_in("a,A,1,,a,1") == "the required order goes in a circle: a after a"
+  expect mistake_in("a,A,1,,b,1\nb,B,1,,a,1")
+    == "the required order goes in a circle: a after b after a"
+  expect mistake_in("a,Join,1,,,2\nb,Hem,1,,a,1")
+    == "line 3: \"Hem\" is at station 1, but has to come after \"Join\" at station 2"
+}
+
+test "a list of stations has to agree with the operations" {
+  expect mistake_in("a,Join,1,overlock,,1", "1,lockstitch")
+    == "line 2: \"Join\" is at station 1, which has no overlock machine"
+  expect mistake_in("a,Join,1,,,1", "") == "line 2: station 1 isn't in the list of stations"
+  expect mistake_in("a,Join,1,,,1", "1,\n1,") == "line 3: station 1 is listed twice"
+}
+
+const polo: Str = embed "../examples/polo.csv"
+
+test "a damaged bulletin is read or refused, and never crashes" (position: u16, new_byte: u8?) {
+  var bytes = copy polo.bytes
+  at = Int(position) % bytes.size
+  if new_byte is some(byte) { bytes[at] = byte } else { bytes.truncate(at) }
+  _ = read_line(bytes.utf8_lossy()) catch _ { return }
+}
