@@ -29,12 +29,14 @@ pub type Line {
   pub readonly stations: List<Station>,
   pub readonly operations: List<Operation>,
   pub readonly loads: List<Seconds>,  // The seconds that each station spends on a garment.
+  followers: List<List<Size>>,        // For each operation, those that depend on it.
 }
   claim @loads.size == @stations.size > 0
   claim is_well_formed(@stations, @operations)
   claim has_machines(@stations, @operations)
   claim is_in_order(@operations)
   claim every station, load in @loads { load.units == work_at(@operations, station) }
+  claim are_followers(@followers, @operations)
 
 // Every position exists, and an operation is listed later than those that it depends on.
 pub spec fn is_well_formed(stations: [Station], operations: [Operation]) -> Bool {
@@ -55,6 +57,24 @@ pub spec fn is_in_order(operations: [Operation]) -> Bool {
       earlier < operations.size and operations[earlier].station <= operation.station
     }
   }
+}
+
+spec fn are_followers(followers: [List<Size>], operations: [Operation]) -> Bool {
+  followers.size == operations.size and every at, listed in followers {
+    (every later in listed { later < operations.size and operations[later].after.has(at) })
+      and every later, operation in operations {
+        if operation.after.has(at) { listed.has(later) }
+      }
+  }
+}
+
+// The two lines have the same stations and operations, and differ only in who does what.
+pub spec fn is_rearrangement(before: Line, after: Line) -> Bool {
+  after.stations == before.stations
+    and after.operations.size == before.operations.size
+    and every at, operation in before.operations {
+      after.operations[at] == Operation { ..operation, station: after.operations[at].station }
+    }
 }
 
 // In hundredths of a second.
@@ -91,7 +111,32 @@ pub fn Line.new(take stations: List<Station>, take operations: List<Operation>) 
     loads[operation.station] += operation.seconds
   }
 
-  Line { stations, operations, loads }
+  followers = find_followers(operations)
+  Line { stations, operations, loads, followers }
+}
+
+fn find_followers(operations: [Operation]) -> List<List<Size>> {
+  claim are_followers(result, operations)
+
+  List.filled_by(
+    operations.size,
+    at => positions_where(operations, later => later.after.has(Size(at))),
+  )
+}
+
+fn positions_where(operations: [Operation], matches: pure fn(Operation) -> Bool) -> List<Size> {
+  claim every at in result { at < operations.size }
+  claim every at, operation in operations { result.has(at) == matches(operation) }
+  claim every i in 0..result.size {
+    every j in 0..i { result[j] < result[i] }
+  }
+
+  var positions = List<Size>()
+  for at, operation in operations {
+    if matches(operation) { positions.push(at) }
+  }
+
+  positions
 }
 
 // The slowest station's seconds. The line finishes one garment in this time.
@@ -112,10 +157,49 @@ pub fn Line.stack(self, station: Size) -> List<Size> {
     every j in 0..i { result[j] < result[i] }
   }
 
-  var stack = List<Size>()
-  for at, operation in @operations {
-    if operation.station == station { stack.push(at) }
+  positions_where(@operations, operation => operation.station == station)
+}
+
+// The first and last stations that the required order lets an operation have, if no other moves.
+pub fn Line.window(self, at: Size) -> (Size, Size) {
+  require at < @operations.size
+  claim result.0 <= @operations[at].station <= result.1 < @stations.size
+  claim every earlier in @operations[at].after { @operations[earlier].station <= result.0 }
+  claim every later in @operations {
+    if later.after.has(at) { result.1 <= later.station }
   }
 
-  stack
+  var first: Size = 0, last: Size = @stations.size - 1
+  for earlier in @operations[at].after { first = max(first, @operations[earlier].station) }
+  for later in @followers[at] { last = min(last, @operations[later].station) }
+  (first, last)
+}
+
+pub fn Line.can_move(self, at: Size, station: Size) -> Bool {
+  require at < @operations.size
+
+  (first, last) = @window(at)
+  first <= station <= last and @stations[station].can_do(@operations[at])
+}
+
+// Two operations can trade stations if each could move alone, and neither depends on the other.
+pub fn Line.can_swap(self, one: Size, other: Size) -> Bool {
+  require one < @operations.size, other < @operations.size
+
+  @can_move(one, @operations[other].station)
+    and @can_move(other, @operations[one].station)
+    and not @operations[one].after.has(other)
+    and not @operations[other].after.has(one)
+}
+
+pub fn Line.move(edit self, at: Size, station: Size) {
+  require at < @operations.size, @can_move(at, station)
+  claim is_rearrangement(old self, self)
+  claim every i, operation in @operations {
+    operation.station == if i == at { station } else { (old @operations)[i].station }
+  }
+
+  @loads[@operations[at].station] -= @operations[at].seconds
+  @loads[station] += @operations[at].seconds
+  @operations[at].station = station
 }

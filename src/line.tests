@@ -1,4 +1,4 @@
-import ./samples { operation, tables }
+import ./samples { keeps_rules, operation, places_of, random_line, tables }
 
 test "a line adds up each station's work" {
   line = Line(tables(3), [operation(10.5, 0), operation(30, 2), operation(20, 0, after: [0])])
@@ -16,4 +16,34 @@ test "an operation can't be at a station without its machine" {
   stations: List<Station> = [Station { number: 1, machines: ["overlock"] }]
   expect Line(stations, [operation(10, 0, machine: "overlock")]).total() == 10
   expect Line(stations, [operation(10, 0, machine: "bartack")]) fails :lacks_machine(0)
+}
+
+test "a move takes its seconds along" {
+  var line = Line(tables(3), [operation(10, 0), operation(30, 0, after: [0])])
+  line.move(1, 2)
+  expect line.loads == [10, 0, 30]
+  expect line.stack(2) == [1]
+}
+
+test "a move is allowed exactly when it keeps the rules" (seed: Int) {
+  line = random_line(seed, 8, 4)
+  for at in 0..8 {
+    for station in 0..4 {
+      var places = places_of(line)
+      places[at] = station
+      expect line.can_move(at, station) == keeps_rules(line, places)
+    }
+  }
+}
+
+test "a swap between two stations is allowed exactly when it keeps the rules" (seed: Int) {
+  line = random_line(seed, 8, 4)
+  for one in 0..8 {
+    for other in 0..8 {
+      var places = places_of(line)
+      if places[one] == places[other] { continue }
+      places.swap(one, other)
+      expect line.can_swap(one, other) == keeps_rules(line, places)
+    }
+  }
 }

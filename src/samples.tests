@@ -1,4 +1,5 @@
 // Lines for the other tests to share.
+import random
 import time { Date }
 import ./line { Line, Operation, Seconds, Station }
 import ./order { Order, Quantity }
@@ -31,3 +32,36 @@ pub fn two_weeks(quantity: Quantity) -> Order {
     holidays: Set(),
   }
 }
+
+// A line that keeps the rules, with `count` operations of 3 to 40 seconds and a few machines.
+pub fn random_line(seed: Int, count: Size, station_count: Size) -> Line {
+  var rng = random.new(seed), stations = tables(station_count), operations = List<Operation>()
+  for station in List.filled_by(count, _ => rng.below(station_count)).sorted() {
+    var after = List<Size>(), machine: Text? = none
+    for _ in 0..min(rng.below(3), operations.size) { after.push_unique(rng.below(operations.size)) }
+    if rng.chance(0.7) {
+      name = "machine {rng.below(3)}"
+      stations[station].machines.push_unique(name)
+      stations[rng.below(station_count)].machines.push_unique(name)
+      machine = name
+    }
+
+    operations.push(operation(Seconds.units(rng.between(6, 80) * 50), station, after, machine))
+  }
+
+  Line(stations, operations) catch _ { panic("it was made to keep the rules") }
+}
+
+// The spec's rules, written out for a line whose operations are put at `places`.
+pub fn keeps_rules(line: Line, places: [Size]) -> Bool {
+  for at, each_one in line.operations {
+    if each_one.after.any(earlier => places[earlier] > places[at]) { return false }
+    if each_one.machine is some(machine) and not line.stations[places[at]].machines.has(machine) {
+      return false
+    }
+  }
+
+  true
+}
+
+pub fn places_of(line: Line) -> List<Size> { line.operations.map(each_one => each_one.station) }
