@@ -36,6 +36,7 @@ pub type Line {
   claim has_machines(@stations, @operations)
   claim is_in_order(@operations)
   claim every station, load in @loads { load.units == work_at(@operations, station) }
+  claim @loads.sum(load => load.units) == total_work(@operations)
   claim are_followers(@followers, @operations)
 
 // Every position exists, and an operation is listed later than those that it depends on.
@@ -77,7 +78,11 @@ pub spec fn is_rearrangement(before: Line, after: Line) -> Bool {
     }
 }
 
-// In hundredths of a second.
+// These two are in hundredths of a second.
+pub spec fn total_work(operations: [Operation]) -> Int {
+  operations.sum(operation => operation.seconds.units)
+}
+
 pub spec fn work_at(operations: [Operation], station: Int) -> Int {
   operations.sum(operation => if operation.station == station {
     operation.seconds.units
@@ -102,6 +107,7 @@ pub fn Line.new(take stations: List<Station>, take operations: List<Operation>) 
   var loads = List.filled(stations.size, Seconds(0))
   for at, operation in operations {
     invariant every station, load in loads { load.units == work_at(operations[..at], station) }
+    invariant loads.sum(load => load.units) == total_work(operations[..at])
 
     if not stations[operation.station].can_do(operation) { fail Fault.lacks_machine(at) }
     if operation.after.first_where(e => operations[e].station > operation.station) is some(late) {
@@ -146,7 +152,11 @@ pub fn Line.tallest(self) -> Seconds {
   @loads.max() else panic("a line has a station")
 }
 
-pub fn Line.total(self) -> Seconds { @operations.sum(operation => operation.seconds) }
+pub fn Line.total(self) -> Seconds {
+  claim result.units == total_work(@operations)
+
+  @loads.sum()
+}
 
 // The operations at one station, in the order that they're done.
 pub fn Line.stack(self, station: Size) -> List<Size> {
@@ -193,7 +203,7 @@ pub fn Line.can_swap(self, one: Size, other: Size) -> Bool {
 }
 
 pub fn Line.move(edit self, at: Size, station: Size) {
-  require at < @operations.size, @can_move(at, station)
+  proved require at < @operations.size and @can_move(at, station)
   claim is_rearrangement(old self, self)
   claim every i, operation in @operations {
     operation.station == if i == at { station } else { (old @operations)[i].station }
@@ -202,4 +212,17 @@ pub fn Line.move(edit self, at: Size, station: Size) {
   @loads[@operations[at].station] -= @operations[at].seconds
   @loads[station] += @operations[at].seconds
   @operations[at].station = station
+}
+
+pub fn Line.swap(edit self, one: Size, other: Size) {
+  proved require one < @operations.size and other < @operations.size and @can_swap(one, other)
+  claim is_rearrangement(old self, self)
+
+  first = @operations[one].station
+  second = @operations[other].station
+  difference = @operations[one].seconds - @operations[other].seconds
+  @loads[first] -= difference
+  @loads[second] += difference
+  @operations[one].station = second
+  @operations[other].station = first
 }

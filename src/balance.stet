@@ -1,0 +1,179 @@
+// Searches for moves and swaps that lower a line's tallest stack.
+//
+// Relieving the slowest station often takes a chain of steps, of which only the last one helps. So
+// the search is simulated annealing: it sometimes takes a step for the worse, and remembers the
+// best line that it has passed through. Its seed is fixed, so a line always gets the same proposal.
+import random { Rng }
+import ./line { Line, Seconds, is_rearrangement, total_work }
+
+// The operations that are at another station in `proposed`.
+pub fn moved_operations(present: Line, proposed: Line) -> List<Size> {
+  require present.operations.size == proposed.operations.size
+
+  var moved = List<Size>()
+  for at, operation in proposed.operations {
+    if operation.station != present.operations[at].station { moved.push(at) }
+  }
+
+  moved
+}
+
+// Returns the fastest arrangement that the search finds, and of those, the one with fewest moves.
+pub fn balance(present: Line) -> Line {
+  require present.operations.size > 0
+  claim is_rearrangement(present, result)
+  claim total_work(result.operations) == total_work(present.operations)
+  claim result.tallest() <= present.tallest()
+
+  var best = copy present, rng = random.new(1)
+  for round in rounds {
+    invariant is_rearrangement(present, best) and best.tallest() <= present.tallest()
+
+    anneal(present, edit best, round, edit rng)
+  }
+
+  best
+}
+
+type Aim = lower_tallest | fewer_moves
+
+// `heat` is how much worse a step may be at first, and `move_cost` is the price of an operation
+// that's away from its present station. Both are shares of the average operation's seconds.
+data Round { aim: Aim, heat: F64, move_cost: F64 }
+
+// Moves get cheaper from round to round, so that a gain is first looked for with few of them.
+const rounds: List<Round> = [
+  Round { aim: :lower_tallest, heat: 0.01, move_cost: 0.01 },
+  Round { aim: :lower_tallest, heat: 0.3, move_cost: 0.1 },
+  Round { aim: :lower_tallest, heat: 0.3, move_cost: 0.03 },
+  Round { aim: :lower_tallest, heat: 0.3, move_cost: 0.01 },
+  Round { aim: :lower_tallest, heat: 0.6, move_cost: 0.0 },
+  Round { aim: :lower_tallest, heat: 0.3, move_cost: 0.0 },
+  Round { aim: :lower_tallest, heat: 0.1, move_cost: 0.0 },
+  Round { aim: :fewer_moves, heat: 0.6, move_cost: 0.1 },
+  Round { aim: :fewer_moves, heat: 0.3, move_cost: 0.05 },
+  Round { aim: :fewer_moves, heat: 0.1, move_cost: 0.02 },
+  Round { aim: :fewer_moves, heat: 0.01, move_cost: 0.02 },
+]
+
+const tries_per_operation = 2000
+const final_heat = 0.005
+
+// One operation goes to `station`. In a swap, a partner from there takes its place.
+data Step { operation: Size, station: Size, partner: Size? }
+
+spec fn is_allowed(line: Line, step: Step) -> Bool {
+  step.operation < line.operations.size and match step.partner {
+    some(partner) => partner < line.operations.size and line.can_swap(step.operation, partner)
+    none => line.can_move(step.operation, step.station)
+  }
+}
+
+// Walks away from `best`, and replaces it whenever it passes through a better line.
+fn anneal(present: Line, edit best: Line, round: Round, edit rng: Rng) {
+  require present.operations.size == best.operations.size > 0
+  claim is_rearrangement(old best, best) and best.tallest() <= (old best).tallest()
+
+  average = F64(present.total()) / F64(present.operations.size)
+  tries = tries_per_operation * present.operations.size
+  cooling = (final_heat / round.heat).pow(1.0 / F64(tries))
+  var heat = round.heat * average
+  var line = copy best, stacks = List.filled_by(best.stations.size, at => best.stack(Size(at)))
+  var moves: Int = moved_operations(present, best).size
+  var best_moves = moves
+  var best_tallest = best.tallest()
+
+  for _ in 0..tries {
+    invariant is_rearrangement(old best, line) and is_rearrangement(old best, best)
+    invariant best_tallest == best.tallest() <= (old best).tallest()
+
+    heat *= cooling
+    step = pick_step(present, line, stacks, edit rng) else continue
+    goal = if round.aim is :lower_tallest { best_tallest - 0.01 } else { best_tallest }
+    more_moves = added_moves(present, line, step)
+    harm = added_overload(line, step, goal, average) + F64(more_moves) * round.move_cost * average
+    if harm > 0.0 and rng.float() >= (-harm / heat).exp() { continue }
+
+    take_step(edit line, edit stacks, step)
+    moves += more_moves
+    if line.loads.any(load => load > best_tallest) { continue }
+    if line.tallest() < best_tallest or moves < best_moves {
+      best = copy line
+      best_moves = moves
+      best_tallest = line.tallest()
+    }
+  }
+}
+
+// Picks a move or a swap at random. It's none if the pick would break a rule.
+fn pick_step(present: Line, line: Line, stacks: [List<Size>], edit rng: Rng) -> Step? {
+  claim if result is some(step) { is_allowed(line, step) }
+
+  operation = Size(rng.below(line.operations.size))
+  (first, last) = line.window(operation)
+
+  // Going back gets extra chances, since it's one station among many on a long line.
+  station = if rng.chance(0.1) {
+    present.operations[operation].station
+  } else {
+    Size(rng.between(first, last))
+  }
+
+  if station == line.operations[operation].station or not line.can_move(operation, station) {
+    return none
+  }
+
+  partner = if rng.chance(0.5) { rng.choice(stacks[station]) } else { none }
+  if partner is some(other) and not line.can_swap(operation, other) { return none }
+  Step { operation, station, partner }
+}
+
+// `stacks` lists each station's operations, so that a partner can be picked without a search.
+fn take_step(edit line: Line, edit stacks: [List<Size>], step: Step) {
+  proved require is_allowed(line, step)
+  claim is_rearrangement(old line, line)
+
+  from = line.operations[step.operation].station
+  restack(edit stacks, step.operation, from, step.station)
+  if step.partner is some(partner) {
+    restack(edit stacks, partner, step.station, from)
+    line.swap(step.operation, partner)
+  } else {
+    line.move(step.operation, step.station)
+  }
+}
+
+fn restack(edit stacks: [List<Size>], operation: Size, from: Size, to: Size) {
+  stacks[from].retain(other => other != operation)
+  stacks[to].push(operation)
+}
+
+// How many more operations a step would leave away from their present stations.
+fn added_moves(present: Line, line: Line, step: Step) -> Int {
+  from = line.operations[step.operation].station
+  added = leaving(present.operations[step.operation].station, from, step.station)
+  partner = step.partner else return added
+  added + leaving(present.operations[partner].station, step.station, from)
+}
+
+fn leaving(home: Size, from: Size, to: Size) -> Int {
+  if from == home { 1 } else if to == home { -1 } else { 0 }
+}
+
+// How much further a step would leave its two stations above the goal.
+fn added_overload(line: Line, step: Step, goal: Seconds, average: F64) -> F64 {
+  var shifted = line.operations[step.operation].seconds
+  if step.partner is some(partner) { shifted -= line.operations[partner].seconds }
+  giver = line.loads[line.operations[step.operation].station]
+  taker = line.loads[step.station]
+
+  overload(giver - shifted, goal, average)
+    - overload(giver, goal, average)
+    + overload(taker + shifted, goal, average)
+    - overload(taker, goal, average)
+}
+
+// Being over at all has a price, or a miss by a hundredth of a second would look like success.
+fn overload(load: Seconds, goal: Seconds, average: F64) -> F64 {
+  if load > goal { F64(load - goal) + 0.1 * average } else { 0.0 }
+}

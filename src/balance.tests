@@ -1,0 +1,81 @@
+import ./line { Operation, Station }
+import ./samples { keeps_rules, operation, places_of, random_line, tables }
+
+test "a move relieves the slowest station" {
+  present = Line(tables(2), [operation(30, 0), operation(10, 0, after: [0]), operation(15, 1)])
+  expect places_of(balance(present)) == [0, 1, 1]
+}
+
+test "a swap helps where no move does" {
+  present =
+    Line(tables(2), [operation(30, 0), operation(25, 0), operation(20, 1), operation(15, 1)])
+  proposed = balance(present)
+  expect proposed.loads == [45, 45]
+  expect moved_operations(present, proposed).size == 2
+}
+
+test "work is passed along a chain of full stations" {
+  stations: [Size; 8] = [0, 0, 0, 1, 1, 2, 2, 3]
+  var operations: List<Operation> = [operation(10, 0)]
+  for at in 1..8 {
+    operations.push(operation(10, stations[at], after: [at - 1]))
+  }
+
+  expect places_of(balance(Line(tables(4), operations))) == [0, 0, 1, 1, 2, 2, 3, 3]
+}
+
+test "an idle station gets no work that it lacks the machine for, or that's out of order" {
+  stations: List<Station> = [
+    Station { number: 1, machines: ["overlock"] },
+    Station { number: 2, machines: [] },
+  ]
+  present = Line(stations, [operation(20, 0), operation(20, 0, after: [0], machine: "overlock")])
+  expect places_of(balance(present)) == [0, 0]
+}
+
+test "nothing is moved if the tallest stack can't be lowered" {
+  present = Line(tables(3), [operation(60, 0), operation(20, 1), operation(20, 1)])
+  expect places_of(balance(present)) == [0, 1, 1]
+}
+
+type Few = Size where 1 <= it <= 8
+
+test "the proposal keeps the rules, and moves only for a gain" (
+  seed: Int,
+  count: Few,
+  stations: Few,
+) {
+  present = random_line(seed, count, stations)
+  proposed = balance(present)
+  expect keeps_rules(present, places_of(proposed))
+  expect proposed.loads.sum() == present.total()
+  expect proposed.tallest() < present.tallest() or places_of(proposed) == places_of(present)
+}
+
+// Tries every arrangement, and returns the lowest tallest stack with the fewest moves that give it.
+fn best_possible(line: Line) -> (Seconds, Int) {
+  var best: (Seconds, Int) = (line.total(), Int.max_value())
+  for code in 0..line.stations.size.pow(line.operations.size) {
+    var places = List<Size>(), loads = List.filled(line.stations.size, Seconds(0))
+    var digits = code, moves = 0
+    for each_one in line.operations {
+      station = Size(digits % line.stations.size)
+      digits /= line.stations.size
+      places.push(station)
+      loads[station] += each_one.seconds
+      if station != each_one.station { moves += 1 }
+    }
+
+    score = (loads.max() else panic("there's a station"), moves)
+    if score < best and keeps_rules(line, places) { best = score }
+  }
+
+  best
+}
+
+test "on small lines, it does as well as trying every arrangement" {
+  present = random_line(each(0..100), 8, 4)
+  proposed = balance(present)
+  expect (proposed.tallest(), Int(moved_operations(present, proposed).size))
+    == best_possible(present)
+}
