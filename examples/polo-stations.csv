@@ -3,7 +3,7 @@ station,machines
 2,lockstitch
 3,overlock; lockstitch
 4,overlock
-5,lockstitch
+5,lockstitch; overlock
 6,overlock
 7,overlock
 8,lockstitch

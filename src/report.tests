@@ -1,0 +1,27 @@
+import ./samples { operation, tables, two_weeks }
+
+fn lopsided() -> Line {
+  Line(tables(2), [operation(30, 0), operation(10.5, 0, after: [0]), operation(15, 1)])
+}
+
+test "a late line that a move puts on time" {
+  expect Report(two_weeks(10_000), lopsided()).summary() == [
+    "10,000 garments from 2027-01-11 to ship on 2027-01-23: 12 working days of 8 h at 100% efficiency allow 34.56 s each.",
+    "Present line: Late. Station 1 is slowest at 40.5 s. The order is finished on 2027-01-27, 1,467 garments short at shipping.",
+    "Proposed line: On time. Station 1 is slowest at 30 s. The order is finished on 2027-01-22.",
+    "Move Sew (#10.50, 10.5 s) from station 1 to station 2.",
+  ]
+}
+
+test "it says when no arrangement could keep the pace" {
+  expect Report(two_weeks(11_520), lopsided()).obstacle() is none
+  expect Report(two_weeks(each(11_521, Int.max_value())), lopsided()).obstacle()
+    == "No arrangement can keep the pace: Sew alone takes 30 s."
+
+  one_table = Line(tables(1), [operation(30, 0), operation(30, 0)])
+  expect Report(two_weeks(5760), one_table).obstacle() is none
+  expect Report(two_weeks(5761), one_table).advice() == [
+    "No moves or swaps were found that lower the tallest stack.",
+    "No arrangement can keep the pace: 60 s of work needs at least 2 stations.",
+  ]
+}
