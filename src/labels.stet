@@ -1,0 +1,77 @@
+// Measures, wraps and spaces out text. All lengths are in pixels.
+import unicode
+
+pub const font_size = 11
+pub const line_height = 13
+
+// An SVG can't ask how wide its text is, so this is a generous guess at Helvetica, in ems.
+table advance(character: Char) -> F64 {
+  'i' or 'j' or 'l' or '\'' => 0.24
+  ' ' or '\u{a0}' or 'f' or 't' or 'I' or '.' or ',' or ':' or ';' or '/' or '!' => 0.29
+  'r' or '-' or '(' or ')'  => 0.34
+  'm' or 'w' or 'M' or 'W' or '%' or '@' or '→' => 1.02
+  'A'..='Z' or '&'          => 0.78
+  'a'..='z' or '0'..='9'    => 0.56
+  '!'..='~'                 => 0.6
+  else                      => [0.0, 0.8, 1.25][unicode.char_width(character)]
+}
+
+pub fn text_width(text: Str, size: Int = font_size) -> F64 {
+  var ems = 0.0
+  for character in text.chars { ems += advance(character) }
+  ems * F64(size)
+}
+
+// Breaks text between words, or inside a word that's too long for a line of its own.
+pub fn wrap(text: Str, width: F64, size: Int = font_size) -> List<Text> {
+  var lines = List<Text>(), current = ""
+  for word in text.words() {
+    if not current.is_empty() {
+      if text_width("{current} {word}", size) <= width {
+        current.add(" {word}")
+        continue
+      }
+
+      lines.push(replace(edit current, ""))
+    }
+
+    for letter in unicode.graphemes(word) {
+      if not current.is_empty() and text_width("{current}{letter}", size) > width {
+        lines.push(replace(edit current, ""))
+      }
+
+      current.add(letter)
+    }
+  }
+
+  if not current.is_empty() { lines.push(current) }
+  lines
+}
+
+// A stretch of a column, measured upward.
+pub data Span { bottom: Int, height: Size }
+
+// Shifts labels, which are listed from the lowest, until they're apart and between 0 and `room`.
+pub fn spread(wanted: [Span], room: Int) -> List<Span> {
+  require wanted.sum(span => span.height) <= room
+  claim result.size == wanted.size
+  claim every at, span in result { span.height == wanted[at].height }
+  claim every span in result { 0 <= span.bottom and span.bottom + span.height <= room }
+  claim every at, span in result {
+    every lower in 0..at { result[lower].bottom + result[lower].height <= span.bottom }
+  }
+
+  var placed = List<Span>(), floor = 0, still_needed: Int = wanted.sum(span => span.height)
+  for at, span in wanted {
+    invariant still_needed == wanted[at..].sum(rest => rest.height)
+    invariant 0 <= floor <= room - still_needed
+    invariant every below in placed { below.bottom + below.height <= floor }
+
+    bottom = min(max(span.bottom, floor), room - still_needed)
+    placed.push(Span { bottom, height: span.height })
+    floor = bottom + span.height
+    still_needed -= span.height
+  }
+
+  placed
+}
