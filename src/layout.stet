@@ -1,0 +1,143 @@
+// Where the chart's blocks and labels go, in pixels. Heights are measured up from the axis.
+import ./labels { Span, line_height }
+import ./line { Line, Seconds }
+import ./report { Report, show_seconds }
+
+pub const bar_width = 92
+pub const leader_width = 14  // The space between a bar and its side labels.
+const inside_width = 86.0
+const side_width = 84.0
+const label_gap = 5
+const bar_gap = 12
+const least_height = 340
+
+pub type Side = present | proposed
+
+pub fn Side.line(self, report: Report) -> read Line {
+  match self {
+    :present => report.present
+    :proposed => report.proposed
+  }
+}
+
+pub data Block {
+  operation: Size,
+  bottom: F64,
+  top: F64,
+  is_moved: Bool,
+  label: List<Text>,
+  beside: Span? = none,  // Where the label goes if the block is too thin to hold it.
+}
+
+// Both arrangements share one scale and one set of columns, so that they can be compared by eye.
+pub data Layout {
+  scale: Scale,
+  lefts: List<Int>,  // Each station's bar begins here.
+  width: Int,
+  present: List<List<Block>>,
+  proposed: List<List<Block>>,
+}
+
+pub data Scale { height: Int, top_seconds: F64 }
+
+pub fn Scale.pixels(self, seconds: F64) -> F64 { seconds / @top_seconds * F64(@height) }
+
+// A pace far above every stack would flatten them, so it's left off the scale.
+pub fn is_pace_on_scale(report: Report) -> Bool {
+  F64(report.order.pace()) <= 2.0 * F64(report.present.tallest())
+}
+
+pub fn Layout.new(report: Report) -> Layout {
+  tallest = report.present.tallest()
+  highest = if is_pace_on_scale(report) { max(tallest, report.order.pace()) } else { tallest }
+
+  // The plot grows until every station has room for its side labels.
+  var scale = Scale { height: least_height, top_seconds: F64(highest) * 1.12 }
+  loop {
+    if stack_all(report, :present, scale) is some(present)
+        and stack_all(report, :proposed, scale) is some(proposed) {
+      var lefts = List<Int>(), width = bar_gap
+      for station, blocks in present {
+        lefts.push(width)
+        width += bar_width + max(gutter(blocks), gutter(proposed[station])) + bar_gap
+      }
+
+      return Layout { scale, lefts, width, present, proposed }
+    }
+
+    scale.height += scale.height / 8
+  }
+}
+
+// The width of a bar's side labels.
+fn gutter(blocks: [Block]) -> Int {
+  rows = blocks.filter(block => block.beside is not none).flat_map(block => block.label)
+  widest = rows
+      .map(row => labels.text_width(row).ceil().to_int() else panic("a label is narrow"))
+      .max()
+    else return 0
+  leader_width + widest
+}
+
+// It's none if some station's side labels need more than the scale's height.
+fn stack_all(report: Report, side: Side, scale: Scale) -> List<List<Block>>? {
+  var columns = List<List<Block>>()
+  for station in 0..report.present.stations.size {
+    columns.push(try stack_station(report, side, station, scale))
+  }
+
+  columns
+}
+
+fn stack_station(report: Report, side: Side, station: Size, scale: Scale) -> List<Block>? {
+  arrangement = side.line(report)
+  var blocks = List<Block>(), below = Seconds(0)
+  for at in arrangement.stack(station) {
+    operation = arrangement.operations[at]
+    bottom = scale.pixels(F64(below))
+    below += operation.seconds
+    top = scale.pixels(F64(below))
+
+    note = move_note(report, side, at)
+    detail = unbroken(show_seconds(operation.seconds))
+      + if note is some(text) { " {unbroken(text)}" } else { "" }
+    (label, beside) = fit_label(operation.name, detail, bottom, top)
+    blocks.push(Block { operation: at, bottom, top, is_moved: note is not none, label, beside })
+  }
+
+  wanted = blocks.filter_map(block => block.beside)
+  if wanted.sum(span => span.height) > scale.height { return none }
+  var placed = labels.spread(wanted, scale.height).reversed()
+  for edit block in blocks {
+    if block.beside is not none { block.beside = placed.pop() }
+  }
+
+  blocks
+}
+
+fn unbroken(text: Str) -> Text { text.replace(" ", "\u{a0}") }
+
+// Where an operation is going, or where it came from. It's none if the operation stays.
+fn move_note(report: Report, side: Side, at: Size) -> Text? {
+  from = report.present.stations[report.present.operations[at].station].number
+  to = report.proposed.stations[report.proposed.operations[at].station].number
+  if from == to { return none }
+  match side {
+    :present => "(to {to})"
+    :proposed => "(from {from})"
+  }
+}
+
+// Returns a label's rows and, if they don't fit in the block, where they'd best go beside it.
+fn fit_label(name: Str, detail: Str, bottom: F64, top: F64) -> (List<Text>, Span?) {
+  roomy = labels.wrap(name, inside_width) + labels.wrap(detail, inside_width)
+  tight = labels.wrap("{name} {detail}", inside_width)
+  for rows in [roomy, tight] {
+    if F64(rows.size * line_height + 2) <= top - bottom { return (rows, none) }
+  }
+
+  rows = labels.wrap("{name} {detail}", side_width)
+  height = Size(rows.size * line_height + label_gap)
+  middle = ((bottom + top) / 2.0).round().to_int() else panic("a block is inside the plot")
+  (rows, Span { bottom: middle - height / 2, height })
+}
