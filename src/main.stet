@@ -1,11 +1,12 @@
-// linebalance OPERATIONS --quantity N --start DATE --ship DATE
+// linebalance OPERATIONS --quantity N --start DATE --ship DATE [-o CHART]
 //
-// Reads the files and options, and says whether the line can finish the order.
+// Reads the files and options, writes the chart, and prints a summary on standard error.
 import cli
 import io
 import system
 import time { Date }
 import ./bulletin { Mistake }
+import ./chart
 import ./line { Line, Station }
 import ./order { Hours, Order, Percent, Quantity, Weekday }
 import ./report { Report }
@@ -23,6 +24,7 @@ data Options {
   efficiency: Percent = 100,  // the percentage of those hours that's spent sewing
   days_off: Text = "sun",  // the weekly days off, as in fri,sat or none
   holidays: List<Date>,  // another day off
+  out: cli.File?,  // where to save the SVG chart (else it's printed)
 } where start <= ship, "--ship is before --start"
 
 Options is cli.Cli {
@@ -30,7 +32,8 @@ Options is cli.Cli {
   start as "--start DATE",
   ship as "--ship DATE",
   days_off as "--days-off DAYS",
-  holidays as "--holiday DATE"
+  holidays as "--holiday DATE",
+  out as "-o --out"
 }
 
 type Failure = bad_input(Text) | write_failed(Text)
@@ -65,19 +68,35 @@ fn read_order(options: Options) -> Order {
   wanted
 }
 
-fn read_file<T: Owned>(file: cli.File, parse: fn(Str) -> T fails Mistake) -> T {
+fn parse_file<T: Owned>(file: cli.File, parse: fn(Str) -> T fails Mistake) -> T {
   text = io.read_text(file.path()) catch e { fail Failure.bad_input("{e.unquoted()}") }
   parse(text) catch mistake { fail Failure.bad_input("{file.text()}: {mistake.message}") }
 }
 
 fn read_line(options: Options) -> Line {
   var stations: List<Station>? = none
-  if options.stations is some(file) { stations = read_file(file, bulletin.read_stations) }
-  read_file(options.operations, text => bulletin.read_line(text, stations))
+  if options.stations is some(file) { stations = parse_file(file, bulletin.read_stations) }
+  parse_file(options.operations, text => bulletin.read_line(text, stations))
+}
+
+fn is_an_input(out: cli.File, options: Options) -> Bool {
+  io.is_same_file(out.path(), options.operations.path())
+    or (options.stations is some(file) and io.is_same_file(out.path(), file.path()))
 }
 
 fn run(options: Options) {
   findings = Report(read_order(options), read_line(options))
+  picture = chart.draw(findings)
+  {
+    if options.out is some(out) and is_an_input(out, options) {
+      fail Failure.bad_input("--out is one of the input files")
+    }
+
+    io.save_or_print(options.out?.path(), add => add(picture))
+  } catch io.Error(e) {
+    fail Failure.write_failed("the chart wasn't written: {e.unquoted()}")
+  }
+
   io.print_error(findings.summary().join("\n"))
 }
 

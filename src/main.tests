@@ -1,5 +1,5 @@
 // These tests run the real main on a simulated machine.
-import server/scenarios { CommandResult, run_command }
+import server/scenarios { CommandResult, read_file, run_command }
 
 const operations = """
   id,operation,seconds,machine,after,station
@@ -63,5 +63,27 @@ test "bad input is refused, with its reason" with scenarios {
     ] {
       expect run_command("ops.csv {order_options} {option}").exit_code == 2
     }
+  })
+}
+
+test "the chart is printed, or the same one is saved" with scenarios {
+  with_tool(() => {
+    printed = run_command("ops.csv {order_options}")
+    expect printed.stdout.starts_with("<svg ") and printed.stdout.ends_with("</svg>\n")
+    expect run_command("ops.csv {order_options} -o chart.svg")
+      == CommandResult { stderr: printed.stderr }
+    expect read_file("chart.svg") == printed.stdout
+  })
+}
+
+test "the chart never replaces an input, and a failed save is reported" with scenarios {
+  with_tool(() => {
+    for input in ["./ops.csv", "spare.csv"] {
+      expect run_command("ops.csv --stations spare.csv {order_options} -o {input}")
+        == refusal("--out is one of the input files")
+    }
+
+    expect read_file("ops.csv") == operations
+    expect run_command("ops.csv {order_options} -o nowhere/chart.svg").exit_code == 3
   })
 }

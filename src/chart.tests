@@ -1,0 +1,36 @@
+import ./bulletin
+import ./line { Operation }
+import ./samples { operation, tables, two_weeks }
+
+const polo: Str = embed "../examples/polo.csv"
+const polo_stations: Str = embed "../examples/polo-stations.csv"
+
+test "each operation has one block in each arrangement, and moved ones are highlighted in both" {
+  present = bulletin.read_line(polo, bulletin.read_stations(polo_stations))
+  (before, some(after)) = draw(Report(two_weeks(7200), present)).cut_text("Proposed line")
+    else panic("there are two panels")
+  for work in present.operations {
+    expect before.count("<title>{work.name} (#") == 1 and after.count("<title>{work.name} (#") == 1
+  }
+
+  expect before.count("class='leaving'") == 5 and before.count("class='arrived'") == 0
+  expect after.count("class='arrived'") == 5 and after.count("class='leaving'") == 0
+  expect before.contains("Present line: Late") and after.starts_with(": On time")
+  expect before.contains(">Pace 48 s<") and after.contains(">Pace 48 s<")
+}
+
+test "a name can't break the picture" {
+  named = Operation { ..operation(30, 0), name: "<b> & \u{1}" }
+  picture = draw(Report(two_weeks(7200), Line(tables(1), [named])))
+  expect picture.contains(">&lt;b&gt; &amp; \u{fffd}<") and not picture.contains("<b>")
+}
+
+test "a pace far above the stacks is marked as off the scale" {
+  present = Line(tables(1), [operation(24, 0)])
+  expect not draw(Report(two_weeks(7200), present)).contains("scale)")
+  expect draw(Report(two_weeks(7198), present)).contains("scale)")
+}
+
+test "the axis counts in round numbers" {
+  expect [8.0, 16.0, 17.0, 68.9, 450.0].map(top => tick_step(top)) == [1.0, 2.0, 5.0, 10.0, 100.0]
+}
