@@ -29,7 +29,11 @@ pub fn balance(present: Line) -> Line {
   for round in rounds {
     invariant is_rearrangement(present, best) and best.tallest() <= present.tallest()
 
-    anneal(present, edit best, round, edit rng)
+    for _ in 0..walks_per_round {
+      invariant is_rearrangement(present, best) and best.tallest() <= present.tallest()
+
+      anneal(present, edit best, round, edit rng)
+    }
   }
 
   best
@@ -37,25 +41,27 @@ pub fn balance(present: Line) -> Line {
 
 type Aim = lower_tallest | fewer_moves
 
-// `heat` is how much worse a step may be at first, and `move_cost` is the price of an operation
-// that's away from its present station. Both are shares of the average operation's seconds.
+// `heat` is how much worse a step may be at first, as a share of the average operation's seconds.
+// `move_cost` is the price of an operation that's away from its present station. It's a multiple of
+// the heat, so that once a walk has cooled, no saving in moves is worth an overloaded station.
 data Round { aim: Aim, heat: F64, move_cost: F64 }
 
 // Moves get cheaper from round to round, so that a gain is first looked for with few of them.
 const rounds: List<Round> = [
-  Round { aim: :lower_tallest, heat: 0.01, move_cost: 0.01 },
-  Round { aim: :lower_tallest, heat: 0.3, move_cost: 0.1 },
-  Round { aim: :lower_tallest, heat: 0.3, move_cost: 0.03 },
-  Round { aim: :lower_tallest, heat: 0.3, move_cost: 0.01 },
-  Round { aim: :lower_tallest, heat: 0.6, move_cost: 0.0 },
+  Round { aim: :lower_tallest, heat: 0.01, move_cost: 4.0 },
+  Round { aim: :lower_tallest, heat: 1.0, move_cost: 4.0 },
+  Round { aim: :lower_tallest, heat: 0.6, move_cost: 2.0 },
+  Round { aim: :lower_tallest, heat: 0.6, move_cost: 1.0 },
+  Round { aim: :lower_tallest, heat: 0.3, move_cost: 1.0 },
   Round { aim: :lower_tallest, heat: 0.3, move_cost: 0.0 },
-  Round { aim: :lower_tallest, heat: 0.1, move_cost: 0.0 },
-  Round { aim: :fewer_moves, heat: 0.6, move_cost: 0.1 },
-  Round { aim: :fewer_moves, heat: 0.3, move_cost: 0.05 },
-  Round { aim: :fewer_moves, heat: 0.1, move_cost: 0.02 },
-  Round { aim: :fewer_moves, heat: 0.01, move_cost: 0.02 },
+  Round { aim: :fewer_moves, heat: 1.0, move_cost: 3.0 },
+  Round { aim: :fewer_moves, heat: 0.6, move_cost: 2.0 },
+  Round { aim: :fewer_moves, heat: 0.3, move_cost: 3.0 },
+  Round { aim: :fewer_moves, heat: 0.1, move_cost: 2.0 },
+  Round { aim: :fewer_moves, heat: 0.01, move_cost: 6.0 },
 ]
 
+const walks_per_round = 4
 const tries_per_operation = 2000
 const final_heat = 0.005
 
@@ -91,7 +97,7 @@ fn anneal(present: Line, edit best: Line, round: Round, edit rng: Rng) {
     step = pick_step(present, line, stacks, edit rng) else continue
     goal = if round.aim is :lower_tallest { best_tallest - 0.01 } else { best_tallest }
     more_moves = added_moves(present, line, step)
-    harm = added_overload(line, step, goal, average) + F64(more_moves) * round.move_cost * average
+    harm = added_overload(line, step, goal, average) + F64(more_moves) * round.move_cost * heat
     if harm > 0.0 and rng.float() >= (-harm / heat).exp() { continue }
 
     take_step(edit line, edit stacks, step)
