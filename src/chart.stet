@@ -8,7 +8,7 @@ import ./report { Report, show_seconds }
 const margin = 28
 const plot_left = 76
 const pace_label_width = 110
-const least_plot_width = 620
+const least_plot_width = 720
 
 const ink = "#1f2a37"
 const faint_ink = "#5b6675"

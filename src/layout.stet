@@ -4,7 +4,7 @@ import ./line { Line, Seconds }
 import ./report { Report, show_seconds }
 
 pub const bar_width = 92
-pub const leader_width = 14  // The space between a bar and its side labels.
+pub const leader_width = 24  // The space between a bar and its side labels.
 const inside_width = 86.0
 const side_width = 84.0
 const label_gap = 5
