@@ -12,3 +12,15 @@
 4. The proposed line is never slower than the present one.
 5. I'm never told that an order is on time when its slowest station needs more seconds than there are before shipping.
 6. I can read every block's label: a thin block is labeled at the side, and no label covers another.
+
+## Other rules
+- Each station has one worker. Machines stay where they are, and an operation is never split.
+- The search lowers the tallest stack as far as it can, even if the order is already on time, and prefers fewer moves only between equally fast lines. If it can't lower it, nothing moves. The same input gives the same proposal.
+- A swap is listed as two moves. The moves are meant to be made together.
+- An operation may share a station with one that it depends on, and is then stacked above it.
+- The pace is rounded down to a hundredth of a second. A stack exactly at the pace is on time.
+- A pace more than twice the tallest stack is drawn at the top of the plot, and marked as above the scale.
+- A label also goes to the side when its name is too long for its block.
+- Machine names and column headings ignore case, and machines are shown in lower case. Ids don't ignore it.
+- These are refused: a circle in the required order, an unknown or repeated id, a timing of zero, a present station that `--stations` omits or leaves without the operation's machine, dates with no working day between them, and an `--out` that is one of the inputs.
+- Efficiency is a whole percentage from 1 to 100.
