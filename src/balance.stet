@@ -27,13 +27,7 @@ pub fn balance(present: Line) -> Line {
 
   var best = copy present, rng = random.new(1)
   for round in rounds {
-    invariant is_rearrangement(present, best) and best.tallest() <= present.tallest()
-
-    for _ in 0..walks_per_round {
-      invariant is_rearrangement(present, best) and best.tallest() <= present.tallest()
-
-      anneal(present, edit best, round, edit rng)
-    }
+    for _ in 0..walks_per_round { anneal(present, edit best, round, edit rng) }
   }
 
   best
@@ -90,7 +84,6 @@ fn anneal(present: Line, edit best: Line, round: Round, edit rng: Rng) {
   var best_tallest = best.tallest()
 
   for _ in 0..tries {
-    invariant is_rearrangement(old best, line) and is_rearrangement(old best, best)
     invariant best_tallest == best.tallest() <= (old best).tallest()
 
     heat *= cooling

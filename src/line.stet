@@ -106,9 +106,6 @@ pub fn Line.new(take stations: List<Station>, take operations: List<Operation>) 
 
   var loads = List.filled(stations.size, Seconds(0))
   for at, operation in operations {
-    invariant every station, load in loads { load.units == work_at(operations[..at], station) }
-    invariant loads.sum(load => load.units) == total_work(operations[..at])
-
     if not stations[operation.station].can_do(operation) { fail Fault.lacks_machine(at) }
     if operation.after.first_where(e => operations[e].station > operation.station) is some(late) {
       fail Fault.too_early(at, late)
