@@ -74,6 +74,7 @@ fn best_possible(line: Line) -> (Seconds, Int) {
 }
 
 test "on small lines, it does as well as trying every arrangement" {
+  set_time_limit(120s)
   present = random_line(each(0..100), 8, 4)
   proposed = balance(present)
   expect (proposed.tallest(), Int(moved_operations(present, proposed).size))

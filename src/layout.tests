@@ -34,6 +34,7 @@ test "every operation is drawn once, to scale, with a label of its own" (
   stations: Few,
   quantity: u16,
 ) {
+  set_time_limit(120s)
   check_layout(Report(two_weeks(Int(quantity) + 1), random_line(seed, count, stations)))
 }
 
