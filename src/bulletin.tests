@@ -1,3 +1,6 @@
+import ./samples { varied_line }
+import ./spreadsheet { operations_file, stations_file }
+
 const header = "id,operation,seconds,machine,after,station\n"
 
 fn mistake_in(rows: Str, stations: Str? = none) -> Text {
@@ -47,6 +50,51 @@ test "a spreadsheet's export is read" {
   expect read_line(text).operations == [
     Operation { id: "a", name: "Join seams", seconds: 2.5, machine: none, after: [], station: 0 },
   ]
+}
+
+type Count = Size where 1 <= it <= 40
+type Few = Size where 1 <= it <= 8
+
+// Each operation in a user's terms, which don't depend on the order that they're listed in.
+fn described(line: Line) -> List<(Text, Text, Seconds, Text?, List<Text>, Int)> {
+  line.operations
+    .sorted_by(work => work.id[..])
+    .map(
+      work => (
+        work.id,
+        work.name,
+        work.seconds,
+        work.machine,
+        work.after.map(earlier => line.operations[earlier].id),
+        line.stations[work.station].number,
+      )
+    )
+}
+
+test "the line that's read is the one that was written" (seed: Int, count: Count, stations: Few) {
+  written = varied_line(seed, count, stations)
+  line = read_line(operations_file(written, seed), read_stations(stations_file(written, seed)))
+  expect described(line) == described(written)
+  expect line.stations == written.stations
+}
+
+test "with no list, a station has the machines that it uses and no others" (
+  seed: Int,
+  count: Count,
+  stations: Few,
+) {
+  written = varied_line(seed, count, stations)
+  line = read_line(operations_file(written, seed))
+  expect described(line) == described(written)
+  expect line.stations.map(station => (station.number, Set.of(station.machines)))
+    == written.operations
+      .chunks_by(work => work.station)
+      .map(
+        stack => (
+          written.stations[stack[0].station].number,
+          Set.of(stack.filter_map(work => work.machine)),
+        )
+      )
 }
 
 test "a bad timing is refused" {

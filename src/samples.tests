@@ -65,3 +65,39 @@ pub fn keeps_rules(line: Line, places: [Size]) -> Bool {
 }
 
 pub fn places_of(line: Line) -> List<Size> { line.operations.map(each_one => each_one.station) }
+
+// Plain words, and ones that are wide, narrow, long, foreign, or special in CSV or XML.
+const words: List<Text> = [
+  "Sew", "hem", "Attach", "collar", "to", "WWWWWWWW", "illi", "Knopflochautomatenführung", "上领子",
+  "Обработка", "<b>", "&", "\"twin\"", "1/4,", "a;b", "it's",
+]
+
+const machines: List<Text> = ["overlock", "bar tack", "überwendlich", "two-needle chainstitch"]
+
+// A line such as a user might have. Its ids, names and station numbers say nothing of their
+// positions, and its timings run from a hundredth of a second to a thousand seconds.
+pub fn varied_line(seed: Int, count: Size, station_count: Size) -> Line {
+  var rng = random.new(seed), stations = List<Station>(), number = -1
+  for _ in 0..station_count {
+    number += rng.between(1, 60)
+    stations.push(Station { number, machines: rng.sample(machines, rng.below(4)) })
+  }
+
+  // Some ids differ only in case, or in a leading zero, and some begin with another.
+  var ids = List.filled_by(count, at => "{["a", "A", "", "0"][at % 4]}{11.pow(at / 4)}")
+  rng.shuffle(edit ids)
+
+  var operations = List<Operation>(), longest = 10.pow(rng.between(1, 5))
+  for at, station in List.filled_by(count, _ => rng.below(station_count)).sorted() {
+    operations.push(Operation {
+      id: ids[at],
+      name: rng.sample(words, rng.between(1, 5)).join(" "),
+      seconds: Seconds.units(rng.between(1, if rng.chance(0.4) { longest / 10 } else { longest })),
+      machine: if rng.chance(0.5) { rng.choice(stations[station].machines) } else { none },
+      after: rng.sample(List.filled_by(at, earlier => Size(earlier)), rng.below(min(at, 4) + 1)),
+      station,
+    })
+  }
+
+  Line(stations, operations) catch _ { panic("it was made to keep the rules") }
+}
