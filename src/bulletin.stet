@@ -2,7 +2,7 @@
 import csv
 import graph
 import unicode
-import ./line { Fault, Line, Operation, Seconds, Station }
+import ./line { Fault, Line, Operation, Seconds, Station, are_numbered_in_order }
 
 pub data Mistake { message: Text }
 
@@ -37,6 +37,16 @@ fn read_rows(text: Str, columns: [Str]) -> List<Row> {
 fn tidy(cell: Str) -> Text { unicode.trim(cell).words().list().join(" ") }
 
 fn split_list(cell: Str, separators: AsciiSet) -> List<Text> {
+  // No item is lost, and none is made up.
+  spec parts = cell.split_in(separators)
+  claim every part in parts {
+    part.trim().is_empty() or any item in result { item == part.trim() }
+  }
+
+  claim every item in result {
+    any part in parts { item == part.trim() }
+  }
+
   cell.split_in(separators).map(item => Text(item.trim())).filter(item => not item.is_empty())
 }
 
@@ -45,21 +55,58 @@ fn read_station_number(row: Row, cell: Str) -> Int {
     else fail mistake_at(row.number, "the station has to be a whole number, not \"{cell}\"")
 }
 
+const machine_separators = ascii_set(",;")
+
+fn station_rows(text: Str) -> List<Row> { read_rows(text, ["station", "machines"]) }
+
+// The station has the row's number, and just the machines that the row lists.
+spec fn is_station_of(station: Station, row: Row) -> Bool {
+  [number, machines] = row.cells else return false
+  names = split_list(machines, machine_separators)
+  number.parse_digits(10) == station.number
+    and (every name in names { station.machines.has(unicode.name_key(name)) })
+    and every machine in station.machines {
+      any name in names { machine == unicode.name_key(name) }
+    }
+}
+
+fn read_station(row: Row) -> Station {
+  claim if succeeds { is_station_of(result, row) }
+
+  [number, names] = row.cells else panic("two columns were asked for")
+  var machines = List<Text>()
+  for name in split_list(names, machine_separators) { machines.push_unique(unicode.name_key(name)) }
+
+  Station { number: read_station_number(row, number), machines }
+}
+
 // Reads the columns station and machines. The result is in line order.
 pub fn read_stations(text: Str) -> List<Station> {
+  claim if succeeds { are_numbered_in_order(result) }
+  claim if succeeds and station_rows(text) returns rows {
+    result.size == rows.size
+      and (every row in rows {
+        any station in result { is_station_of(station, row) }
+      })
+      and every station in result {
+        any row in rows { is_station_of(station, row) }
+      }
+  }
+
   var stations = List<Station>(), numbers = Set<Int>()
-  for row in read_rows(text, ["station", "machines"]) {
-    number = read_station_number(row, row.cells[0])
-    if not numbers.add(number) {
-      fail mistake_at(row.number, "station {number} is listed twice")
+  rows = station_rows(text)
+  for at, row in rows {
+    invariant stations.size == at
+    invariant every i, station in stations { is_station_of(station, rows[i]) }
+    invariant every station in stations { numbers.has(station.number) }
+    invariant stations.all_distinct(station => station.number)
+
+    station = read_station(row)
+    if not numbers.add(station.number) {
+      fail mistake_at(row.number, "station {station.number} is listed twice")
     }
 
-    var machines = List<Text>()
-    for name in split_list(row.cells[1], ascii_set(",;")) {
-      machines.push_unique(unicode.name_key(name))
-    }
-
-    stations.push(Station { number, machines })
+    stations.push(station)
   }
 
   stations.sorted_by(station => station.number)
@@ -78,7 +125,28 @@ data Entry {
 
 const id_separators = ascii_set(" ,;")
 
+fn operation_rows(text: Str) -> List<Row> {
+  read_rows(text, ["id", "operation", "seconds", "machine", "after", "station"])
+}
+
+// Each field is what its own cell says.
+spec fn is_entry_of(entry: Entry, row: Row) -> Bool {
+  [id, name, seconds, machine, after, station] = row.cells else return false
+  entry.id == id
+    and entry.name == name
+    and Seconds.read(seconds) == entry.seconds
+    and (if machine.is_empty() {
+      entry.machine is none
+    } else {
+      entry.machine == unicode.name_key(machine)
+    })
+    and entry.after == split_list(after, id_separators)
+    and station.parse_digits(10) == entry.station
+}
+
 fn read_entry(row: Row) -> Entry {
+  claim if succeeds { is_entry_of(result, row) and result.seconds > 0 }
+
   [id, name, timing, machine, after, station] = row.cells else panic("six columns were asked for")
   if id.is_empty() or id.find_in(id_separators) is not none {
     fail mistake_at(
@@ -109,18 +177,29 @@ fn read_entry(row: Row) -> Entry {
   }
 }
 
-fn read_entries(text: Str) -> Map<Text, Entry> {
-  var entries = Map<Text, Entry>(), total = Seconds(0)
-  for row in read_rows(text, ["id", "operation", "seconds", "machine", "after", "station"]) {
+fn read_entries(rows: [Row]) -> List<Entry> {
+  claim if succeeds {
+    result.size == rows.size > 0
+      and result.all_distinct(entry => entry.id)
+      and every at, entry in result { is_entry_of(entry, rows[at]) and entry.seconds > 0 }
+  }
+
+  var entries = List<Entry>(), ids = Set<Text>(), total = Seconds(0)
+  for at, row in rows {
+    invariant entries.size == at
+    invariant every i, done in entries { is_entry_of(done, rows[i]) and done.seconds > 0 }
+    invariant every done in entries { ids.has(done.id) }
+    invariant entries.all_distinct(done => done.id)
+
     entry = read_entry(row)
-    if entries.has(entry.id) {
+    if not ids.add(entry.id) {
       fail mistake_at(row.number, "the id \"{entry.id}\" is used twice")
     }
 
     // Every later sum of seconds is a part of this one.
     total = total.checked_add(entry.seconds)
       else fail mistake_at(row.number, "the seconds add up to more than can be counted")
-    entries[entry.id] = entry
+    entries.push(entry)
   }
 
   if entries.is_empty() { fail Mistake { message: "there are no operations" } }
@@ -128,30 +207,56 @@ fn read_entries(text: Str) -> Map<Text, Entry> {
 }
 
 // Lists each entry later than those that it depends on.
-fn in_sewing_order(entries: Map<Text, Entry>) -> List<Entry> {
+fn in_sewing_order(entries: [Entry]) -> List<Entry> {
+  claim if succeeds { is_permutation(result, entries) }
+
+  // The ranks only sort the entries, so a mistake in them can't lose or repeat one.
+  ranks = sewing_ranks(entries)
+  entries.sorted_by(entry => ranks[entry.id])
+}
+
+fn sewing_ranks(entries: [Entry]) -> Map<Text, Size> {
+  ids = Set.of(entries.map(entry => entry.id))
   var dependencies = List<(Text, Text)>()
-  for id, entry in entries {
+  for entry in entries {
     for earlier in entry.after {
-      if not entries.has(earlier) {
+      if not ids.has(earlier) {
         fail mistake_at(entry.row, "no operation has the id \"{earlier}\"")
       }
 
-      dependencies.push((id, earlier))
+      dependencies.push((entry.id, earlier))
     }
   }
 
-  match graph.dependency_order(entries.keys(), dependencies) {
-    :sorted(ids) => ids.map(id => entries[id])
-    :cycle(ids) => fail Mistake {
-      message: "the required order goes in a circle: {ids.join(" after ")} after {ids[0]}",
+  var ranks = Map<Text, Size>()
+  match graph.dependency_order(ids.keys(), dependencies) {
+    :sorted(sorted) => for rank, id in sorted { ranks[id] = rank }
+    :cycle(circle) => fail Mistake {
+      message: "the required order goes in a circle: {circle.join(" after ")} after {circle[0]}",
     }
   }
+
+  ranks
 }
 
 // With no list of stations, each has just the machines that it uses now.
 fn stations_in_use(entries: [Entry]) -> List<Station> {
+  claim are_numbered_in_order(result)
+  claim every station in result {
+    every machine in station.machines {
+      any entry in entries { entry.station == station.number and entry.machine == machine }
+    }
+  }
+
   var stations = Map<Int, Station>()
   for entry in entries {
+    invariant every number, known in stations { known.number == number }
+    invariant every number, known in stations {
+      every machine in known.machines {
+        any user in entries { user.station == number and user.machine == machine }
+      }
+    }
+
     edit station =
       stations.get_or_insert(entry.station, Station { number: entry.station, machines: [] })
     if entry.machine is some(machine) { station.machines.push_unique(machine) }
@@ -181,17 +286,55 @@ fn explain(fault: Fault, entries: [Entry]) -> Mistake {
   }
 }
 
-// Reads the columns id, operation, seconds, machine, after and station.
-pub fn read_line(text: Str, take listed_stations: List<Station>? = none) -> Line {
-  entries = in_sewing_order(read_entries(text))
-  stations = listed_stations else stations_in_use(entries)
+// The operation is the entry's, with positions in place of its station's number and its `after`
+// ids.
+spec fn is_operation_of(
+  operation: Operation,
+  entry: Entry,
+  stations: [Station],
+  entries: [Entry],
+) -> Bool {
+  operation.id == entry.id
+    and operation.name == entry.name
+    and operation.seconds == entry.seconds
+    and operation.machine == entry.machine
+    and operation.station < stations.size
+    and stations[operation.station].number == entry.station
+    and operation.after.size == entry.after.size
+    and every i, earlier in operation.after {
+      earlier < entries.size and entries[earlier].id == entry.after[i]
+    }
+}
+
+fn assemble(entries: [Entry], take stations: List<Station>) -> Line {
+  proved require are_numbered_in_order(stations)
+  proved require every entry in entries { entry.seconds > 0 }
+  claim if succeeds {
+    result.stations == old stations
+      and result.operations.size == entries.size
+      and every at, operation in result.operations {
+        is_operation_of(operation, entries[at], result.stations, entries)
+      }
+  }
 
   var station_at = Map<Int, Size>(), operation_at = Map<Text, Size>()
-  for at, station in stations { station_at[station.number] = at }
-  for at, entry in entries { operation_at[entry.id] = at }
+  for at, station in stations {
+    invariant every number, i in station_at { i < stations.size and stations[i].number == number }
+
+    station_at[station.number] = at
+  }
+
+  for at, entry in entries {
+    invariant every id, i in operation_at { i < entries.size and entries[i].id == id }
+
+    operation_at[entry.id] = at
+  }
 
   var operations = List<Operation>()
-  for entry in entries {
+  for at, entry in entries {
+    invariant operations.size == at
+    invariant every i, done in operations { is_operation_of(done, entries[i], stations, entries) }
+
     operations.push(Operation {
       id: entry.id,
       name: entry.name,
@@ -204,4 +347,56 @@ pub fn read_line(text: Str, take listed_stations: List<Station>? = none) -> Line
   }
 
   Line(stations, operations) catch fault { fail explain(fault, entries) }
+}
+
+// One of the line's operations is all that the row says, and depends on just the ids that it lists.
+spec fn is_as_written(line: Line, operation: Operation, row: Row) -> Bool {
+  [id, name, seconds, machine, after, station] = row.cells else return false
+  earlier_ids = split_list(after, id_separators)
+  operation.id == id
+    and operation.name == name
+    and Seconds.read(seconds) == operation.seconds
+    and (if machine.is_empty() {
+      operation.machine is none
+    } else {
+      operation.machine == unicode.name_key(machine)
+    })
+    and operation.station < line.stations.size
+    and station.parse_digits(10) == line.stations[operation.station].number
+    and operation.after.size == earlier_ids.size
+    and every i, earlier in operation.after {
+      earlier < line.operations.size and line.operations[earlier].id == earlier_ids[i]
+    }
+}
+
+// Reads the columns id, operation, seconds, machine, after and station.
+pub fn read_line(text: Str, take listed_stations: List<Station>? = none) -> Line {
+  proved require if listed_stations is some(listed) { are_numbered_in_order(listed) }
+
+  // Each row is one operation, and there are no others.
+  claim if succeeds { result.operations.all_distinct(operation => operation.id) }
+  claim if succeeds and operation_rows(text) returns rows {
+    result.operations.size == rows.size
+      and (every row in rows {
+        any operation in result.operations { is_as_written(result, operation, row) }
+      })
+      and every operation in result.operations {
+        any row in rows { is_as_written(result, operation, row) }
+      }
+  }
+
+  // A station has no machine but those that are listed for it, or with no list, those that it uses.
+  claim if succeeds and old listed_stations is some(listed) { result.stations == listed }
+  claim if succeeds and old listed_stations is none {
+    every at, station in result.stations {
+      every machine in station.machines {
+        any operation in result.operations {
+          operation.station == at and operation.machine == machine
+        }
+      }
+    }
+  }
+
+  entries = in_sewing_order(read_entries(operation_rows(text)))
+  assemble(entries, listed_stations else stations_in_use(entries))
 }

@@ -32,12 +32,21 @@ pub type Line {
   followers: List<List<Size>>,        // For each operation, those that depend on it.
 }
   claim @loads.size == @stations.size > 0
+  claim are_numbered_in_order(@stations)
+  claim every operation in @operations { operation.seconds > 0 }
   claim is_well_formed(@stations, @operations)
   claim has_machines(@stations, @operations)
   claim is_in_order(@operations)
   claim every station, load in @loads { load.units == work_at(@operations, station) }
   claim @loads.sum(load => load.units) == total_work(@operations)
   claim are_followers(@followers, @operations)
+
+// The rules compare stations by position, and a user knows them by number, so the two must agree.
+pub spec fn are_numbered_in_order(stations: [Station]) -> Bool {
+  every at, station in stations {
+    every earlier in 0..at { stations[earlier].number < station.number }
+  }
+}
 
 // Every position exists, and an operation is listed later than those that it depends on.
 pub spec fn is_well_formed(stations: [Station], operations: [Operation]) -> Bool {
@@ -95,6 +104,8 @@ pub type Fault = lacks_machine(operation: Size) | too_early(operation: Size, dep
 
 pub fn Line.new(take stations: List<Station>, take operations: List<Operation>) -> Line {
   require stations.size > 0
+  proved require are_numbered_in_order(stations)
+  proved require every operation in operations { operation.seconds > 0 }
   require every at, operation in operations {
     operation.station < stations.size and every earlier in operation.after { earlier < at }
   }

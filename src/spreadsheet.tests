@@ -55,7 +55,14 @@ fn export(headings: [Str], take rows: List<List<Text>>, edit rng: Rng) -> Text {
 
   var columns = List.filled_by(headings.size + 1, at => at)
   rng.shuffle(edit columns)
-  separator: csv.Separator = if rng.chance(0.5) { ',' } else if rng.chance(0.5) { ';' } else { '\t' }
+  separator: csv.Separator = if rng.chance(0.5) {
+    ','
+  } else if rng.chance(0.5) {
+    ';'
+  } else {
+    '\t'
+  }
+
   var out = csv.Writer.for_programs(separator, if rng.chance(0.5) { :crlf } else { :lf })
   for row in sheet {
     out.write_row(columns.map(at => if rng.chance(0.2) { " {row[at]} " } else { row[at] }))
