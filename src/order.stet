@@ -1,5 +1,5 @@
 // An order, the pace that its shipping date asks for, and when a line would finish it.
-import time { Date }
+import time { Date, date_of_epoch_day, epoch_day }
 import ./line { Seconds }
 
 pub type Quantity = Int where it >= 1
@@ -18,12 +18,78 @@ pub data Order {
   holidays: Set<Date>,
 }
 
+// In claims, a day is a number, counted from Thursday 1970-01-01. This one is 9999-12-31.
+const last_day = 2_932_896
+
+spec fn weekday_on(day: Int) -> Weekday {
+  match day.floor_mod(7) {
+    0 => :thu
+    1 => :fri
+    2 => :sat
+    3 => :sun
+    4 => :mon
+    5 => :tue
+    else => :wed
+  }
+}
+
+spec fn is_worked(order: Order, day: Int) -> Bool {
+  not order.days_off.has(weekday_on(day)) and not order.holidays.has(date_of_epoch_day(day))
+}
+
+// The working days from the order's start to the end of `day`.
+spec fn days_worked(order: Order, day: Int) -> Int {
+  range_list(epoch_day(order.start), day + 1).count(each => is_worked(order, each))
+}
+
+// The hundredths of a second that a station has spent sewing by the end of `day`. The hours are in
+// hundredths too, and a percent of an hour is 36 seconds.
+pub spec fn time_sewn(order: Order, day: Int) -> Int {
+  days_worked(order, day) * order.hours.units * order.efficiency * 36
+}
+
+// A station that takes `load` for each garment has sewn the whole order by the end of `day`.
+pub spec fn is_done_by(order: Order, load: Seconds, day: Int) -> Bool {
+  load.units * order.quantity <= time_sewn(order, day)
+}
+
+// `finish` is the first date by which it has, or none if the calendar has no such date.
+pub spec fn is_finish_of(finish: Date?, order: Order, load: Seconds) -> Bool {
+  date = finish else return not is_done_by(order, load, last_day)
+  is_done_by(order, load, epoch_day(date)) and not is_done_by(order, load, epoch_day(date) - 1)
+}
+
+proof fn time_only_grows(order: Order, day: Int, later: Int) {
+  claim if day <= later { time_sewn(order, day) <= time_sewn(order, later) }
+
+  prove if day <= later { days_worked(order, day) <= days_worked(order, later) }
+}
+
+proof fn finish_agrees(finish: Date?, order: Order, load: Seconds) {
+  require is_finish_of(finish, order, load)
+  claim is_done_by(order, load, epoch_day(order.ship))
+    == (finish is some(date) and date <= order.ship)
+
+  time.epoch_day_round_trip(order.ship)
+  time_only_grows(order, epoch_day(order.ship), last_day)
+  if finish is some(date) {
+    time.epoch_day_is_monotonic(order.ship, date)
+    time_only_grows(order, epoch_day(date), epoch_day(order.ship))
+    time_only_grows(order, epoch_day(order.ship), epoch_day(date) - 1)
+  }
+}
+
 fn Order.is_working_day(self, date: Date) -> Bool {
+  claim result == is_worked(self, epoch_day(date))
+
+  proof time.epoch_day_round_trip(date)
   not @days_off.has(Weekday.all[date.weekday() - 1]) and not @holidays.has(date)
 }
 
 // The first day and the shipping date both count.
 pub fn Order.working_days(self) -> Size {
+  claim result == days_worked(self, epoch_day(@ship))
+
   @start.through(@ship).count(date => @is_working_day(date))
 }
 
@@ -56,17 +122,46 @@ pub fn Order.forecast(self, tallest: Seconds) -> Forecast {
   claim result.is_on_time
     == (tallest.units * @quantity * 100 <= @working_days() * @hours.units * 3600 * @efficiency)
   claim result.is_on_time == (result.garments_by_shipping >= @quantity)
+  claim result.is_on_time == is_done_by(self, tallest, epoch_day(@ship))
 
+  // It counts every whole garment that there's time for, and finishes on the first day that it can.
+  spec garments = result.garments_by_shipping
+  claim garments * tallest.units
+    <= time_sewn(self, epoch_day(@ship))
+    < (garments + 1) * tallest.units
+  claim is_finish_of(result.finish, self, tallest)
+
+  // The verdict never contradicts the date beside it.
+  claim result.is_on_time == (result.finish is some(date) and date <= @ship)
+
+  // Whatever the calendar, an order that needs more than every second until shipping is late.
+  spec seconds_left = (epoch_day(@ship) - epoch_day(@start) + 1) * 86_400
+  claim if tallest.units * @quantity > seconds_left * 100 { not result.is_on_time }
+
+  finish = @finish_date(tallest)
+  proof finish_agrees(finish, self, tallest)
   Forecast {
     is_on_time: tallest <= @pace(),
     garments_by_shipping: (@seconds_a_day() * @working_days()).units / tallest.units,
-    finish: @finish_date(tallest),
+    finish,
   }
 }
 
 fn Order.finish_date(self, tallest: Seconds) -> Date? {
+  require tallest > 0
+  claim is_finish_of(result, self, tallest)
+
+  // If the days that it needs overflow, they're far more than the calendar has.
+  proof time.epoch_day_round_trip(@start)
+  prove days_worked(self, last_day) <= 4_000_000
+  prove time_sewn(self, last_day) <= 4_000_000 * 8_640_000
+
   var days_left = try tallest.units.mul_div(@quantity, @seconds_a_day().units, :up), date = @start
+  spec days_needed = days_left
   loop {
+    invariant epoch_day(@start) <= epoch_day(date) and days_left > 0
+    invariant days_left == days_needed - days_worked(self, epoch_day(date) - 1)
+
     if @is_working_day(date) { days_left -= 1 }
     if days_left <= 0 { return date }
     date = try date.plus_days(1)
