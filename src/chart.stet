@@ -1,9 +1,9 @@
 // Draws a report as an SVG picture: the present line, the proposed line, and the moves.
 import markup
 import ./labels { font_size, line_height }
-import ./layout { Block, Layout, Side, bar_width, leader_width }
+import ./layout { Block, Layout, bar_width, leader_width }
 import ./line { Line, Station }
-import ./report { Report, show_seconds }
+import ./report { Report, Side, show_seconds }
 
 const margin = 28
 const plot_left = 76
@@ -82,15 +82,10 @@ fn Page.add_dashes(edit self, left: Int, right: Int, y: F64) {
 
 fn Page.add_panel(edit self, report: Report, plan: Layout, side: Side) {
   arrangement = side.line(report)
-  title = match side {
-    :present => "Present line"
-    :proposed => "Proposed line"
-  }
-
-  color = if report.forecast(arrangement).is_on_time { green } else { red }
+  color = if report.forecast(side).is_on_time { green } else { red }
   @y += 24
-  @write("{title}: {report.verdict(arrangement)}", size: 17, weight: 700, color: color)
-  @write("{report.describe_line(arrangement)} Total work is {show_seconds(arrangement.total())}.")
+  @write(report.heading(side), size: 17, weight: 700, color: color)
+  @write("{report.describe_line(side)} Total work is {show_seconds(arrangement.total())}.")
 
   @y += 10 + plan.scale.height
   axis = F64(@y)

@@ -1,7 +1,7 @@
 // Where the chart's blocks and labels go, in pixels. Heights are measured up from the axis.
 import ./labels { Span, line_height }
-import ./line { Line, Seconds }
-import ./report { Report, show_seconds }
+import ./line { Seconds }
+import ./report { Report, Side, show_seconds }
 
 pub const bar_width = 92
 pub const leader_width = 24  // The space between a bar and its side labels.
@@ -10,15 +10,6 @@ const side_width = 84.0
 const label_gap = 5
 const bar_gap = 12
 const least_height = 340
-
-pub type Side = present | proposed
-
-pub fn Side.line(self, report: Report) -> read Line {
-  match self {
-    :present => report.present
-    :proposed => report.proposed
-  }
-}
 
 pub data Block {
   operation: Size,

@@ -1,3 +1,4 @@
+import ./line { Line }
 import ./samples { operation, random_line, tables, two_weeks }
 
 test "only a thin block is labeled at the side, and only its station gets a gutter" {

@@ -1,7 +1,8 @@
 // What was found, in the sentences that the chart and the terminal share.
+import time { Date, epoch_day }
 import ./balance
 import ./line { Line, Seconds }
-import ./order { Forecast, Order }
+import ./order { Forecast, Order, is_done_by, is_finish_of, time_sewn }
 
 pub type Report {
   pub readonly order: Order,
@@ -15,9 +16,27 @@ pub type Report {
 
 pub fn Report.new(take order: Order, take present: Line) -> Report {
   require present.operations.size > 0
+  claim identical(result.order, old order) and result.present == old present
 
   proposed = balance.balance(present)
   Report { order, present, proposed }
+}
+
+pub table Side | title: Str {
+  present      | "Present line"
+  proposed     | "Proposed line"
+}
+
+pub fn Side.line(self, report: Report) -> read Line {
+  match self {
+    :present => report.present
+    :proposed => report.proposed
+  }
+}
+
+// Every station has sewn the whole order by the end of the shipping date.
+spec fn ships_on_time(order: Order, arrangement: Line) -> Bool {
+  every load in arrangement.loads { is_done_by(order, load, epoch_day(order.ship)) }
 }
 
 pub fn show_seconds(seconds: Seconds) -> Text { "{seconds.text().without_trailing_zeros()} s" }
@@ -33,24 +52,70 @@ pub fn Report.describe_order(self) -> Text {
     + "{days} of {hours} h at {@order.efficiency}% efficiency allow {show_seconds(@order.pace())} each."
 }
 
-pub fn Report.forecast(self, arrangement: Line) -> Forecast {
-  @order.forecast(arrangement.tallest())
+pub fn Report.forecast(self, side: Side) -> Forecast {
+  claim result.is_on_time == ships_on_time(@order, side.line(self))
+
+  @order.forecast(side.line(self).tallest())
 }
 
-pub fn Report.verdict(self, arrangement: Line) -> Str {
-  if @forecast(arrangement).is_on_time { "On time" } else { "Late" }
+pub fn Report.heading(self, side: Side) -> Text {
+  claim result
+    == if ships_on_time(@order, side.line(self)) {
+      "{side.title}: On time"
+    } else {
+      "{side.title}: Late"
+    }
+
+  "{side.title}: {if @forecast(side).is_on_time { "On time" } else { "Late" }}"
 }
 
-pub fn Report.describe_line(self, arrangement: Line) -> Text {
+// What's said of one arrangement under its heading.
+data Outlook {
+  slowest: Int,  // A station's number.
+  tallest: Seconds,
+  finish: Date?,
+  shortfall: Int?,  // The garments that are missing at shipping, if any are.
+}
+
+fn Report.outlook(self, side: Side) -> Outlook {
+  spec line = side.line(self)
+  claim every load in line.loads { load <= result.tallest }
+  claim any at, station in line.stations {
+    station.number == result.slowest and line.loads[at] == result.tallest
+  }
+
+  claim is_finish_of(result.finish, @order, result.tallest)
+  claim ships_on_time(@order, line) == (result.finish is some(date) and date <= @order.ship)
+  claim ships_on_time(@order, line) == (result.shortfall is none)
+  claim if result.shortfall is some(short) {
+    short > 0
+      and @order.quantity - short
+        == time_sewn(@order, epoch_day(@order.ship)) / result.tallest.units
+  }
+
+  arrangement = side.line(self)
   tallest = arrangement.tallest()
   slowest = arrangement.loads.find(tallest) else panic("some station is the tallest")
-  forecast = @forecast(arrangement)
-  finish = if forecast.finish is some(date) { "on {date}" } else { "after the year 9999" }
-  short = @order.quantity - forecast.garments_by_shipping
-  shortfall = if forecast.is_on_time { "" } else { ", {garments(short)} short at shipping" }
-  "Station {arrangement.stations[slowest].number} is slowest at {show_seconds(tallest)}. "
-    + "The order is finished {finish}{shortfall}."
+  forecast = @forecast(side)
+  Outlook {
+    slowest: arrangement.stations[slowest].number,
+    tallest,
+    finish: forecast.finish,
+    shortfall: if forecast.is_on_time {
+      none
+    } else {
+      @order.quantity - forecast.garments_by_shipping
+    },
+  }
 }
+
+fn Outlook.describe(self) -> Text {
+  finish = if @finish is some(date) { "on {date}" } else { "after the year 9999" }
+  shortfall = if @shortfall is some(short) { ", {garments(short)} short at shipping" } else { "" }
+  "Station {@slowest} is slowest at {show_seconds(@tallest)}. The order is finished {finish}{shortfall}."
+}
+
+pub fn Report.describe_line(self, side: Side) -> Text { @outlook(side).describe() }
 
 // A sentence for each move, and then what stands in the way if the order is still late.
 pub fn Report.advice(self) -> List<Text> {
@@ -86,10 +151,21 @@ fn Report.obstacle(self) -> Text? {
 }
 
 pub fn Report.summary(self) -> List<Text> {
+  // Each verdict is its own arrangement's.
+  claim result.size >= 3
+  claim result[1].starts_with(
+    if ships_on_time(@order, @present) { "Present line: On time" } else { "Present line: Late" }
+  )
+  claim result[2].starts_with(
+    if ships_on_time(@order, @proposed) { "Proposed line: On time" } else { "Proposed line: Late" }
+  )
+  claim result[1].ends_with(@outlook(:present).describe())
+  claim result[2].ends_with(@outlook(:proposed).describe())
+
   var lines: List<Text> = [
     @describe_order(),
-    "Present line: {@verdict(@present)}. {@describe_line(@present)}",
-    "Proposed line: {@verdict(@proposed)}. {@describe_line(@proposed)}",
+    "{@heading(:present)}. {@describe_line(:present)}",
+    "{@heading(:proposed)}. {@describe_line(:proposed)}",
   ]
   lines + @advice()
 }
