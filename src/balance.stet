@@ -9,9 +9,17 @@ import ./line { Line, Seconds, is_rearrangement, total_work }
 // The operations that are at another station in `proposed`.
 pub fn moved_operations(present: Line, proposed: Line) -> List<Size> {
   require present.operations.size == proposed.operations.size
+  claim every at in result { at < present.operations.size }
+  claim every at, operation in proposed.operations {
+    result.has(at) == (operation.station != present.operations[at].station)
+  }
+
+  claim result.all_distinct(at => at)
 
   var moved = List<Size>()
   for at, operation in proposed.operations {
+    invariant moved.all_distinct(earlier => earlier) and every earlier in moved { earlier < at }
+
     if operation.station != present.operations[at].station { moved.push(at) }
   }
 

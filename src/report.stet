@@ -117,12 +117,46 @@ fn Outlook.describe(self) -> Text {
 
 pub fn Report.describe_line(self, side: Side) -> Text { @outlook(side).describe() }
 
+// `from` and `to` are stations' numbers, as the user knows them.
+data Move { operation: Size, from: Int, to: Int }
+
+spec fn number_of(arrangement: Line, operation: Int) -> Int {
+  arrangement.stations[arrangement.operations[operation].station].number
+}
+
+fn Report.moves(self) -> List<Move> {
+  // Each move takes a different operation from where it is now, to another station.
+  claim result.all_distinct(move => move.operation)
+  claim every move in result {
+    move.operation < @present.operations.size
+      and move.from == number_of(@present, move.operation)
+      and move.to != move.from
+  }
+
+  // Making them all gives exactly the proposed line.
+  claim every at in 0..@present.operations.size {
+    number_of(@proposed, at) == match result.first_where(move => move.operation == at) {
+      some(move) => move.to
+      none => number_of(@present, at)
+    }
+  }
+
+  moves = balance.moved_operations(@present, @proposed).map(at => Move {
+    operation: at,
+    from: @present.stations[@present.operations[at].station].number,
+    to: @proposed.stations[@proposed.operations[at].station].number,
+  })
+
+  moves.sorted_by(move => move.from)
+}
+
 // A sentence for each move, and then what stands in the way if the order is still late.
 pub fn Report.advice(self) -> List<Text> {
-  moved = balance.moved_operations(@present, @proposed)
-  var sentences =
-    moved.sorted_by(at => @present.operations[at].station).map(at => @describe_move(at))
-  if moved.is_empty() {
+  claim @moves().size <= result.size
+  claim every at, move in @moves() { result[at] == @describe_move(move) }
+
+  var sentences = @moves().map(move => @describe_move(move))
+  if sentences.is_empty() {
     sentences.push("No moves or swaps were found that lower the tallest stack.")
   }
 
@@ -130,11 +164,9 @@ pub fn Report.advice(self) -> List<Text> {
   sentences
 }
 
-fn Report.describe_move(self, at: Size) -> Text {
-  operation = @present.operations[at]
-  from = @present.stations[operation.station].number
-  to = @proposed.stations[@proposed.operations[at].station].number
-  "Move {operation.name} (#{operation.id}, {show_seconds(operation.seconds)}) from station {from} to station {to}."
+fn Report.describe_move(self, move: Move) -> Text {
+  operation = @present.operations[move.operation]
+  "Move {operation.name} (#{operation.id}, {show_seconds(operation.seconds)}) from station {move.from} to station {move.to}."
 }
 
 // A reason why no arrangement at all could keep the pace, if there's a simple one.
