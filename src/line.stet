@@ -100,6 +100,17 @@ pub spec fn work_at(operations: [Operation], station: Int) -> Int {
   })
 }
 
+pub proof fn work_is_unchanged(before: Line, after: Line) {
+  require is_rearrangement(before, after)
+  claim total_work(after.operations) == total_work(before.operations)
+}
+
+// A stack is at least as tall as each operation in it.
+pub proof fn stack_holds(line: Line, at: Int) {
+  require 0 <= at < line.operations.size
+  claim line.operations[at].seconds <= line.loads[line.operations[at].station]
+}
+
 pub type Fault = lacks_machine(operation: Size) | too_early(operation: Size, depends_on: Size)
 
 pub fn Line.new(take stations: List<Station>, take operations: List<Operation>) -> Line {

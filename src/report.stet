@@ -1,7 +1,7 @@
 // What was found, in the sentences that the chart and the terminal share.
 import time { Date, epoch_day }
 import ./balance
-import ./line { Line, Seconds }
+import ./line { Line, Seconds, total_work }
 import ./order { Forecast, Order, is_done_by, is_finish_of, time_sewn }
 
 pub type Report {
@@ -171,15 +171,56 @@ fn Report.describe_move(self, move: Move) -> Text {
 
 // A reason why no arrangement at all could keep the pace, if there's a simple one.
 fn Report.obstacle(self) -> Text? {
+  claim if result is not none {
+    every other: Line {
+      if line.is_rearrangement(@present, other) { not ships_on_time(@order, other) }
+    }
+  }
+
   pace = @order.pace()
+  prove every other: Line {
+    if line.is_rearrangement(@present, other) and ships_on_time(@order, other) {
+      total_work(other.operations) == total_work(@present.operations)
+        and (every load in other.loads { load <= pace })
+        and every operation in @present.operations { operation.seconds <= pace }
+    }
+  } by {
+    prove every load in other.loads { load <= pace }
+    line.work_is_unchanged(@present, other)
+    prove every at, operation in @present.operations { operation.seconds <= pace } by {
+      line.stack_holds(other, at)
+    }
+  }
+
   longest = try @present.operations.max_by(operation => operation.seconds)
   if longest.seconds > pace {
     return "No arrangement can keep the pace: {longest.name} alone takes {show_seconds(longest.seconds)}."
   }
 
-  needed = @present.total().units.ceil_div(pace.units)
+  needed = stations_needed(@present.total(), pace)
   if needed <= @present.stations.size { return none }
   "No arrangement can keep the pace: {show_seconds(@present.total())} of work needs at least {needed} stations."
+}
+
+fn stations_needed(work: Seconds, pace: Seconds) -> Int {
+  require pace > 0
+
+  // No line with fewer stations can do that much work at that pace.
+  claim every other: Line {
+    if total_work(other.operations) == work.units and every load in other.loads { load <= pace } {
+      other.stations.size >= result
+    }
+  }
+
+  prove every other: Line {
+    if every load in other.loads { load <= pace } {
+      total_work(other.operations) <= pace.units * other.stations.size
+    }
+  } by {
+    sum_le(other.loads, load => load.units, _ => pace.units)
+  }
+
+  work.units.ceil_div(pace.units)
 }
 
 pub fn Report.summary(self) -> List<Text> {
