@@ -1,6 +1,6 @@
 // Where the chart's blocks and labels go, in pixels. Heights are measured up from the axis.
 import ./labels { Span, line_height }
-import ./line { Seconds }
+import ./line { Line, Seconds }
 import ./report { Report, Side, show_seconds }
 
 pub const bar_width = 92
@@ -38,7 +38,53 @@ pub fn is_pace_on_scale(report: Report) -> Bool {
   F64(report.order.pace()) <= 2.0 * F64(report.present.tallest())
 }
 
+// A station's bar has one block for each of its operations and no other, in the order that they're
+// listed. Just those that move are marked.
+spec fn shows_stack(blocks: [Block], report: Report, arrangement: Line, station: Int) -> Bool {
+  (every at, operation in arrangement.operations {
+    (any block in blocks { block.operation == at }) == (operation.station == station)
+  })
+    and (every at, block in blocks {
+      every lower in 0..at { blocks[lower].operation < block.operation }
+    })
+    and every block in blocks {
+      block.operation < report.present.operations.size
+        and block.is_moved
+          == (report.present.operations[block.operation].station
+            != report.proposed.operations[block.operation].station)
+    }
+}
+
+// Each side label has a place that's tall enough for its rows, inside the plot, and above the
+// places of the blocks below it.
+spec fn are_labels_apart(blocks: [Block], plot_height: Int) -> Bool {
+  every at, block in blocks {
+    if block.beside is some(span) {
+      block.label.size * line_height <= span.height
+        and 0 <= span.bottom
+        and span.bottom + span.height <= plot_height
+        and every lower in 0..at {
+          if blocks[lower].beside is some(below) { below.bottom + below.height <= span.bottom }
+        }
+    }
+  }
+}
+
+spec fn is_panel_of(
+  columns: [List<Block>],
+  report: Report,
+  arrangement: Line,
+  scale: Scale,
+) -> Bool {
+  columns.size == arrangement.stations.size and every station, blocks in columns {
+    shows_stack(blocks, report, arrangement, station) and are_labels_apart(blocks, scale.height)
+  }
+}
+
 pub fn Layout.new(report: Report) -> Layout {
+  claim is_panel_of(result.present, report, report.present, result.scale)
+  claim is_panel_of(result.proposed, report, report.proposed, result.scale)
+
   tallest = report.present.tallest()
   highest = if is_pace_on_scale(report) { max(tallest, report.order.pace()) } else { tallest }
 
@@ -72,6 +118,8 @@ fn gutter(blocks: [Block]) -> Int {
 
 // It's none if some station's side labels need more than the scale's height.
 fn stack_all(report: Report, side: Side, scale: Scale) -> List<List<Block>>? {
+  claim if result is some(panel) { is_panel_of(panel, report, side.line(report), scale) }
+
   var columns = List<List<Block>>()
   for station in 0..report.present.stations.size {
     columns.push(try stack_station(report, side, station, scale))
@@ -81,9 +129,25 @@ fn stack_all(report: Report, side: Side, scale: Scale) -> List<List<Block>>? {
 }
 
 fn stack_station(report: Report, side: Side, station: Size, scale: Scale) -> List<Block>? {
+  claim if result is some(bar) { shows_stack(bar, report, side.line(report), station) }
+  claim if result is some(bar) { are_labels_apart(bar, scale.height) }
+
   arrangement = side.line(report)
   var blocks = List<Block>(), below = Seconds(0)
-  for at in arrangement.stack(station) {
+  stack = arrangement.stack(station)
+  for level, at in stack {
+    invariant blocks.size == level
+    invariant every i, block in blocks { block.operation == stack[i] }
+    invariant every block in blocks {
+      block.is_moved
+        == (report.present.operations[block.operation].station
+          != report.proposed.operations[block.operation].station)
+    }
+
+    invariant every block in blocks {
+      if block.beside is some(span) { block.label.size * line_height <= span.height }
+    }
+
     operation = arrangement.operations[at]
     bottom = scale.pixels(F64(below))
     below += operation.seconds
@@ -96,11 +160,12 @@ fn stack_station(report: Report, side: Side, station: Size, scale: Scale) -> Lis
     blocks.push(Block { operation: at, bottom, top, is_moved: note is not none, label, beside })
   }
 
-  wanted = blocks.filter_map(block => block.beside)
+  // A label that's inside its block takes no room at the side.
+  wanted = blocks.map(block => block.beside else Span { bottom: 0, height: 0 })
   if wanted.sum(span => span.height) > scale.height { return none }
-  var placed = labels.spread(wanted, scale.height).reversed()
-  for edit block in blocks {
-    if block.beside is not none { block.beside = placed.pop() }
+  placed = labels.spread(wanted, scale.height)
+  for level, edit block in blocks {
+    if block.beside is not none { block.beside = placed[level] }
   }
 
   blocks

@@ -1,4 +1,3 @@
-import ./line { Line }
 import ./samples { operation, random_line, tables, two_weeks }
 
 test "only a thin block is labeled at the side, and only its station gets a gutter" {
