@@ -1,6 +1,7 @@
 import ./bulletin
 import ./line { Operation }
-import ./samples { operation, tables, two_weeks }
+import ./picture { check_picture }
+import ./samples { operation, tables, two_weeks, varied_line }
 
 const polo: Str = embed "../examples/polo.csv"
 const polo_stations: Str = embed "../examples/polo-stations.csv"
@@ -17,6 +18,43 @@ test "each operation has one block in each arrangement, and moved ones are highl
   expect after.count("class='arrived'") == 5 and after.count("class='leaving'") == 0
   expect before.contains("Present line: Late") and after.starts_with(": On time")
   expect before.contains(">Pace 48 s<") and after.contains(">Pace 48 s<")
+}
+
+fn check_chart(present: Line, quantity: Int) {
+  report = Report(two_weeks(quantity), present)
+  expect check_picture(draw(report), present, report.order.pace())
+    == samples.places_of(report.proposed)
+}
+
+test "the example's picture keeps the rules" {
+  check_chart(bulletin.read_line(polo, bulletin.read_stations(polo_stations)), 7200)
+}
+
+type Count = Size where 1 <= it <= 12
+type Few = Size where 1 <= it <= 5
+
+test "the picture shows the line as it is, and every label can be read" (
+  seed: Int,
+  count: Count,
+  stations: Few,
+  pace: u8,
+) {
+  set_time_limit(120s)
+  present = varied_line(seed, count, stations)
+
+  // The pace is from far below the tallest stack to far above it.
+  check_chart(present, max(1, 34_560_000 * 64 / (present.tallest().units * (Int(pace) + 1))))
+}
+
+test "a crowd of thin blocks is labeled legibly, wherever it is in the stack" {
+  thick = each(0, 15, 29)
+  operations = List.filled_by(30, at => Operation {
+    ..operation(if at == thick { 100 } else { 0.01 }, 0),
+    id: "{at}",
+    name: "Trim the thread at buttonhole {at}",
+  })
+
+  check_chart(Line(tables(1), operations), 7200)
 }
 
 test "a name can't break the picture" {

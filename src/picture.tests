@@ -1,0 +1,259 @@
+// The rules, checked on a chart's SVG. Nothing here asks the layout or the report what they meant.
+import ./line { Line, Operation, Seconds, Station }
+import ./samples { keeps_rules, places_of }
+import ./shapes { Area, Shape, is_near, read_shapes }
+
+const red = "#c0262d"
+const green = "#17753f"
+
+pub fn seconds_text(seconds: Seconds) -> Text { "{seconds.text().without_trailing_zeros()} s" }
+
+// Wrapping may break a line anywhere, so texts are compared without their spaces. XML has no way
+// to write most control characters.
+pub fn squeezed(text: Str) -> Text {
+  var kept = ""
+  for character in text.chars {
+    match character {
+      ' ' | '\u{a0}' => {}
+      '\u{0}'..='\u{1f}' | '\u{fffe}' | '\u{ffff}' => kept.push_char('\u{fffd}')
+      else => kept.push_char(character)
+    }
+  }
+
+  kept
+}
+
+fn text_of(shapes: [Shape]) -> Text {
+  squeezed(shapes.filter(shape => shape.tag == "text").map(shape => shape.text).join(""))
+}
+
+pub fn loads_of(line: Line, places: [Size]) -> List<Seconds> {
+  var loads = List.filled(line.stations.size, Seconds(0))
+  for at, work in line.operations { loads[places[at]] += work.seconds }
+  loads
+}
+
+// Checks a chart of `line`, and returns the station at which it proposes each operation.
+pub fn check_picture(svg: Str, line: Line, pace: Seconds) -> List<Size> {
+  shapes = read_shapes(svg)
+  check_legible(shapes[0].area(), shapes[1..])
+
+  [first, second, end] = ["Present line", "Proposed line", "What to change"].map(title => {
+    shapes.find_where(shape => shape.get("font-size") == "17" and shape.text.starts_with(title))
+      else panic("the chart has each heading")
+  }) else panic("there are three")
+
+  (present, proposed) = (read_panel(shapes[first..second]), read_panel(shapes[second..end]))
+  (before, after) = (present.places(line), proposed.places(line))
+
+  expect before == places_of(line)
+  expect keeps_rules(line, after)
+  expect loads_of(line, after).all(load => load <= line.tallest())
+  present.check(line, pace, before, after, "leaving", "to")
+  proposed.check(line, pace, after, before, "arrived", "from")
+  after
+}
+
+// Everything is inside the picture, and no text runs into another or is painted over.
+fn check_legible(picture: Area, shapes: [Shape]) {
+  areas = shapes.map(shape => shape.area())
+  for at, shape in shapes {
+    expect picture.holds(areas[at])
+    if shape.tag != "text" { continue }
+    for later in at + 1..shapes.size {
+      if shapes[later].tag != "line" { expect not areas[at].overlaps(areas[later]) }
+    }
+  }
+}
+
+data Label { area: Area, text: Text }
+
+data Panel {
+  heading: Shape,
+  texts: List<Shape>,
+  blocks: List<Shape>,
+  labels: List<Label>,
+  leaders: List<Shape>,
+  pace_line: Shape,
+  axis: F64,
+  centers: List<F64>,  // Each bar's, from left to right.
+}
+
+fn read_panel(shapes: [Shape]) -> Panel {
+  texts = shapes.filter(shape => shape.tag == "text")
+  lines = shapes.filter(shape => shape.tag == "line")
+  [pace_line] =
+    lines.filter(each => each.get("stroke-dasharray") != "") else panic("there's one pace")
+  rules = lines.filter(each => each.get("stroke-width") == "")
+  axis = rules.map(each => each.number("y1")).max() else panic("there's an axis")
+  areas = texts.map(text => text.area())
+
+  // A label is the text on one backing.
+  var labels = List<Label>()
+  for backing in shapes.filter(shape => shape.get("rx") != "") {
+    var label = Label { area: backing.area(), text: "" }
+    for at, area in areas {
+      if label.area.holds(area) { label.text.add(squeezed(texts[at].text)) }
+    }
+
+    labels.push(label)
+  }
+
+  captions = texts.filter(text => text.number("y") > axis and text.get("text-anchor") == "middle")
+  var centers = captions.map(text => text.number("x")).sorted_by(x => x)
+  centers.dedup()
+  Panel {
+    heading: shapes[0],
+    texts,
+    blocks: shapes.filter(shape => shape.get("class") != ""),
+    labels,
+    leaders: lines.filter(each => each.get("stroke-width") == "0.8"),
+    pace_line,
+    axis,
+    centers,
+  }
+}
+
+fn Panel.block_of(self, work: Operation) -> Shape {
+  tip = squeezed(
+    "{work.name} (#{work.id}), {seconds_text(work.seconds)}, {work.machine else "by hand"}"
+  )
+  blocks = @blocks.filter(block => block.text.contains("(#{work.id}), "))
+  expect blocks.map(block => squeezed(block.text)) == [tip]
+  blocks[0]
+}
+
+// The bar that each operation is drawn in.
+fn Panel.places(self, line: Line) -> List<Size> {
+  expect @blocks.size == line.operations.size and @centers.size == line.stations.size
+  line.operations.map(work => {
+    @centers.find(@block_of(work).area().center()) else panic("a block is above a caption")
+  })
+}
+
+// `places` are this panel's, and `others` are the other's. A block that differs has the class
+// `moved`, and names its other station after `direction`.
+fn Panel.check(
+  self,
+  line: Line,
+  pace: Seconds,
+  places: [Size],
+  others: [Size],
+  moved: Str,
+  direction: Str,
+) {
+  loads = loads_of(line, places)
+  is_late = loads.any(load => load > pace)
+  expect (@heading.text.cut(':').1, @heading.get("fill"))
+    == if is_late { (" Late", red) } else { (" On time", green) }
+
+  blocks = line.operations.map(work => @block_of(work))
+  areas = blocks.map(block => block.area())
+  var wanted = List<Label>()
+  for at, work in line.operations {
+    is_moved = places[at] != others[at]
+    note = if is_moved { "({direction} {line.stations[others[at]].number})" } else { "" }
+    wanted.push(Label {
+      area: areas[at],
+      text: squeezed("{work.name} {seconds_text(work.seconds)} {note}"),
+    })
+
+    expect blocks[at].get("class") == if is_moved { moved } else { "stays" }
+    expect not areas[..at].any(other => other.overlaps(areas[at]))
+    expect work.after.all(earlier => {
+      places[earlier] < places[at] or areas[earlier].top >= areas[at].bottom - shapes.rounding
+    })
+  }
+
+  @check_labels(wanted)
+
+  // The tallest bar gives the scale, and all else has to agree with it.
+  tallest = loads.max() else panic("there's a station")
+  highest = areas.map(area => area.top).min() else panic("there's an operation")
+  scale = (@axis - highest) / F64(tallest)
+  for at, work in line.operations {
+    expect is_near(areas[at].bottom - areas[at].top, F64(work.seconds) * scale)
+  }
+
+  for at, station in line.stations {
+    top = @axis - F64(loads[at]) * scale
+    bar = Area { left: @centers[at] - 50.0, right: @centers[at] + 50.0, top, bottom: @axis }
+    expect areas.count(area => bar.holds(area)) == places.count(place => place == at)
+    @check_bar(bar, station, loads[at], pace)
+  }
+
+  @check_pace(pace, scale, line.tallest())
+}
+
+// Each block has a label of its own, which is inside it or joined to it by a leader line.
+fn Panel.check_labels(self, blocks: [Label]) {
+  expect @labels.size == blocks.size
+  var unused = copy @labels, beside = 0
+  for block in blocks {
+    found = unused.find_where(label => {
+      label.text == block.text
+        and (block.area.holds(label.area)
+          or @leaders.any(leader => joins(leader, block.area, label.area)))
+    })
+
+    label = unused.remove(found else panic("each block has its label"))
+    expect not unused.any(other => other.area.overlaps(label.area))
+    if block.area.holds(label.area) { continue }
+
+    beside += 1
+    expect not blocks.any(other => other.area.overlaps(label.area))
+  }
+
+  expect @leaders.size == beside
+  for leader in @leaders {
+    expect not @labels.any(label => label.area.overlaps(leader.area()))
+    expect not @leaders.any(other => crosses(leader, other))
+  }
+}
+
+fn joins(leader: Shape, block: Area, label: Area) -> Bool {
+  leader.number("x1") == block.right
+    and is_near(leader.number("y1"), block.middle())
+    and 0.0 <= label.left - leader.number("x2") <= 3.0
+    and is_near(leader.number("y2"), label.middle())
+}
+
+fn crosses(one: Shape, other: Shape) -> Bool {
+  one.number("x1") == other.number("x1")
+    and one.number("y1") < other.number("y1")
+    and one.number("y2") > other.number("y2")
+}
+
+// A bar has its own station's name and machines below it, and its own total just above it.
+fn Panel.check_bar(self, bar: Area, station: Station, load: Seconds, pace: Seconds) {
+  column =
+    @texts.filter(text => text.get("text-anchor") == "middle" and text.number("x") == bar.center())
+  machines = if station.machines.is_empty() { "no machine" } else { station.machines.join(", ") }
+  expect text_of(column.filter(text => text.number("y") > bar.bottom))
+    == squeezed("Station {station.number} {machines}")
+
+  [total] = column.filter(text => text.number("y") < bar.top) else panic("a bar has one total")
+  expect total.text == seconds_text(load) and 0.0 < bar.top - total.area().bottom < 10.0
+  expect (total.get("fill") == red) == (load > pace)
+}
+
+fn Panel.check_pace(self, pace: Seconds, scale: F64, present_tallest: Seconds) {
+  y = @pace_line.number("y1")
+  caption = text_of(@texts.filter(text => text.number("x") > @pace_line.number("x2")))
+  expect @pace_line.number("y2") == y
+  expect @centers.all(center => @pace_line.number("x1") < center < @pace_line.number("x2"))
+  if pace - present_tallest > present_tallest {
+    expect caption == squeezed("Pace {seconds_text(pace)} (above the scale)")
+    expect @blocks.all(block => y < block.area().top)
+  } else {
+    expect caption == squeezed("Pace {seconds_text(pace)}")
+    expect is_near(y, @axis - F64(pace) * scale)
+  }
+
+  ticks = @texts.filter(text => text.get("text-anchor") == "end")
+  expect ticks.size >= 2
+  for tick in ticks {
+    seconds = tick.text.trim_suffix(" s").to_float() else panic("a tick is a number of seconds")
+    expect (tick.area().middle() - (@axis - seconds * scale)).abs() < 1.0
+  }
+}
