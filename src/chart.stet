@@ -141,8 +141,10 @@ fn Page.add_grid(edit self, scale: layout.Scale, axis: F64, pace_y: F64) {
     @shapes.push(
       "<line x1='{plot_left}' x2='{right}' y1='{px(y)}' y2='{px(y)}' stroke='{stroke}'/>\n"
     )
+    text = "{seconds.to_fixed(3).without_trailing_zeros()} s"
+    size = labels.size_to_fit(text, F64(plot_left - 8))
     @shapes.push(
-      "<text x='{plot_left - 8}' y='{px(y + 4.0)}' text-anchor='end' fill='{faint_ink}'>{seconds.to_fixed(3).without_trailing_zeros()} s</text>\n"
+      "<text x='{plot_left - 8}' y='{px(y + F64(size) * 4.0 / F64(font_size))}' text-anchor='end' font-size='{size}' fill='{faint_ink}'>{text}</text>\n"
     )
   }
 }
@@ -215,8 +217,9 @@ fn Page.add_rows(edit self, rows: [Text], x: Int, middle: F64, align: Align, bac
 
 fn Page.add_load(edit self, load: Str, is_over: Bool, left: Int, top: F64) {
   color = if is_over { red } else { ink }
+  size = labels.size_to_fit(load, F64(bar_width), 13)
   @shapes.push(
-    "<text x='{left + bar_width / 2}' y='{px(top - 6.0)}' text-anchor='middle' font-size='13' font-weight='700' fill='{color}' stroke='#fff' stroke-width='4' stroke-linejoin='round' paint-order='stroke'>{load}</text>\n"
+    "<text x='{left + bar_width / 2}' y='{px(top - 6.0)}' text-anchor='middle' font-size='{size}' font-weight='700' fill='{color}' stroke='#fff' stroke-width='4' stroke-linejoin='round' paint-order='stroke'>{load}</text>\n"
   )
 }
 

@@ -1,5 +1,5 @@
 import ./bulletin
-import ./line { Operation }
+import ./line { Operation, Seconds }
 import ./picture { check_picture }
 import ./samples { operation, tables, two_weeks, varied_line }
 
@@ -55,6 +55,41 @@ test "a crowd of thin blocks is labeled legibly, wherever it is in the stack" {
   })
 
   check_chart(Line(tables(1), operations), 7200)
+}
+
+// The first name has room in its block, and the others are labeled at the side of the next bar.
+fn check_name(name: Str) {
+  stations = List.filled_by(2, at => line.Station { number: at + 1, machines: [name] })
+  operations: List<Operation> = [
+    operation(60, 0),
+    operation(0.5, 0, after: [0]),
+    operation(59, 1, after: [1]),
+  ]
+  check_chart(Line(stations, operations.map(work => Operation { ..work, name })), 7200)
+}
+
+test "any name can be read" (text: Text) {
+  set_time_limit(120s)
+  check_name("Sew{text}".words().list().join(" "))
+}
+
+test "a name's control characters are drawn as signs, and given room" {
+  check_name("\u{1}".repeat(30))
+}
+
+test "a name that's one very wide letter is broken up" { check_name("👩\u{200d}".repeat(30)) }
+
+test "the longest numbers have room" {
+  stations =
+    List.filled_by(3, at => line.Station { number: Int.max_value() - 2 + at, machines: [] })
+  long = Seconds.units(10.pow(each(0, 8, 10, 13, 18)) * 2)
+  operations: List<Operation> = [
+    operation(long + 0.01, 0),
+    operation(0.01, 0),
+    operation(long + 0.02, 1),
+    operation(long + 0.03, 2),
+  ]
+  check_chart(Line(stations, operations), each(1, 7200, Int.max_value()))
 }
 
 test "a name can't break the picture" {

@@ -13,6 +13,8 @@ table advance(character: Char) -> F64 {
   'A'..='Z' or '&'          => 0.78
   'a'..='z' or '0'..='9'    => 0.56
   '!'..='~'                 => 0.6
+  // The picture has this sign in place of each character that XML can't hold.
+  '\u{fffd}' or '\u{0}'..='\u{1f}' or '\u{fffe}' or '\u{ffff}' => 1.02
   else                      => [0.0, 0.8, 1.25][unicode.char_width(character)]
 }
 
@@ -20,6 +22,28 @@ pub fn text_width(text: Str, size: Int = font_size) -> F64 {
   var ems = 0.0
   for character in text.chars { ems += advance(character) }
   ems * F64(size)
+}
+
+// The font size, up to `size`, at which a number that mustn't be broken fits in `width`.
+pub fn size_to_fit(text: Str, width: F64, size: Int = font_size) -> Int {
+  var fitted = size
+  while fitted > 1 and text_width(text, fitted) > width { fitted -= 1 }
+  fitted
+}
+
+// Where a word may be broken. A letter can be any number of characters, as a chain of emoji is, and
+// it's kept whole unless it's wider than a line.
+fn pieces(word: Str, width: F64, size: Int) -> List<Text> {
+  var found = List<Text>()
+  for letter in unicode.graphemes(word) {
+    if text_width(letter, size) <= width {
+      found.push(letter)
+    } else {
+      for character in letter.chars { found.push("{character}") }
+    }
+  }
+
+  found
 }
 
 // Breaks text between words, or inside a word that's too long for a line of its own.
@@ -35,12 +59,12 @@ pub fn wrap(text: Str, width: F64, size: Int = font_size) -> List<Text> {
       lines.push(replace(edit current, ""))
     }
 
-    for letter in unicode.graphemes(word) {
-      if not current.is_empty() and text_width("{current}{letter}", size) > width {
+    for piece in pieces(word, width, size) {
+      if not current.is_empty() and text_width("{current}{piece}", size) > width {
         lines.push(replace(edit current, ""))
       }
 
-      current.add(letter)
+      current.add(piece)
     }
   }
 

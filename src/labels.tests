@@ -5,10 +5,10 @@ test "text is wrapped between words, and inside a word only if it must be" {
   expect wrap("", 40.0) == []
 }
 
-test "wrapping loses no text, and only a lone letter may be too wide" (text: Text) {
+test "wrapping loses no text, and no line is too wide" (text: Text) {
   lines = wrap(text, 40.0)
   expect lines.join("").words().list().join("") == text.words().list().join("")
-  expect lines.all(row => text_width(row) <= 40.0 or unicode.grapheme_count(row) == 1)
+  expect lines.all(row => text_width(row) <= 40.0)
 }
 
 fn bottoms(wanted: [Int], room: Int) -> List<Int> {
