@@ -80,6 +80,7 @@ test "a name's control characters are drawn as signs, and given room" {
 test "a name that's one very wide letter is broken up" { check_name("👩\u{200d}".repeat(30)) }
 
 test "the longest numbers have room" {
+  set_time_limit(120s)  // Looking for a finish date takes it to the end of the calendar.
   stations =
     List.filled_by(3, at => line.Station { number: Int.max_value() - 2 + at, machines: [] })
   long = Seconds.units(10.pow(each(0, 8, 10, 13, 18)) * 2)

@@ -1,5 +1,11 @@
 // These tests run the real main on a simulated machine.
-import server/scenarios { CommandResult, read_file, run_command }
+import random
+import server/scenarios { CommandResult, read_file, run_command, write_file }
+import ./line { Seconds }
+import ./picture { check_picture, loads_of, seconds_text, squeezed, text_of }
+import ./samples { places_of, varied_line }
+import ./shapes { read_shapes }
+import ./spreadsheet { operations_file, stations_file }
 
 const operations = """
   id,operation,seconds,machine,after,station
@@ -86,4 +92,160 @@ test "the chart never replaces an input, and a failed save is reported" with sce
     expect read_file("ops.csv") == operations
     expect run_command("ops.csv {order_options} -o nowhere/chart.svg").exit_code == 3
   })
+}
+
+// A plain model of an order. Its days are counted from Monday 2027-12-20, so that they reach a new
+// year and a leap day.
+data Plan {
+  start: Int,
+  ship: Int,
+  days_off: List<Int>,
+  holidays: List<Int>,
+  hours: Int,  // In hundredths.
+  efficiency: Int,
+  quantity: Int,
+}
+
+fn day_text(day: Int) -> Text {
+  "{samples.date("2027-12-20").plus_days(day) else panic("it's in the calendar")}"
+}
+
+// The quantity is near what a line can sew whose slowest station takes `tallest`.
+fn random_plan(seed: Int, tallest: Seconds) -> Plan {
+  var rng = random.new(seed)
+  start = rng.below(60)
+  var plan = Plan {
+    start,
+    ship: start + rng.below(30),
+    days_off: rng.sample([0, 1, 2, 3, 4, 5, 6], rng.below(4)),
+    holidays: List.filled_by(rng.below(5), _ => start - 2 + rng.below(40)),
+    hours: rng.between(100, 2400),
+    efficiency: rng.between(10, 100),
+    quantity: 1,
+  }
+
+  percent = if rng.chance(0.3) { 100 } else { rng.between(70, 250) }
+  plan.quantity = max(1, plan.available() / tallest.units * percent / 100 + rng.below(2))
+  plan
+}
+
+fn Plan.options(self) -> Text {
+  names = @days_off.map(day => ["mon", "tue", "wed", "thu", "fri", "sat", "sun"][day])
+  "--quantity {@quantity} --start {day_text(@start)} --ship {day_text(@ship)}"
+    + " --hours {Seconds.units(@hours)} --efficiency {@efficiency}"
+    + " --days-off {if names.is_empty() { "none" } else { names.join(",") }}"
+    + @holidays.map(day => " --holiday {day_text(day)}").join("")
+}
+
+// These two are in hundredths of a second.
+fn Plan.sewn_on(self, day: Int) -> Int {
+  if @days_off.has(day % 7) or @holidays.has(day) { 0 } else { @hours * 3600 * @efficiency / 100 }
+}
+
+fn Plan.available(self) -> Int {
+  List.filled_by(@ship - @start + 1, at => @sewn_on(@start + at)).sum()
+}
+
+// Sews a day at a time, and returns the verdict and the sentences that follow it.
+fn Plan.outcome(self, line: Line, places: [Size]) -> (Text, Text) {
+  loads = loads_of(line, places)
+  slowest = loads.find_where(load => loads.all(other => other <= load)) else panic("one is slowest")
+  var day = @start - 1, work_left = loads[slowest].units * @quantity, shortfall = ""
+  while work_left > 0 {
+    day += 1
+    work_left -= @sewn_on(day)
+    if day == @ship and work_left > 0 {
+      short = work_left.ceil_div(loads[slowest].units)
+      shortfall =
+        ", {short.with_commas()} garment{if short == 1 { "" } else { "s" }} short at shipping"
+    }
+  }
+
+  (
+    if day <= @ship { "On time" } else { "Late" },
+    "Station {line.stations[slowest].number} is slowest at {seconds_text(loads[slowest])}. "
+      + "The order is finished on {day_text(day)}{shortfall}.",
+  )
+}
+
+// Does as the sentences say, and returns where that leaves each operation.
+fn make_moves(line: Line, sentences: [Str]) -> List<Size> {
+  var places = places_of(line)
+  for sentence in sentences {
+    at = line.operations.find_where(work => sentence.contains(" (#{work.id}, "))
+      else panic("a move names an operation")
+    work = line.operations[at]
+    start = "Move {work.name} (#{work.id}, {seconds_text(work.seconds)}) from station {line.stations[places[at]].number}"
+    to = line.stations.find_where(station => sentence == "{start} to station {station.number}.")
+      else panic("a move is from the operation's station to one of the line's")
+    expect places[at] == work.station and to != work.station
+    places[at] = to
+  }
+
+  places
+}
+
+// What may be said to stand in the way of every arrangement.
+fn true_obstacles(line: Line, pace: Seconds) -> List<Text> {
+  start = "No arrangement can keep the pace:"
+  too_long = line.operations.filter(work => work.seconds > pace)
+  if not too_long.is_empty() {
+    return too_long.map(work => "{start} {work.name} alone takes {seconds_text(work.seconds)}.")
+  }
+
+  var needed = 1
+  while pace * needed < line.total() { needed += 1 }
+  if needed <= line.stations.size { return [] }
+  ["{start} {seconds_text(line.total())} of work needs at least {needed} stations."]
+}
+
+type Count = Size where 1 <= it <= 10
+type Few = Size where 1 <= it <= 4
+
+test "all that's drawn and said is true of the files and options" (
+  line_seed: Int,
+  plan_seed: Int,
+  count: Count,
+  stations: Few,
+) with scenarios {
+  set_time_limit(120s)
+  line = varied_line(line_seed, count, stations)
+  plan = random_plan(plan_seed, line.tallest())
+  with_tool(() => {
+    write_file("ops.csv", operations_file(line, line_seed))
+    write_file("stations.csv", stations_file(line, line_seed))
+    result = run_command("ops.csv --stations stations.csv {plan.options()}")
+    if plan.available() == 0 {
+      expect result == refusal("there's no working day from --start to --ship")
+    } else {
+      check_run(result, line, plan)
+    }
+  })
+}
+
+fn check_run(result: CommandResult, line: Line, plan: Plan) {
+  expect result.exit_code == 0
+  pace = Seconds.units(plan.available() / plan.quantity)
+  proposed = check_picture(result.stdout, line, pace)
+  drawn = text_of(read_shapes(result.stdout))
+  said = result.stderr.lines()
+  expect said[0].ends_with(" allow {seconds_text(pace)} each.")
+    and drawn.contains(squeezed(said[0]))
+
+  for at, (title, places) in [("Present line", places_of(line)), ("Proposed line", proposed)] {
+    (verdict, details) = plan.outcome(line, places)
+    expect said[1 + at] == "{title}: {verdict}. {details}"
+    expect drawn.contains(
+      squeezed("{title}: {verdict} {details} Total work is {seconds_text(line.total())}.")
+    )
+  }
+
+  advice = said[3..]
+  expect drawn.ends_with(squeezed("What to change {advice.join("")}"))
+  expect make_moves(line, advice.filter(sentence => sentence.starts_with("Move "))) == proposed
+  expect advice[0].starts_with("No moves") == (proposed == places_of(line))
+
+  obstacles = true_obstacles(line, pace)
+  stated = advice.filter(sentence => sentence.starts_with("No arrangement"))
+  expect stated.size == min(obstacles.size, 1) and stated.all(sentence => obstacles.has(sentence))
 }

@@ -23,7 +23,7 @@ pub fn squeezed(text: Str) -> Text {
   kept
 }
 
-fn text_of(shapes: [Shape]) -> Text {
+pub fn text_of(shapes: [Shape]) -> Text {
   squeezed(shapes.filter(shape => shape.tag == "text").map(shape => shape.text).join(""))
 }
 
