@@ -13,6 +13,9 @@ table advance(character: Char) -> F64 {
   'A'..='Z' or '&'          => 0.78
   'a'..='z' or '0'..='9'    => 0.56
   '!'..='~'                 => 0.6
+  '¼'..='¾' or 'Æ' or 'æ' or 'Œ' or 'œ' or 'Ŵ' or '—' or '―' or '…' or '‰' => 1.02
+  // Greek and Cyrillic capitals, and the widest small letters.
+  'Α'..='Ω' or 'Ѐ'..='Я' or 'ф' or 'ш' or 'щ' or 'љ' or 'њ' => 1.06
   // The picture has this sign in place of each character that XML can't hold.
   '\u{fffd}' or '\u{0}'..='\u{1f}' or '\u{fffe}' or '\u{ffff}' => 1.02
   else                      => [0.0, 0.8, 1.25][unicode.char_width(character)]

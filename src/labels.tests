@@ -21,3 +21,36 @@ test "labels are shifted only when they're crowded" {
   expect bottoms([20, 93, 95], 100) == [20, 80, 90]
   expect bottoms([15, 15, 15], 30) == [0, 10, 20]
 }
+
+// In thousandths of an em, from the space to the tilde. These and the widths below were measured in
+// a browser, in Liberation Sans, which has the widths of Arial and Helvetica.
+const ascii_widths: List<Int> = [
+  278, 278, 355, 556, 556, 889, 667, 191, 333, 333, 389, 584, 278, 333, 278, 278, 556, 556, 556,
+  556, 556, 556, 556, 556, 556, 556, 278, 278, 584, 584, 584, 556, 1015, 667, 667, 722, 722, 667,
+  611, 778, 722, 278, 500, 667, 556, 833, 722, 778, 667, 778, 722, 667, 611, 722, 667, 944, 667,
+  667, 611, 278, 278, 278, 469, 556, 333, 556, 556, 500, 556, 556, 278, 556, 556, 222, 222, 500,
+  222, 833, 556, 556, 556, 556, 333, 500, 278, 556, 500, 722, 500, 500, 500, 334, 260, 334, 584,
+]
+
+// The widest of the other letters and signs that European names have.
+const other_widths: List<(Text, Int)> = [
+  ("¼½¾", 834),
+  ("ÆŒ—―…‰", 1000),
+  ("æ", 889),
+  ("œŴ", 944),
+  ("ΜΨМ", 835),
+  ("ЂЋ", 865),
+  ("Љ", 1057),
+  ("ЊЮ", 1010),
+  ("ЖШЩ", 938),
+  ("Ыљ", 906),
+  ("фшщњ", 823),
+]
+
+test "no character is wider than its estimate" {
+  expect ascii_widths.size == 95
+  for at, width in ascii_widths { expect text_width("{Char(u8(32 + at))}", 1000) >= F64(width) }
+  for (characters, width) in other_widths {
+    for character in characters.chars { expect text_width("{character}", 1000) >= F64(width) }
+  }
+}
