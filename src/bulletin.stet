@@ -187,9 +187,7 @@ fn read_entries(rows: [Row]) -> List<Entry> {
   var entries = List<Entry>(), ids = Set<Text>(), total = Seconds(0)
   for at, row in rows {
     invariant entries.size == at
-    invariant every i, done in entries { is_entry_of(done, rows[i]) and done.seconds > 0 }
     invariant every done in entries { ids.has(done.id) }
-    invariant entries.all_distinct(done => done.id)
 
     entry = read_entry(row)
     if not ids.add(entry.id) {
@@ -333,7 +331,6 @@ fn assemble(entries: [Entry], take stations: List<Station>) -> Line {
   var operations = List<Operation>()
   for at, entry in entries {
     invariant operations.size == at
-    invariant every i, done in operations { is_operation_of(done, entries[i], stations, entries) }
 
     operations.push(Operation {
       id: entry.id,

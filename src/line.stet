@@ -100,6 +100,7 @@ pub spec fn work_at(operations: [Operation], station: Int) -> Int {
   })
 }
 
+// No rearrangement changes the total seconds.
 pub proof fn work_is_unchanged(before: Line, after: Line) {
   require is_rearrangement(before, after)
   claim total_work(after.operations) == total_work(before.operations)

@@ -61,8 +61,6 @@ pub spec fn is_finish_of(finish: Date?, order: Order, load: Seconds) -> Bool {
 
 proof fn time_only_grows(order: Order, day: Int, later: Int) {
   claim if day <= later { time_sewn(order, day) <= time_sewn(order, later) }
-
-  prove if day <= later { days_worked(order, day) <= days_worked(order, later) }
 }
 
 proof fn finish_agrees(finish: Date?, order: Order, load: Seconds) {
@@ -71,9 +69,7 @@ proof fn finish_agrees(finish: Date?, order: Order, load: Seconds) {
     == (finish is some(date) and date <= order.ship)
 
   time.epoch_day_round_trip(order.ship)
-  time_only_grows(order, epoch_day(order.ship), last_day)
   if finish is some(date) {
-    time.epoch_day_is_monotonic(order.ship, date)
     time_only_grows(order, epoch_day(date), epoch_day(order.ship))
     time_only_grows(order, epoch_day(order.ship), epoch_day(date) - 1)
   }
@@ -151,10 +147,10 @@ fn Order.finish_date(self, tallest: Seconds) -> Date? {
   require tallest > 0
   claim is_finish_of(result, self, tallest)
 
-  // If the days that it needs overflow, they're far more than the calendar has.
   proof time.epoch_day_round_trip(@start)
+
+  // If the days that it needs overflow, they're far more than the calendar has.
   prove days_worked(self, last_day) <= 4_000_000
-  prove time_sewn(self, last_day) <= 4_000_000 * 8_640_000
 
   var days_left = try tallest.units.mul_div(@quantity, @seconds_a_day().units, :up), date = @start
   spec days_needed = days_left

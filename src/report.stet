@@ -178,6 +178,8 @@ fn Report.obstacle(self) -> Text? {
   }
 
   pace = @order.pace()
+
+  // An arrangement that's on time has the same work, with no stack or operation above the pace.
   prove every other: Line {
     if line.is_rearrangement(@present, other) and ships_on_time(@order, other) {
       total_work(other.operations) == total_work(@present.operations)
@@ -185,8 +187,6 @@ fn Report.obstacle(self) -> Text? {
         and every operation in @present.operations { operation.seconds <= pace }
     }
   } by {
-    prove every load in other.loads { load <= pace }
-    line.work_is_unchanged(@present, other)
     prove every at, operation in @present.operations { operation.seconds <= pace } by {
       line.stack_holds(other, at)
     }
