@@ -12,6 +12,10 @@
 4. The proposed line is never slower than the present one.
 5. I'm never told that an order is on time when its slowest station needs more seconds than there are before shipping.
 6. I can read every block's label: a thin block is labeled at the side, and no label covers another.
+7. The line that's charted is the one in my files: every row once, with all that it depends on.
+8. The listed moves, made on the present line, give exactly the proposed one.
+9. A verdict, its finish date and its shortfall belong to the same arrangement, and never contradict each other.
+10. I'm never told that no arrangement can keep the pace when one can.
 
 ## Other rules
 - Each station has one worker. Machines stay where they are, and an operation is never split.
@@ -20,7 +24,8 @@
 - An operation may share a station with one that it depends on, and is then stacked above it.
 - The pace is rounded down to a hundredth of a second. A stack exactly at the pace is on time.
 - A pace more than twice the tallest stack is drawn at the top of the plot, and marked as above the scale.
-- A label also goes to the side when its name is too long for its block.
+- A label also goes to the side when its name is too long for its block. A total or an axis number that's too long for its place is drawn smaller.
+- If several stations are equally slow, the first is named.
 - Machine names and column headings ignore case, and machines are shown in lower case. Ids don't ignore it.
-- These are refused: a circle in the required order, an unknown or repeated id, a timing of zero, a present station that `--stations` omits or leaves without the operation's machine, dates with no working day between them, and an `--out` that is one of the inputs.
+- These are refused: two columns with the same heading, even ones that aren't used, a circle in the required order, an unknown or repeated id, a timing of zero, a present station that `--stations` omits or leaves without the operation's machine, dates with no working day between them, and an `--out` that is one of the inputs.
 - Efficiency is a whole percentage from 1 to 100.

@@ -31,15 +31,23 @@ The operations are a CSV file with these columns, in any order. Other columns ar
 Each station is taken to have just the machines that it uses now. To add spare machines or idle stations, give `--stations` a CSV file that lists every `station` with all its `machines`, separated by semicolons.
 
 ## How sure it is
-**Proved,** for every line once it has been read:
-- The proposed line has the same operations as the present one, each at exactly one station, and the same total seconds.
-- No operation is ahead of one that it depends on, or at a station without its machine.
-- Each station's seconds are the sum of its operations', and the proposed line's tallest stack is no taller than the present one's.
-- A line is forecast to be on time exactly when its slowest station's work on the order fits in the working days' sewing hours. Counting those days is only tested.
-- The places given to a station's side labels don't overlap, and are within the plot's height. That the text fits its place is only tested, against an estimate of the font's widths.
+**Proved,** for every run that ends with a chart:
+- *Reading.* Each row is one operation, with its own id, name, seconds, machine and station and every id that its `after` cell lists, and there are no other operations. A station has just the machines that are listed for it, or with no list, none that it doesn't use. This proof begins once the file has been split into rows and cells.
+- *The proposal.* It has the same operations as the present line, each at exactly one station, and the same total seconds. No operation is ahead of one that it depends on, or at a station without its machine. Each station's seconds are the sum of its operations', and the tallest stack is no taller than the present one's.
+- *The verdict.* An arrangement is called "On time" exactly when each of its stations' work on the order fits in the sewing hours from the start to the shipping date, less days off and holidays.
+- *The figures beside it.* The slowest station, the finish date and the shortfall are that arrangement's own. The date is the first by which its slowest station has sewn the whole order. It's on or before the shipping date, and there's no shortfall, exactly when the verdict is "On time".
+- *The advice.* The listed moves, made on the present line, give exactly the proposed one, and no operation is listed twice. When it says that no arrangement can keep the pace, none can, and a line with fewer stations than it asks for couldn't either.
+- *The layout.* Each bar is given one block for each of its station's operations and no other, and just those that move are marked. The places of a bar's side labels don't overlap, are tall enough for their rows, and are within the plot's height.
+
+These proofs end at the figures and the layout, before they're put into sentences and drawn.
+
+**Checked on every run:** that the rows were sorted so that each operation is stacked above those that it depends on. If they weren't, the command would stop without a chart.
 
 **Only tested:**
-- Reading the files, the finish date, the sentences, and that the picture shows each operation once, to scale and at its station.
+- Splitting the files into cells, and that valid files are accepted. Generated lines are written with shuffled rows and columns, and have to read back the same.
+- Reading the options, and wording the sentences. For generated files and calendars, the whole command is compared with a model that sews a day at a time.
+- The picture. Tests read the SVG back and check that each operation is drawn once, to scale and at its station, that each label is in its own block or joined to it by a line, that each bar has its own caption and total, and that all text is inside the picture and clear of other text.
+- The width of text, which is an estimate. It's tested against Helvetica's widths for ASCII and the widest European letters. In other scripts or fonts, a label may be wider than its place.
 - How good the proposal is. On 100 small lines it equals the best of all arrangements, in speed and in number of moves. On a longer line, a faster arrangement may exist.
 
 A line of 100 operations takes about a second, and one of 1,000 about ten.
