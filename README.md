@@ -44,8 +44,8 @@ These proofs end at the figures and the layout, before they're put into sentence
 **Checked on every run:** that the rows were sorted so that each operation is stacked above those that it depends on. If they weren't, the command would stop without a chart.
 
 **Only tested:**
-- Splitting the files into cells, and that valid files are accepted. Generated lines are written with shuffled rows and columns, and have to read back the same.
-- Reading the options, and wording the sentences. For generated files and calendars, the whole command is compared with a model that sews a day at a time.
+- Splitting the files into cells, which characters separate a list, and that valid files are accepted. Generated lines are written with shuffled rows and columns, and have to read back the same.
+- Reading the options, handing them and the files to the proved parts, and wording the sentences. For generated files and calendars, the whole command is compared with a model that sews a day at a time.
 - The picture. Tests read the SVG back and check that each operation is drawn once, to scale and at its station, that each label is in its own block or joined to it by a line, that each bar has its own caption and total, and that all text is inside the picture and clear of other text.
 - The width of text, which is an estimate. It's tested against Helvetica's widths for ASCII and the widest European letters. In other scripts or fonts, a label may be wider than its place.
 - How good the proposal is. On 100 small lines it equals the best of all arrangements, in speed and in number of moves. On a longer line, a faster arrangement may exist.
