@@ -72,6 +72,18 @@ test "bad input is refused, with its reason" with scenarios {
   })
 }
 
+test "an option that's given twice is refused, and neither value is dropped" with scenarios {
+  (option, first, second) = each(
+    ("--days-off", "fri", "sat"),
+    ("--stations", "bad.csv", "spare.csv"),
+    ("--hours", "4", "8"),
+  )
+  with_tool(() => {
+    expect run_command("ops.csv {order_options} {option} {first} {option} {second}")
+      == refusal("{option} was given twice (see --help)")
+  })
+}
+
 test "the chart is printed, or the same one is saved" with scenarios {
   with_tool(() => {
     printed = run_command("ops.csv {order_options}")
