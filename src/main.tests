@@ -64,10 +64,14 @@ test "bad input is refused, with its reason" with scenarios {
       == refusal("there's no working day from --start to --ship")
     expect run_command("ops.csv --quantity 1 --start 2027-01-12 --ship 2027-01-11").stderr
       .contains("--ship is before --start")
-    for option in [
-      "--quantity 0", "--hours 0", "--hours 24.5", "--efficiency 0", "--ship 2027-02-30",
+    for options in [
+      order_options.replace("9000", "0"),
+      order_options.replace("2027-01-23", "2027-02-30"),
+      "{order_options} --hours 0",
+      "{order_options} --hours 24.5",
+      "{order_options} --efficiency 0",
     ] {
-      expect run_command("ops.csv {order_options} {option}").exit_code == 2
+      expect run_command("ops.csv {options}").exit_code == 2
     }
   })
 }
