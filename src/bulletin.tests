@@ -52,6 +52,11 @@ test "a spreadsheet's export is read" {
   ]
 }
 
+test "columns that aren't used are ignored, even if they have the same heading" {
+  line = read_line("Note,id,operation,seconds,machine,after,station,Note\nx,a,Join,20,,,1,y\n")
+  expect described(line) == [("a", "Join", 20, none, [], 1)]
+}
+
 type Count = Size where 1 <= it <= 40
 type Few = Size where 1 <= it <= 8
 
