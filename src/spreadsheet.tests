@@ -44,16 +44,19 @@ fn listed(items: [Text], separators: [Str], edit rng: Rng) -> Text {
   cell
 }
 
-// Shuffles the rows and columns, and adds a column of notes, empty rows and stray spaces.
+const unused_headings: List<Text> = ["Note", "note", "", "Station name"]
+
+// Shuffles the rows and columns, and adds unused columns, empty rows and stray spaces.
 fn export(headings: [Str], take rows: List<List<Text>>, edit rng: Rng) -> Text {
   rng.shuffle(edit rows)
-  var sheet: List<List<Text>> = [headings.map(heading => any_case(heading, edit rng)) + ["Note"]]
+  unused = List.filled_by(rng.below(5), _ => unused_headings[rng.below(unused_headings.size)])
+  var sheet: List<List<Text>> = [headings.map(heading => any_case(heading, edit rng)) + unused]
   for row in rows {
-    sheet.push(row + ["see 3, 4; or 5"])
-    if rng.chance(0.1) { sheet.push(List.filled(headings.size + 1, "")) }
+    sheet.push(row + List.filled(unused.size, "see 3, 4; or 5"))
+    if rng.chance(0.1) { sheet.push(List.filled(sheet[0].size, "")) }
   }
 
-  var columns = List.filled_by(headings.size + 1, at => at)
+  var columns = List.filled_by(sheet[0].size, at => at)
   rng.shuffle(edit columns)
   separator: csv.Separator = if rng.chance(0.5) {
     ','
