@@ -27,5 +27,5 @@
 - A label also goes to the side when its name is too long for its block. A total or an axis number that's too long for its place is drawn smaller.
 - If several stations are equally slow, the first is named.
 - Machine names and column headings ignore case, and machines are shown in lower case. Ids don't ignore it.
-- These are refused: two columns with the same heading, even ones that aren't used, a circle in the required order, an unknown or repeated id, a timing of zero, a present station that `--stations` omits or leaves without the operation's machine, dates with no working day between them, any option but `--holiday` given twice, and an `--out` that is one of the inputs.
+- These are refused: a column that's used and is there twice, a row with too few or too many cells, a circle in the required order, an unknown or repeated id, a timing of zero, a present station that `--stations` omits or leaves without the operation's machine, dates with no working day between them, any option but `--holiday` given twice, and an `--out` that is one of the inputs.
 - Efficiency is a whole percentage from 1 to 100.

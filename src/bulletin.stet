@@ -14,16 +14,15 @@ data Row { number: Int, cells: List<Text> }
 fn read_rows(text: Str, columns: [Str]) -> List<Row> {
   var rows = List<Row>()
   {
-    var reader = csv.named_reader(text, csv.guess_separator(text))
-    reader.rename_columns(name => unicode.name_key(name))
-    if columns.first_where(column => not reader.names.has(column)) is some(missing) {
-      fail Mistake {
-        message: "there's no \"{missing}\" column. The first line has to name {columns.join(", ")}",
-      }
-    }
-
+    var reader = csv.reader(text, csv.guess_separator(text))
+    headings: List<Text> = if reader.next() { reader.row } else { [] }
+    places = find_columns(headings, columns)
     while reader.next() {
-      cells = columns.map(column => tidy(reader.get(column) else panic("the column was found")))
+      if reader.row.size != headings.size {
+        fail csv.ParseError { line: reader.line, kind: :wrong_cell_count }
+      }
+
+      cells = places.map(at => tidy(reader.row[at]))
       if cells.any(cell => not cell.is_empty()) { rows.push(Row { number: reader.line, cells }) }
     }
   } catch csv.ParseError(e) {
@@ -31,6 +30,20 @@ fn read_rows(text: Str, columns: [Str]) -> List<Row> {
   }
 
   rows
+}
+
+// Where each column is among the headings. The other headings can be anything.
+fn find_columns(headings: [Text], columns: [Str]) -> List<Size> {
+  keys = headings.map(heading => unicode.name_key(heading))
+  columns.map(column => {
+    if keys.count(key => key == column) > 1 {
+      fail Mistake { message: "there's more than one \"{column}\" column" }
+    }
+
+    keys.find_where(key => key == column) else fail Mistake {
+      message: "there's no \"{column}\" column. The first line has to name {columns.join(", ")}",
+    }
+  })
 }
 
 // A spreadsheet's cell may have stray spaces and line breaks.

@@ -57,6 +57,18 @@ test "columns that aren't used are ignored, even if they have the same heading" 
   expect described(line) == [("a", "Join", 20, none, [], 1)]
 }
 
+test "a column that's used can't be there twice" {
+  column = each("id", "operation", "seconds", "machine", "after", "station")
+  text = "{header.trim()}, {column.upper_ascii()}\na,Join,20,,,1,2\n"
+  expect (read_line(text).operations[0].name catch mistake { mistake.message })
+    == "there's more than one \"{column}\" column"
+}
+
+test "a row with too few or too many cells is refused" {
+  expect mistake_in(each("a,Join,20,,1", "a,Join,20,,,1,2"))
+    == "a row has a different number of cells than the header, on line 2"
+}
+
 type Count = Size where 1 <= it <= 40
 type Few = Size where 1 <= it <= 8
 
