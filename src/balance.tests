@@ -1,3 +1,4 @@
+import ./bulletin
 import ./line { Operation, Station }
 import ./samples { keeps_rules, operation, places_of, random_line, tables }
 
@@ -22,6 +23,28 @@ test "work is passed along a chain of full stations" {
   }
 
   expect places_of(balance(Line(tables(4), operations))) == [0, 0, 1, 1, 2, 2, 3, 3]
+}
+
+test "work is shifted along the whole line, even if each move on the way is for the worse" {
+  stations = "station,machines\n0,l\n1,l\n2,l;o\n3,l\n4,l;o\n5,\n6,\n7,o\n8,l\n"
+  operations = """
+    id,operation,seconds,machine,after,station
+    a,Sew,25,l,,0
+    b,Turn,33,,a,1
+    c,Sew,37,l,b,1
+    d,Sew,6,l,c,1
+    e,Sew,17,l,d,2
+    f,Sew,21,l,e,3
+    g,Sew,4,l,f,3
+    h,Sew,7,l,g,4
+    i,Turn,26,,h,4
+    j,Overlock,33,o,i,4
+    k,Overlock,34,o,j,7
+    l,Sew,36,l,k,8
+    m,Sew,24,l,l,8
+    n,Sew,28,l,m,8
+    """
+  expect balance(bulletin.read_line(operations, bulletin.read_stations(stations))).tallest() == 81
 }
 
 test "an idle station gets no work that it lacks the machine for, or that's out of order" {
