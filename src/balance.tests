@@ -1,6 +1,6 @@
 import ./bulletin
 import ./line { Operation, Station }
-import ./samples { keeps_rules, operation, places_of, random_line, tables }
+import ./samples { keeps_rules, operation, places_of, random_chain, random_line, tables }
 
 test "a move relieves the slowest station" {
   present = Line(tables(2), [operation(30, 0), operation(10, 0, after: [0]), operation(15, 1)])
@@ -102,4 +102,26 @@ test "on small lines, it does as well as trying every arrangement" {
   proposed = balance(present)
   expect (proposed.tallest(), Int(moved_operations(present, proposed).size))
     == best_possible(present)
+}
+
+// Each station in turn takes all that it can of a chain, which leaves the least for the others.
+fn can_sew_chain(line: Line, limit: Seconds) -> Bool {
+  var done = 0
+  for station in line.stations {
+    var load = Seconds(0)
+    for work in line.operations[done..] {
+      load += work.seconds
+      if load > limit or not station.can_do(work) { break }
+      done += 1
+    }
+  }
+
+  done == line.operations.size
+}
+
+test "on a long chain of operations, no arrangement is faster than the proposal" {
+  set_time_limit(120s)
+  present = random_chain(each(0..12), 48, each(12, 32))
+  tallest = balance(present).tallest()
+  expect can_sew_chain(present, tallest) and not can_sew_chain(present, tallest - 0.01)
 }

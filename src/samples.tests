@@ -52,6 +52,14 @@ pub fn random_line(seed: Int, count: Size, station_count: Size) -> Line {
   Line(stations, operations) catch _ { panic("it was made to keep the rules") }
 }
 
+// The same, but each operation depends on the one before it, as most of a garment's do.
+pub fn random_chain(seed: Int, count: Size, station_count: Size) -> Line {
+  line = random_line(seed, count, station_count)
+  var operations = copy line.operations
+  for at, edit work in operations { work.after = if at == 0 { [] } else { [Size(at - 1)] } }
+  Line(line.stations, operations) catch _ { panic("they're listed by station") }
+}
+
 // The spec's rules, written out for a line whose operations are put at `places`.
 pub fn keeps_rules(line: Line, places: [Size]) -> Bool {
   for at, each_one in line.operations {
