@@ -3,7 +3,9 @@
 // Relieving the slowest station often takes a chain of steps, of which only the last one helps. So
 // the search is simulated annealing: it sometimes takes a step for the worse, and remembers the
 // best line that it has passed through. Its seed is fixed, so a line always gets the same proposal.
+// A chain that's too long to be found by chance is left to `handovers.shift`.
 import random { Rng }
+import ./handovers
 import ./line { Line, Seconds, is_rearrangement, total_work }
 
 // The operations that are at another station in `proposed`.
@@ -34,11 +36,21 @@ pub fn balance(present: Line) -> Line {
   claim result.tallest() <= present.tallest()
 
   var best = copy present, rng = random.new(1)
-  for round in rounds {
-    for _ in 0..walks_per_round { anneal(present, edit best, round, edit rng) }
+  for aim in Aim.all {
+    for round in rounds.filter(round => round.aim == aim) {
+      for _ in 0..walks_per_round { anneal(present, edit best, round, edit rng) }
+    }
+
+    shifted = handovers.shift(present, best)
+    if score(present, shifted) < score(present, best) { best = shifted }
   }
 
   best
+}
+
+// Lower is better.
+fn score(present: Line, line: Line) -> (Seconds, Size) {
+  (line.tallest(), moved_operations(present, line).size)
 }
 
 type Aim = lower_tallest | fewer_moves

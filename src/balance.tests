@@ -104,6 +104,14 @@ test "on small lines, it does as well as trying every arrangement" {
     == best_possible(present)
 }
 
+test "on a short chain, shifting the handovers does as well as trying every arrangement" (
+  seed: Int,
+  count: Few,
+) {
+  present = random_chain(seed, count, 3)
+  expect score(present, handovers.shift(present, present)) == best_possible(present)
+}
+
 // Each station in turn takes all that it can of a chain, which leaves the least for the others.
 fn can_sew_chain(line: Line, limit: Seconds) -> Bool {
   var done = 0

@@ -141,6 +141,17 @@ pub fn Line.new(take stations: List<Station>, take operations: List<Operation>) 
   Line { stations, operations, loads, followers }
 }
 
+// The same line with each operation at its station in `places`, unless that breaks a rule.
+pub fn Line.rearranged(self, places: [Size]) -> Line {
+  require places.size == @operations.size
+  claim if succeeds { is_rearrangement(self, result) }
+
+  Line(@stations, List.filled_by(places.size, at => Operation {
+    ..@operations[at],
+    station: places[at],
+  }))
+}
+
 fn find_followers(operations: [Operation]) -> List<List<Size>> {
   claim are_followers(result, operations)
 

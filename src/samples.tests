@@ -56,7 +56,10 @@ pub fn random_line(seed: Int, count: Size, station_count: Size) -> Line {
 pub fn random_chain(seed: Int, count: Size, station_count: Size) -> Line {
   line = random_line(seed, count, station_count)
   var operations = copy line.operations
-  for at, edit work in operations { work.after = if at == 0 { [] } else { [Size(at - 1)] } }
+  for at, edit work in operations {
+    work.after = if at == 0 { [] } else { [Size(at - 1)] }
+  }
+
   Line(line.stations, operations) catch _ { panic("they're listed by station") }
 }
 
