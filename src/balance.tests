@@ -1,5 +1,6 @@
 import ./bulletin
 import ./line { Operation, Station }
+import ./picture
 import ./samples { keeps_rules, operation, places_of, random_chain, random_line, tables }
 
 test "a move relieves the slowest station" {
@@ -132,4 +133,31 @@ test "on a long chain of operations, no arrangement is faster than the proposal"
   present = random_chain(each(0..12), 48, each(12, 32))
   tallest = balance(present).tallest()
   expect can_sew_chain(present, tallest) and not can_sew_chain(present, tallest - 0.01)
+}
+
+// Tries every move and swap, and returns the lowest tallest stack that one of them gives.
+fn best_after_one_step(line: Line) -> Seconds {
+  var choices = List<List<Size>>()
+  for at in 0..line.operations.size {
+    for station in 0..line.stations.size {
+      var places = places_of(line)
+      places[at] = station
+      choices.push(places)
+    }
+
+    for other in 0..at {
+      var places = places_of(line)
+      places.swap(at, other)
+      choices.push(places)
+    }
+  }
+
+  allowed = choices.filter(places => keeps_rules(line, places))
+  allowed.filter_map(places => picture.loads_of(line, places).max()).min()
+    else panic("an operation can stay where it is")
+}
+
+test "a swap that the random search passes by is still made" {
+  proposed = balance(samples.varied_line(60, 40, 8))
+  expect best_after_one_step(proposed) == proposed.tallest()
 }
