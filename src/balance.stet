@@ -28,12 +28,42 @@ pub fn moved_operations(present: Line, proposed: Line) -> List<Size> {
   moved
 }
 
+// Every stack would be below the tallest, if `work` hundredths of a second went between two
+// stations.
+spec fn would_lower(line: Line, work: Int, from: Int, to: Int) -> Bool {
+  every station, load in line.loads {
+    given = if station == from { work } else { 0 }
+    taken = if station == to { work } else { 0 }
+    load.units - given + taken < line.tallest().units
+  }
+}
+
+// No one move or swap that's allowed would lower the tallest stack.
+spec fn is_settled(line: Line) -> Bool {
+  every at, one in line.operations {
+    (every station in 0..line.stations.size {
+      not (line.can_move(at, station)
+        and would_lower(line, one.seconds.units, one.station, station))
+    })
+      and every partner, other in line.operations {
+        not (line.can_swap(at, partner)
+          and would_lower(
+            line,
+            one.seconds.units - other.seconds.units,
+            one.station,
+            other.station,
+          ))
+      }
+  }
+}
+
 // Returns the fastest arrangement that the search finds, and of those, the one with fewest moves.
 pub fn balance(present: Line) -> Line {
   require present.operations.size > 0
   claim is_rearrangement(present, result)
   claim total_work(result.operations) == total_work(present.operations)
   claim result.tallest() <= present.tallest()
+  claim is_settled(result)
 
   var best = copy present, rng = random.new(1)
   for aim in Aim.all {
