@@ -28,42 +28,13 @@ pub fn moved_operations(present: Line, proposed: Line) -> List<Size> {
   moved
 }
 
-// Every stack would be below the tallest, if `work` hundredths of a second went between two
-// stations.
-spec fn would_lower(line: Line, work: Int, from: Int, to: Int) -> Bool {
-  every station, load in line.loads {
-    given = if station == from { work } else { 0 }
-    taken = if station == to { work } else { 0 }
-    load.units - given + taken < line.tallest().units
-  }
-}
-
-// No one move or swap that's allowed would lower the tallest stack.
-spec fn is_settled(line: Line) -> Bool {
-  every at, one in line.operations {
-    (every station in 0..line.stations.size {
-      not (line.can_move(at, station)
-        and would_lower(line, one.seconds.units, one.station, station))
-    })
-      and every partner, other in line.operations {
-        not (line.can_swap(at, partner)
-          and would_lower(
-            line,
-            one.seconds.units - other.seconds.units,
-            one.station,
-            other.station,
-          ))
-      }
-  }
-}
-
 // Returns the fastest arrangement that the search finds, and of those, the one with fewest moves.
 pub fn balance(present: Line) -> Line {
   require present.operations.size > 0
   claim is_rearrangement(present, result)
   claim total_work(result.operations) == total_work(present.operations)
   claim result.tallest() <= present.tallest()
-  claim is_settled(result)
+  claim every step: Step { not is_relief(result, step) }
 
   var best = copy present, rng = random.new(1)
   for aim in Aim.all {
@@ -75,7 +46,79 @@ pub fn balance(present: Line) -> Line {
     if score(present, shifted) < score(present, best) { best = shifted }
   }
 
+  settle(edit best)
   best
+}
+
+// The walks are random, and may end a step short. This takes each step that still helps.
+fn settle(edit line: Line) {
+  claim is_rearrangement(old line, line) and line.tallest() <= (old line).tallest()
+  claim every step: Step { not is_relief(line, step) }
+
+  loop {
+    invariant line.tallest() <= (old line).tallest()
+    decreases line.tallest().units
+
+    step = relieving_step(line) else return
+    take_step(edit line, step)
+  }
+}
+
+// A move or a swap that lowers the tallest stack, if there is one.
+fn relieving_step(line: Line) -> Step? {
+  claim match result {
+    some(step) => is_relief(line, step)
+    none => every step: Step { not is_relief(line, step) }
+  }
+
+  tallest = line.tallest()
+  slowest = line.loads.find(tallest) else panic("some station is the tallest")
+
+  // One step can't lower two stacks.
+  if line.loads[slowest + 1..].has(tallest) { return none }
+
+  for operation, work in line.operations {
+    invariant every step: Step {
+      if step.operation < operation and line.operations[step.operation].station == slowest {
+        not is_relief(line, step)
+      }
+    }
+
+    if work.station != slowest { continue }
+    for station, load in line.loads {
+      invariant every step: Step {
+        if step.operation == operation and step.partner is none and step.station < station {
+          not is_relief(line, step)
+        }
+      }
+
+      if work.seconds < tallest - load and line.can_move(operation, station) {
+        return Step { operation, station, partner: none }
+      }
+    }
+
+    for partner, other in line.operations {
+      invariant every step: Step {
+        if step.operation == operation and step.partner is some(tried) and tried < partner {
+          not is_relief(line, step)
+        }
+      }
+
+      room = tallest - line.loads[other.station]
+      if 0 < work.seconds - other.seconds < room and line.can_swap(operation, partner) {
+        return Step { operation, station: other.station, partner }
+      }
+    }
+  }
+
+  // A swap is the same whichever of its two operations is named first.
+  prove every step: Step {
+    if step.partner is some(partner) and is_relief(line, step) {
+      is_relief(line, Step { ..step, operation: partner, partner: step.operation })
+    }
+  }
+
+  none
 }
 
 // Lower is better.
@@ -119,6 +162,23 @@ spec fn is_allowed(line: Line, step: Step) -> Bool {
   }
 }
 
+// The step is allowed, and would leave every stack below the tallest.
+spec fn is_relief(line: Line, step: Step) -> Bool {
+  if not is_allowed(line, step) { return false }
+  work = line.operations[step.operation]
+  (shifted, to) = match step.partner {
+    some(at) =>
+      (work.seconds.units - line.operations[at].seconds.units, line.operations[at].station)
+    none => (work.seconds.units, step.station)
+  }
+
+  every station, load in line.loads {
+    given = if station == work.station { shifted } else { 0 }
+    taken = if station == to { shifted } else { 0 }
+    load.units - given + taken < line.tallest().units
+  }
+}
+
 // Walks away from `best`, and replaces it whenever it passes through a better line.
 fn anneal(present: Line, edit best: Line, round: Round, edit rng: Rng) {
   require present.operations.size == best.operations.size > 0
@@ -143,7 +203,10 @@ fn anneal(present: Line, edit best: Line, round: Round, edit rng: Rng) {
     harm = added_overload(line, step, goal, average) + F64(more_moves) * round.move_cost * heat
     if harm > 0.0 and rng.float() >= (-harm / heat).exp() { continue }
 
-    take_step(edit line, edit stacks, step)
+    from = line.operations[step.operation].station
+    restack(edit stacks, step.operation, from, step.station)
+    if step.partner is some(partner) { restack(edit stacks, partner, step.station, from) }
+    take_step(edit line, step)
     moves += more_moves
     if line.loads.any(load => load > best_tallest) { continue }
     if line.tallest() < best_tallest or moves < best_moves {
@@ -177,21 +240,17 @@ fn pick_step(present: Line, line: Line, stacks: [List<Size>], edit rng: Rng) -> 
   Step { operation, station, partner }
 }
 
-// `stacks` lists each station's operations, so that a partner can be picked without a search.
-fn take_step(edit line: Line, edit stacks: [List<Size>], step: Step) {
+fn take_step(edit line: Line, step: Step) {
   proved require is_allowed(line, step)
   claim is_rearrangement(old line, line)
 
-  from = line.operations[step.operation].station
-  restack(edit stacks, step.operation, from, step.station)
-  if step.partner is some(partner) {
-    restack(edit stacks, partner, step.station, from)
-    line.swap(step.operation, partner)
-  } else {
-    line.move(step.operation, step.station)
+  match step.partner {
+    some(partner) => line.swap(step.operation, partner)
+    none => line.move(step.operation, step.station)
   }
 }
 
+// `stacks` lists each station's operations, so that a partner can be picked without a search.
 fn restack(edit stacks: [List<Size>], operation: Size, from: Size, to: Size) {
   stacks[from].retain(other => other != operation)
   stacks[to].push(operation)
