@@ -1,7 +1,9 @@
+import unicode
 import ./bulletin
 import ./line { Operation, Seconds }
 import ./picture { check_picture }
 import ./samples { operation, tables, two_weeks, varied_line }
+import ./shapes
 
 const polo: Str = embed "../examples/polo.csv"
 const polo_stations: Str = embed "../examples/polo-stations.csv"
@@ -97,6 +99,30 @@ test "a name can't break the picture" {
   named = Operation { ..operation(30, 0), name: "<b> & \u{1}" }
   picture = draw(Report(two_weeks(7200), Line(tables(1), [named])))
   expect picture.contains(">&lt;b&gt; &amp; \u{fffd}<") and not picture.contains("<b>")
+}
+
+// A browser draws a number that follows a right-to-left letter as part of that writing, until a
+// left-to-right letter or mark comes between them. Some other signs turn the rest of a row around.
+fn has_turned_figure(row: Str) -> Bool {
+  var is_turned = false
+  for character in row.chars {
+    if character is '\u{202a}'..='\u{202e}' | '\u{2066}'..='\u{2069}' { return true }
+    if character is '0'..='9' and is_turned { return true }
+    if character is 'a'..='z' | 'A'..='Z' | '\u{200e}' { is_turned = false }
+    if character == '\u{200f}'
+        or unicode.script(character) is :arabic | :hebrew | :thaana | :adlam {
+      is_turned = true
+    }
+  }
+
+  false
+}
+
+test "an Arabic name doesn't run together with its id and its seconds" {
+  named = Operation { ..operation(31.5, 0), id: "1", name: "قص الخيوط" }
+  present = Line(tables(2), [operation(40, 0), Operation { ..named, after: [0] }])
+  rows = shapes.read_shapes(draw(Report(two_weeks(7200), present))).map(shape => shape.text)
+  expect rows.filter(row => has_turned_figure(row)) == []
 }
 
 test "a pace far above the stacks is marked as off the scale" {
