@@ -1,3 +1,4 @@
+import random
 import unicode
 import ./bulletin
 import ./line { Operation, Seconds }
@@ -123,6 +124,51 @@ test "an Arabic name doesn't run together with its id and its seconds" {
   present = Line(tables(2), [operation(40, 0), Operation { ..named, after: [0] }])
   rows = shapes.read_shapes(draw(Report(two_weeks(7200), present))).map(shape => shape.text)
   expect rows.filter(row => has_turned_figure(row)) == []
+}
+
+// Writing of both directions, and each sign that changes the direction. The digits here are Arabic,
+// so any others in the picture are its own.
+const directed: List<Text> = [
+  "قص",
+  "תפר",
+  "ދިވެހި",
+  "𞤀𞤣",
+  "ﻼ",
+  "١٢",
+  "Sew",
+  "-",
+  "(",
+  "\u{200e}",
+  "\u{200f}",
+  "\u{61c}",
+  "\u{202a}",
+  "\u{202b}",
+  "\u{202c}",
+  "\u{202d}",
+  "\u{202e}",
+  "\u{2066}",
+  "\u{2067}",
+  "\u{2068}",
+  "\u{2069}",
+]
+
+test "no name, id or machine can turn the chart's figures around" (seed: Int) {
+  set_time_limit(120s)
+  var rng = random.new(seed)
+  name = rng.sample(directed, rng.between(1, 6)).join(" ")
+  id = rng.sample(directed, rng.between(1, 2)).join("")
+  machine = rng.sample(directed, 2).join("")
+
+  // One block is too long for the pace, and a thin one is moved.
+  stations = List.filled_by(2, at => line.Station { number: at + 1, machines: [machine, "301"] })
+  present = Line(stations, [
+    Operation { ..operation(60, 0, machine: machine), id: "7", name },
+    Operation { ..operation(2.5, 0, after: [0]), id, name },
+  ])
+  picture = draw(Report(two_weeks(7200), present))
+  expect check_picture(picture, present, 48) == [0, 1]
+  expect shapes.read_shapes(picture).map(shape => shape.text).filter(row => has_turned_figure(row))
+    == []
 }
 
 test "a pace far above the stacks is marked as off the scale" {

@@ -8,13 +8,13 @@ const green = "#17753f"
 
 pub fn seconds_text(seconds: Seconds) -> Text { "{seconds.text().without_trailing_zeros()} s" }
 
-// Wrapping may break a line anywhere, so texts are compared without their spaces. XML has no way
-// to write most control characters.
+// Wrapping may break a line anywhere, so texts are compared without their spaces, and without the
+// unseen signs that set their direction. XML has no way to write most control characters.
 pub fn squeezed(text: Str) -> Text {
   var kept = ""
   for character in text.chars {
     match character {
-      ' ' | '\u{a0}' => {}
+      ' ' | '\u{a0}' | '\u{200e}' | '\u{202a}'..='\u{202e}' | '\u{2066}'..='\u{2069}' => {}
       '\u{0}'..='\u{1f}' | '\u{fffe}' | '\u{ffff}' => kept.push_char('\u{fffd}')
       else => kept.push_char(character)
     }
@@ -118,7 +118,7 @@ fn Panel.block_of(self, work: Operation) -> Shape {
   tip = squeezed(
     "{work.name} (#{work.id}), {seconds_text(work.seconds)}, {work.machine else "by hand"}"
   )
-  blocks = @blocks.filter(block => block.text.contains("(#{work.id}), "))
+  blocks = @blocks.filter(block => squeezed(block.text).contains(squeezed("(#{work.id}),")))
   expect blocks.map(block => squeezed(block.text)) == [tip]
   blocks[0]
 }
