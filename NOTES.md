@@ -25,6 +25,7 @@
 - The pace is rounded down to a hundredth of a second. A stack exactly at the pace is on time.
 - A pace more than twice the tallest stack is drawn at the top of the plot, and marked as above the scale.
 - A label also goes to the side when its name is too long for its block. A total or an axis number that's too long for its place is drawn smaller.
+- Unseen signs in a name that would set the direction of a whole row of text are left out, and the figures after a right-to-left name read from left to right.
 - If several stations are equally slow, the first is named.
 - Machine names and column headings ignore case, and machines are shown in lower case. Ids don't ignore it.
 - These are refused: a column that's used and is there twice, a row with too few or too many cells, a circle in the required order, an unknown or repeated id, a timing of zero, a present station that `--stations` omits or leaves without the operation's machine, dates with no working day between them, any option but `--holiday` given twice, and an `--out` that is one of the inputs.

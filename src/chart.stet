@@ -1,5 +1,6 @@
 // Draws a report as an SVG picture: the present line, the proposed line, and the moves.
 import markup
+import ./direction { confine }
 import ./labels { font_size, line_height }
 import ./layout { Block, Layout, bar_width, leader_width }
 import ./line { Line, Station }
@@ -163,7 +164,8 @@ fn Page.add_pace(edit self, pace: Str, is_on_scale: Bool, y: F64) {
 fn Page.add_block(edit self, arrangement: Line, block: Block, look: Look, left: Int, axis: F64) {
   operation = arrangement.operations[block.operation]
   height = block.top - block.bottom
-  tip = "{operation.name} (#{operation.id}), {show_seconds(operation.seconds)}, {operation.machine else "by hand"}"
+  machine = confine(operation.machine else "by hand")
+  tip = "{confine(operation.name)} (#{confine(operation.id)}), {show_seconds(operation.seconds)}, {machine}"
 
   // A full outline would hide a very thin block.
   @shapes.push(
@@ -226,7 +228,12 @@ fn Page.add_load(edit self, load: Str, is_over: Bool, left: Int, top: F64) {
 // Names a station and its machines under the axis, and returns how many rows that took.
 fn Page.add_caption(edit self, station: Station, left: Int) -> Int {
   name = labels.wrap("Station {station.number}", F64(bar_width))
-  machines = if station.machines.is_empty() { "no machine" } else { station.machines.join(", ") }
+  machines = if station.machines.is_empty() {
+    "no machine"
+  } else {
+    station.machines.map(machine => confine(machine)).join(", ")
+  }
+
   rows = name + labels.wrap(machines, F64(bar_width))
   for at, row in rows {
     (weight, color) = if at < name.size { (700, ink) } else { (400, faint_ink) }

@@ -1,4 +1,5 @@
 // Where the chart's blocks and labels go, in pixels. Heights are measured up from the axis.
+import ./direction { confine }
 import ./labels { Span, line_height }
 import ./line { Line, Seconds }
 import ./report { Report, Side, show_seconds }
@@ -156,7 +157,7 @@ fn stack_station(report: Report, side: Side, station: Size, scale: Scale) -> Lis
     note = move_note(report, side, at)
     detail = unbroken(show_seconds(operation.seconds))
       + if note is some(text) { " {unbroken(text)}" } else { "" }
-    (label, beside) = fit_label(operation.name, detail, bottom, top)
+    (label, beside) = fit_label(confine(operation.name), detail, bottom, top)
     blocks.push(Block { operation: at, bottom, top, is_moved: note is not none, label, beside })
   }
 

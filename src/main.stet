@@ -7,6 +7,7 @@ import system
 import time { Date }
 import ./bulletin { Mistake }
 import ./chart
+import ./direction
 import ./line { Line, Station }
 import ./order { Hours, Order, Percent, Quantity, Weekday }
 import ./report { Report }
@@ -97,7 +98,7 @@ fn run(options: Options) {
     fail Failure.write_failed("the chart wasn't written: {e.unquoted()}")
   }
 
-  io.print_error(findings.summary().join("\n"))
+  io.print_error(direction.without_marks(findings.summary().join("\n")))
 }
 
 fn report_error(exit_code: u8, message: Str) -> u8 {

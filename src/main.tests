@@ -44,6 +44,14 @@ test "a spare machine lets a move put the order on time" with scenarios {
   })
 }
 
+test "the summary has an Arabic name just as it was written" with scenarios {
+  with_tool(() => {
+    write_file("ops.csv", operations.replace("Set sleeves", "تركيب الكم"))
+    expect run_command("ops.csv --stations spare.csv {order_options}").stderr.lines()[3]
+      == "Move تركيب الكم (#b, 20 s) from station 1 to station 2."
+  })
+}
+
 test "the calendar's options set the pace" with scenarios {
   with_tool(() => {
     calendar = "--hours 7.5 --efficiency 80 --days-off Fri,sat --holiday 2027-01-12"

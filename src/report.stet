@@ -1,6 +1,7 @@
 // What was found, in the sentences that the chart and the terminal share.
 import time { Date, epoch_day }
 import ./balance
+import ./direction { confine }
 import ./line { Line, Seconds, total_work }
 import ./order { Forecast, Order, is_done_by, is_finish_of, time_sewn }
 
@@ -166,7 +167,7 @@ pub fn Report.advice(self) -> List<Text> {
 
 fn Report.describe_move(self, move: Move) -> Text {
   operation = @present.operations[move.operation]
-  "Move {operation.name} (#{operation.id}, {show_seconds(operation.seconds)}) from station {move.from} to station {move.to}."
+  "Move {confine(operation.name)} (#{confine(operation.id)}, {show_seconds(operation.seconds)}) from station {move.from} to station {move.to}."
 }
 
 // A reason why no arrangement at all could keep the pace, if there's a simple one.
@@ -194,7 +195,7 @@ fn Report.obstacle(self) -> Text? {
 
   longest = try @present.operations.max_by(operation => operation.seconds)
   if longest.seconds > pace {
-    return "No arrangement can keep the pace: {longest.name} alone takes {show_seconds(longest.seconds)}."
+    return "No arrangement can keep the pace: {confine(longest.name)} alone takes {show_seconds(longest.seconds)}."
   }
 
   needed = stations_needed(@present.total(), pace)
