@@ -54,3 +54,8 @@ test "no character is wider than its estimate" {
     for character in characters.chars { expect text_width("{character}", 1000) >= F64(width) }
   }
 }
+
+test "a fraction of an inch, a trade mark, a number sign and scissors get the room they take" {
+  (sign, width) = each(("⅛", 834), ("™", 1000), ("№", 1073), ("✂\u{fe0f}", 1248))
+  expect text_width(sign, 1000) >= F64(width)
+}
