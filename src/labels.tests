@@ -32,7 +32,7 @@ const ascii_widths: List<Int> = [
   222, 833, 556, 556, 556, 556, 333, 500, 278, 556, 500, 722, 500, 500, 500, 334, 260, 334, 584,
 ]
 
-// The widest of the other letters and signs that European names have.
+// All the font's other letters and signs that are wider than 800.
 const other_widths: List<(Text, Int)> = [
   ("¼½¾", 834),
   ("ÆŒ—―…‰", 1000),
@@ -45,6 +45,11 @@ const other_widths: List<(Text, Int)> = [
   ("ЖШЩ", 938),
   ("Ыљ", 906),
   ("фшщњ", 823),
+  ("∏⅛⅜⅝⅞", 834),
+  ("ΉΎ", 856),
+  ("℅ǽ☼ẀẂẄ", 944),
+  ("∟▲►▼◄Ǽ™←→↔▬", 1000),
+  ("☺☻№₧", 1094),
 ]
 
 test "no character is wider than its estimate" {
@@ -52,6 +57,30 @@ test "no character is wider than its estimate" {
   for at, width in ascii_widths { expect text_width("{Char(u8(32 + at))}", 1000) >= F64(width) }
   for (characters, width) in other_widths {
     for character in characters.chars { expect text_width("{character}", 1000) >= F64(width) }
+  }
+
+  for character in characters_in("Assigned") {
+    if character > '\u{a0}' and unicode.char_width(character) > 0 {
+      expect text_width("{character}", 1000) >= 800.0
+    }
+  }
+}
+
+fn characters_in(property: Str) -> List<Char> {
+  var characters = List<Char>()
+  for range in (unicode.property_ranges(property) else panic("Unicode has that")).chunks(2) {
+    for code in range[0]..=range[1] {
+      if Char.of(u32(code)) is some(character) { characters.push(character) }
+    }
+  }
+
+  characters
+}
+
+// This is the width in Noto Color Emoji. U+FE0F asks for a sign to be drawn as an emoji.
+test "no emoji is wider than its estimate" {
+  for character in characters_in("Emoji") {
+    expect text_width("{character}\u{fe0f}", 1000) >= 1248.0
   }
 }
 
