@@ -6,19 +6,24 @@ pub const line_height = 13
 
 // An SVG can't ask how wide its text is, so this is a generous guess at Helvetica, in ems.
 table advance(character: Char) -> F64 {
-  'i' or 'j' or 'l' or '\'' => 0.24
+  'i' or 'j' or 'l' or '\''              => 0.24
   ' ' or '\u{a0}' or 'f' or 't' or 'I' or '.' or ',' or ':' or ';' or '/' or '!' => 0.29
-  'r' or '-' or '(' or ')'  => 0.34
-  'm' or 'w' or 'M' or 'W' or '%' or '@' or '→' => 1.02
-  'A'..='Z' or '&'          => 0.78
-  'a'..='z' or '0'..='9'    => 0.56
-  '!'..='~'                 => 0.6
-  '¼'..='¾' or 'Æ' or 'æ' or 'Œ' or 'œ' or 'Ŵ' or '—' or '―' or '…' or '‰' => 1.02
+  'r' or '-' or '(' or ')'               => 0.34
+  'm' or 'w' or 'M' or 'W' or '%' or '@' => 1.02
+  'A'..='Z' or '&'                       => 0.78
+  'a'..='z' or '0'..='9'                 => 0.56
+  '!'..='~'                              => 0.6
+  '¼'..='¾' or 'Æ' or 'æ' or 'Œ' or 'œ' or '—' or '―' or '…' or '‰' => 1.02
+  'Ŵ' or 'Ǽ' or 'ǽ' or 'Ẁ' or 'Ẃ' or 'Ẅ' => 1.02
   // Greek and Cyrillic capitals, and the widest small letters.
-  'Α'..='Ω' or 'Ѐ'..='Я' or 'ф' or 'ш' or 'щ' or 'љ' or 'њ' => 1.06
+  'Ά'..='Ω' or 'Ѐ'..='Я' or 'ф' or 'ш' or 'щ' or 'љ' or 'њ' => 1.06
+  // Currencies, fractions, arrows and other symbols. Many are drawn as emoji.
+  '\u{20a0}'..='\u{20cf}' or '\u{2100}'..='\u{2bff}' or '\u{1f000}'..='\u{1faff}' => 1.25
+  // This makes an emoji of the character before it, which may be as narrow as a digit.
+  '\u{fe0f}'                             => 0.7
   // The picture has this sign in place of each character that XML can't hold.
   '\u{fffd}' or '\u{0}'..='\u{1f}' or '\u{fffe}' or '\u{ffff}' => 1.02
-  else                      => [0.0, 0.8, 1.25][unicode.char_width(character)]
+  else                                   => [0.0, 0.8, 1.25][unicode.char_width(character)]
 }
 
 pub fn text_width(text: Str, size: Int = font_size) -> F64 {
