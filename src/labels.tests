@@ -11,6 +11,11 @@ test "wrapping loses no text, and no line is too wide" (text: Text) {
   expect lines.all(row => text_width(row) <= 40.0)
 }
 
+test "a name with a long run of unseen characters is wrapped at once" {
+  name = "Sew" + "\u{200b}".repeat(100_000)
+  expect wrap(name, 40.0) == [name]
+}
+
 fn bottoms(wanted: [Int], room: Int) -> List<Int> {
   spread(wanted.map(bottom => Span { bottom, height: 10 }), room).map(span => span.bottom)
 }
