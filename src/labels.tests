@@ -16,6 +16,13 @@ test "a name with a long run of unseen characters is wrapped at once" {
   expect wrap(name, 40.0) == [name]
 }
 
+// A row that's measured again for each character takes minutes here.
+test "a long text of any kinds of character is wrapped in time" {
+  kinds: List<Text> = ["i", " ", "\u{301}", "\u{200e}", "👩\u{200d}"]
+  text = (each(kinds) + each(kinds)).repeat(50_000)
+  expect wrap(text, each(40.0, 100_000.0)).join("").replace(" ", "") == text.replace(" ", "")
+}
+
 fn bottoms(wanted: [Int], room: Int) -> List<Int> {
   spread(wanted.map(bottom => Span { bottom, height: 10 }), room).map(span => span.bottom)
 }
