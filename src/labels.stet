@@ -26,11 +26,14 @@ table advance(character: Char) -> F64 {
   else                                   => [0.0, 0.8, 1.25][unicode.char_width(character)]
 }
 
-pub fn text_width(text: Str, size: Int = font_size) -> F64 {
-  var ems = 0.0
+// Where `text` ends if it begins at `start`, in ems.
+fn end_of(text: Str, start: F64 = 0.0) -> F64 {
+  var ems = start
   for character in text.chars { ems += advance(character) }
-  ems * F64(size)
+  ems
 }
+
+pub fn text_width(text: Str, size: Int = font_size) -> F64 { end_of(text) * F64(size) }
 
 // The font size, up to `size`, at which a number that mustn't be broken fits in `width`.
 pub fn size_to_fit(text: Str, width: F64, size: Int = font_size) -> Int {
@@ -56,20 +59,24 @@ fn pieces(word: Str, width: F64, size: Int) -> List<Text> {
 
 // Breaks text between words, or inside a word that's too long for a line of its own.
 pub fn wrap(text: Str, width: F64, size: Int = font_size) -> List<Text> {
-  var lines = List<Text>(), current = ""
+  var lines = List<Text>(), current = "", ems = 0.0
   for word in text.words() {
     if not current.is_empty() {
-      if text_width("{current} {word}", size) <= width {
+      ems = end_of(" {word}", ems)
+      if ems * F64(size) <= width {
         current.add(" {word}")
         continue
       }
 
       lines.push(replace(edit current, ""))
+      ems = 0.0
     }
 
     for piece in pieces(word, width, size) {
-      if not current.is_empty() and text_width("{current}{piece}", size) > width {
+      ems = end_of(piece, ems)
+      if not current.is_empty() and ems * F64(size) > width {
         lines.push(replace(edit current, ""))
+        ems = end_of(piece)
       }
 
       current.add(piece)
