@@ -34,7 +34,7 @@ pub fn balance(present: Line) -> Line {
   claim is_rearrangement(present, result)
   claim total_work(result.operations) == total_work(present.operations)
   claim result.tallest() <= present.tallest()
-  claim every step: Step { not is_relief(result, step) }
+  claim is_settled(result)
 
   var best = copy present, rng = random.new(1)
   for aim in Aim.all {
@@ -53,7 +53,7 @@ pub fn balance(present: Line) -> Line {
 // The walks are random, and may end a step short. This takes each step that still helps.
 fn settle(edit line: Line) {
   claim is_rearrangement(old line, line) and line.tallest() <= (old line).tallest()
-  claim every step: Step { not is_relief(line, step) }
+  claim is_settled(line)
 
   loop {
     invariant line.tallest() <= (old line).tallest()
@@ -68,7 +68,7 @@ fn settle(edit line: Line) {
 fn relieving_step(line: Line) -> Step? {
   claim match result {
     some(step) => is_relief(line, step)
-    none => every step: Step { not is_relief(line, step) }
+    none => is_settled(line)
   }
 
   tallest = line.tallest()
@@ -177,6 +177,11 @@ spec fn is_relief(line: Line, step: Step) -> Bool {
     taken = if station == to { shifted } else { 0 }
     load.units - given + taken < line.tallest().units
   }
+}
+
+// No one move or swap would lower the tallest stack.
+pub spec fn is_settled(line: Line) -> Bool {
+  every step: Step { not is_relief(line, step) }
 }
 
 // Walks away from `best`, and replaces it whenever it passes through a better line.

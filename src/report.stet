@@ -11,6 +11,7 @@ pub type Report {
   pub readonly proposed: Line,
 }
   claim line.is_rearrangement(@present, @proposed)
+  claim balance.is_settled(@proposed)
   claim every load in @proposed.loads {
     any present_load in @present.loads { load <= present_load }
   }
