@@ -3,7 +3,8 @@
 ## Open questions
 - **Is the shipping date a sewing day?** It's taken to be one. If the goods leave in the morning, give the day before.
 - **What if the present line already breaks the required order,** with bundles carried back to an earlier station? It's refused, and the message names the two operations, since it may as well be a typing mistake.
-- **Should the time to fill the line count?** It doesn't. The pace is the usual one, working seconds divided by garments, which takes the line to be running already. An empty line needs up to one garment's total seconds more.
+- **Should the time to fill the line count?** It doesn't. The pace is the usual one, working seconds divided by garments, which takes the line to be running already. An empty line needs up to one garment's total seconds more. So the example's 6,386 polo shirts are "On time" with 4 s to spare, but would be 6 minutes late from an empty line.
+- **Which scripts are names written in?** Widths are measured for Latin, Greek, Cyrillic and emoji. Other letters get 0.8 em, or 1.25 in Chinese, Japanese and Korean, and wide ones, as in Tamil or at the end of an Arabic word, may run out of a label. Giving them all more would break more words in two.
 
 ## Rules that must always hold
 1. Every operation appears exactly once in each arrangement, and total seconds are unchanged.
@@ -16,6 +17,7 @@
 8. The listed moves, made on the present line, give exactly the proposed one.
 9. A verdict, its finish date and its shortfall belong to the same arrangement, and never contradict each other.
 10. I'm never told that no arrangement can keep the pace when one can.
+11. No one move or swap would make the proposed line faster.
 
 ## Other rules
 - Each station has one worker. Machines stay where they are, and an operation is never split.

@@ -33,7 +33,7 @@ Each station is taken to have just the machines that it uses now. To add spare m
 ## How sure it is
 **Proved,** for every run that ends with a chart:
 - *Reading.* Each row is one operation, with its own id, name, seconds, machine and station and every id that its `after` cell lists, and there are no other operations. A station has just the machines that are listed for it, or with no list, none that it doesn't use. This proof begins once the file has been split into rows and cells.
-- *The proposal.* It has the same operations as the present line, each at exactly one station, and the same total seconds. No operation is ahead of one that it depends on, or at a station without its machine. Each station's seconds are the sum of its operations', and the tallest stack is no taller than the present one's.
+- *The proposal.* It has the same operations as the present line, each at exactly one station, and the same total seconds. No operation is ahead of one that it depends on, or at a station without its machine. Each station's seconds are the sum of its operations', and the tallest stack is no taller than the present one's. No further move or swap that the line allows would lower it.
 - *The verdict.* An arrangement is called "On time" exactly when each of its stations' work on the order fits in the sewing hours from the start to the shipping date, less days off and holidays.
 - *The figures beside it.* The slowest station, the finish date and the shortfall are that arrangement's own. The date is the first by which its slowest station has sewn the whole order. It's on or before the shipping date, and there's no shortfall, exactly when the verdict is "On time".
 - *The advice.* The listed moves, made on the present line, give exactly the proposed one, and no operation is listed twice. When it says that no arrangement can keep the pace, none can, and a line with fewer stations than it asks for couldn't either.
@@ -41,13 +41,15 @@ Each station is taken to have just the machines that it uses now. To add spare m
 
 These proofs end at the figures and the layout, before they're put into sentences and drawn.
 
-**Checked on every run:** that the rows were sorted so that each operation is stacked above those that it depends on. If they weren't, the command would stop without a chart.
+**Checked on every run:** that the rows were sorted so that each operation is stacked above those that it depends on, and that shifting work along the whole line kept to the order and the machines. If not, the command would stop without a chart.
 
 **Only tested:**
-- Splitting the files into cells, which characters separate a list, and that valid files are accepted. Generated lines are written with shuffled rows and columns, and have to read back the same.
+- Splitting the files into cells, finding each column by its heading, which characters separate a list, and that valid files are accepted. Generated lines are written with shuffled rows and columns, and have to read back the same.
 - Reading the options, handing them and the files to the proved parts, and wording the sentences. For generated files and calendars, the whole command is compared with a model that sews a day at a time.
-- The picture. Tests read the SVG back and check that each operation is drawn once, to scale and at its station, that each label is in its own block or joined to it by a line, that each bar has its own caption and total, and that all text is inside the picture and clear of other text.
-- The width of text, which is an estimate. It's tested against Helvetica's widths for ASCII and the widest European letters. In other scripts or fonts, a label may be wider than its place.
-- How good the proposal is. On 100 small lines it equals the best of all arrangements, in speed and in number of moves. On a longer line, a faster arrangement may exist.
+- The picture. Tests read the SVG back and check that each operation is drawn once, to scale and at its station, that each label is in its own block or joined to it by a line, that each bar has its own caption and total, that all text is inside the picture and clear of other text, and that no right-to-left name turns the figures after it around.
+- The width of text, which is an estimate. It's tested against the characters of Liberation Sans, which has Helvetica's widths, and against emoji. In other scripts or fonts, a label may be wider than its place.
+- That the line allows every move and swap that keeps the rules.
+- How good the proposal is. On 100 small lines it equals the best of all arrangements, in speed and in number of moves. It's also the fastest on 24 lines of 48 operations in which each depends on the one before. On a long line with branches, a faster arrangement may be several moves away.
+- That the chart never replaces an input file.
 
 A line of 100 operations takes about a second, and one of 1,000 about ten.
