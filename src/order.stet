@@ -71,6 +71,8 @@ proof fn finish_agrees(finish: Date?, order: Order, load: Seconds) {
   time.epoch_day_round_trip(order.ship)
   if finish is some(date) {
     time_only_grows(order, epoch_day(date), epoch_day(order.ship))
+
+    // The other way round: what wasn't done the day before a later finish wasn't done at shipping.
     time_only_grows(order, epoch_day(order.ship), epoch_day(date) - 1)
   }
 }
@@ -78,7 +80,6 @@ proof fn finish_agrees(finish: Date?, order: Order, load: Seconds) {
 fn Order.is_working_day(self, date: Date) -> Bool {
   claim result == is_worked(self, epoch_day(date))
 
-  proof time.epoch_day_round_trip(date)
   not @days_off.has(Weekday.all[date.weekday() - 1]) and not @holidays.has(date)
 }
 
