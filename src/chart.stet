@@ -10,6 +10,7 @@ const margin = 28
 const plot_left = 76
 const pace_label_width = 110
 const least_plot_width = 720
+const total_height = 21.0  // A bar's total, with the space below and above it.
 
 const ink = "#1f2a37"
 const faint_ink = "#5b6675"
@@ -113,7 +114,8 @@ fn Page.add_panel(edit self, report: Report, plan: Layout, side: Side) {
     left = plot_left + plan.lefts[station]
     for block in blocks { @add_label(block, look_of(block, side), left, axis) }
     load = arrangement.loads[station]
-    @add_load(show_seconds(load), load > pace, left, axis - plan.scale.pixels(F64(load)))
+    top = axis - plan.scale.pixels(F64(load))
+    @add_total(show_seconds(load), load > pace, left, top, pace_y)
     caption_rows = max(caption_rows, @add_caption(arrangement.stations[station], left))
   }
 
@@ -217,11 +219,13 @@ fn Page.add_rows(edit self, rows: [Text], x: Int, middle: F64, align: Align, bac
   }
 }
 
-fn Page.add_load(edit self, load: Str, is_over: Bool, left: Int, top: F64) {
+// A total stands on its bar, or on the pace line if there's no room between the two.
+fn Page.add_total(edit self, total: Str, is_over: Bool, left: Int, top: F64, pace_y: F64) {
+  foot = if top - total_height < pace_y < top { pace_y } else { top }
   color = if is_over { red } else { ink }
-  size = labels.size_to_fit(load, F64(bar_width), 13)
+  size = labels.size_to_fit(total, F64(bar_width), 13)
   @shapes.push(
-    "<text x='{left + bar_width / 2}' y='{px(top - 6.0)}' text-anchor='middle' font-size='{size}' font-weight='700' fill='{color}' stroke='#fff' stroke-width='4' stroke-linejoin='round' paint-order='stroke'>{load}</text>\n"
+    "<text x='{left + bar_width / 2}' y='{px(foot - 6.0)}' text-anchor='middle' font-size='{size}' font-weight='700' fill='{color}' stroke='#fff' stroke-width='4' stroke-linejoin='round' paint-order='stroke'>{total}</text>\n"
   )
 }
 

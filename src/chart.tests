@@ -49,6 +49,10 @@ test "the picture shows the line as it is, and every label can be read" (
   check_chart(present, max(1, 34_560_000 * 64 / (present.tallest().units * (Int(pace) + 1))))
 }
 
+test "a total is clear of the pace line, however near its bar comes" {
+  check_chart(Line(tables(1), [operation(Seconds.units(each(440..490) * 10), 0)]), 7200)
+}
+
 test "a crowd of thin blocks is labeled legibly, wherever it is in the stack" {
   thick = each(0, 15, 29)
   operations = List.filled_by(30, at => Operation {

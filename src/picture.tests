@@ -233,8 +233,17 @@ fn Panel.check_bar(self, bar: Area, station: Station, load: Seconds, pace: Secon
     == squeezed("Station {station.number} {machines}")
 
   [total] = column.filter(text => text.number("y") < bar.top) else panic("a bar has one total")
-  expect total.text == seconds_text(load) and 0.0 < bar.top - total.area().bottom < 10.0
+  expect total.text == seconds_text(load)
   expect (total.get("fill") == red) == (load > pace)
+
+  // The pace line keeps clear of the total, and only comes between it and a bar that's just below.
+  (area, pace_y) = (total.area(), @pace_line.number("y1"))
+  expect pace_y < area.top - 2.0 or pace_y > area.bottom + 2.0
+  if area.bottom < pace_y < bar.top {
+    expect pace_y - area.bottom < 10.0 and bar.top - pace_y < 22.0
+  } else {
+    expect 0.0 < bar.top - area.bottom < 10.0
+  }
 }
 
 fn Panel.check_pace(self, pace: Seconds, scale: F64, present_tallest: Seconds) {
