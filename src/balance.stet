@@ -5,8 +5,9 @@
 // best line that it has passed through. Its seed is fixed, so a line always gets the same proposal.
 // A chain that's too long to be found by chance is left to `handovers.shift`.
 import random { Rng }
+import ./cycle { Seconds }
 import ./handovers
-import ./line { Line, Seconds, is_rearrangement, total_work }
+import ./line { Line, is_rearrangement, total_work }
 
 // The operations that are at another station in `proposed`.
 pub fn moved_operations(present: Line, proposed: Line) -> List<Size> {

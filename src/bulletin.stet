@@ -2,7 +2,8 @@
 import csv
 import graph
 import unicode
-import ./line { Fault, Line, Operation, Seconds, Station, are_numbered_in_order }
+import ./cycle { Seconds }
+import ./line { Fault, Line, Operation, Station, are_numbered_in_order }
 
 pub data Mistake { message: Text }
 

@@ -91,7 +91,7 @@ fn Page.add_panel(edit self, report: Report, plan: Layout, side: Side) {
 
   @y += 10 + plan.scale.height
   axis = F64(@y)
-  pace = report.order.pace()
+  pace = report.order.pace().rounded_down()
   is_on_scale = layout.is_pace_on_scale(report)
   pace_y = axis - if is_on_scale { plan.scale.pixels(F64(pace)) } else { F64(plan.scale.height) }
   @add_grid(plan.scale, axis, pace_y)

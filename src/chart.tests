@@ -1,7 +1,8 @@
 import random
 import unicode
 import ./bulletin
-import ./line { Operation, Seconds }
+import ./cycle { Seconds }
+import ./line { Operation }
 import ./picture { check_picture }
 import ./samples { operation, tables, two_weeks, varied_line }
 import ./shapes
@@ -25,7 +26,7 @@ test "each operation has one block in each arrangement, and moved ones are highl
 
 fn check_chart(present: Line, quantity: Int) {
   report = Report(two_weeks(quantity), present)
-  expect check_picture(draw(report), present, report.order.pace())
+  expect check_picture(draw(report), present, report.order.pace().rounded_down())
     == samples.places_of(report.proposed)
 }
 

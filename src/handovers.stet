@@ -3,7 +3,8 @@
 //
 // This can shift work along the whole line at once, which single moves could only do by way of much
 // slower lines.
-import ./line { Line, Seconds, is_rearrangement }
+import ./cycle { Seconds }
+import ./line { Line, is_rearrangement }
 
 // Returns the fastest line with `line`'s sequence, and of those, the fewest moves from `present`.
 pub fn shift(present: Line, line: Line) -> Line {

@@ -1,7 +1,8 @@
 // Where the chart's blocks and labels go, in pixels. Heights are measured up from the axis.
+import ./cycle { Seconds }
 import ./direction { confine }
 import ./labels { Span, line_height }
-import ./line { Line, Seconds }
+import ./line { Line }
 import ./report { Report, Side, show_seconds }
 
 pub const bar_width = 92
@@ -36,7 +37,7 @@ pub fn Scale.pixels(self, seconds: F64) -> F64 { seconds / @top_seconds * F64(@h
 
 // A pace far above every stack would flatten them, so it's left off the scale.
 pub fn is_pace_on_scale(report: Report) -> Bool {
-  F64(report.order.pace()) <= 2.0 * F64(report.present.tallest())
+  F64(report.order.pace().rounded_down()) <= 2.0 * F64(report.present.tallest())
 }
 
 // A station's bar has one block for each of its operations and no other, in the order that they're
@@ -87,7 +88,11 @@ pub fn Layout.new(report: Report) -> Layout {
   claim is_panel_of(result.proposed, report, report.proposed, result.scale)
 
   tallest = report.present.tallest()
-  highest = if is_pace_on_scale(report) { max(tallest, report.order.pace()) } else { tallest }
+  highest = if is_pace_on_scale(report) {
+    max(tallest, report.order.pace().rounded_down())
+  } else {
+    tallest
+  }
 
   // The plot grows until every station has room for its side labels.
   var scale = Scale { height: least_height, top_seconds: F64(highest) * 1.12 }

@@ -1,8 +1,7 @@
 // A sewing line: its stations, its operations, and which station does each.
 //
 // The line's rules are claims on its type, so no other module can hold a line that breaks them.
-
-pub type Seconds = Decimal(2)
+import ./cycle { Seconds }
 
 // Stations and operations refer to each other by their positions in the line's lists.
 pub data Operation {

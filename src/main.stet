@@ -7,9 +7,10 @@ import system
 import time { Date }
 import ./bulletin { Mistake }
 import ./chart
+import ./cycle { Quantity }
 import ./direction
 import ./line { Line, Station }
-import ./order { Hours, Order, Percent, Quantity, Weekday }
+import ./order { Hours, Order, Percent, Weekday }
 import ./report { Report }
 
 // Charts a sewing line against an order's pace, before and after moving operations to relieve the

@@ -1,7 +1,7 @@
 // These tests run the real main on a simulated machine.
 import random
 import server/scenarios { CommandResult, read_file, run_command, write_file }
-import ./line { Seconds }
+import ./cycle { Seconds }
 import ./picture { check_picture, loads_of, seconds_text, squeezed, text_of }
 import ./samples { places_of, varied_line }
 import ./shapes { read_shapes }

@@ -1,8 +1,7 @@
 // An order, the pace that its shipping date asks for, and when a line would finish it.
 import time { Date, date_of_epoch_day, epoch_day }
-import ./line { Seconds }
+import ./cycle { CycleTime, Quantity, Seconds }
 
-pub type Quantity = Int where it >= 1
 pub type Hundredths = Decimal(2)
 pub type Hours = Hundredths where 0 < it <= 24, "has to be above 0 and at most 24"
 pub type Percent = Int where 1 <= it <= 100
@@ -48,24 +47,24 @@ pub spec fn time_sewn(order: Order, day: Int) -> Int {
   days_worked(order, day) * order.hours.units * order.efficiency * 36
 }
 
-// A station that takes `load` for each garment has sewn the whole order by the end of `day`.
-pub spec fn is_done_by(order: Order, load: Seconds, day: Int) -> Bool {
-  load.units * order.quantity <= time_sewn(order, day)
+// A station that takes `each` for a garment has sewn the whole order by the end of `day`.
+pub spec fn is_done_by(order: Order, each: CycleTime, day: Int) -> Bool {
+  each.seconds.units * order.quantity <= time_sewn(order, day) * each.garments
 }
 
 // `finish` is the first date by which it has, or none if the calendar has no such date.
-pub spec fn is_finish_of(finish: Date?, order: Order, load: Seconds) -> Bool {
-  date = finish else return not is_done_by(order, load, last_day)
-  is_done_by(order, load, epoch_day(date)) and not is_done_by(order, load, epoch_day(date) - 1)
+pub spec fn is_finish_of(finish: Date?, order: Order, each: CycleTime) -> Bool {
+  date = finish else return not is_done_by(order, each, last_day)
+  is_done_by(order, each, epoch_day(date)) and not is_done_by(order, each, epoch_day(date) - 1)
 }
 
 proof fn time_only_grows(order: Order, day: Int, later: Int) {
   claim if day <= later { time_sewn(order, day) <= time_sewn(order, later) }
 }
 
-proof fn finish_agrees(finish: Date?, order: Order, load: Seconds) {
-  require is_finish_of(finish, order, load)
-  claim is_done_by(order, load, epoch_day(order.ship))
+proof fn finish_agrees(finish: Date?, order: Order, each: CycleTime) {
+  require is_finish_of(finish, order, each)
+  claim is_done_by(order, each, epoch_day(order.ship))
     == (finish is some(date) and date <= order.ship)
 
   time.epoch_day_round_trip(order.ship)
@@ -96,13 +95,11 @@ fn Order.seconds_a_day(self) -> Seconds {
   Seconds.units(@hours.units * 36 * @efficiency)
 }
 
-// The seconds available for each garment. It's rounded down to the hundredths that timings are
-// given in, so comparing a stack with it is exact.
-pub fn Order.pace(self) -> Seconds {
-  spec available = @working_days() * @seconds_a_day().units
-  claim result.units * @quantity <= available < (result.units + 1) * @quantity
+// The time that's available for each garment.
+pub fn Order.pace(self) -> CycleTime {
+  claim result.seconds.units == time_sewn(self, epoch_day(@ship)) and result.garments == @quantity
 
-  (@seconds_a_day() * @working_days()).div(@quantity, :down)
+  CycleTime { seconds: @seconds_a_day() * @working_days(), garments: @quantity }
 }
 
 pub data Forecast {
@@ -112,20 +109,21 @@ pub data Forecast {
 }
 
 // What a line would do whose slowest station takes `tallest` for each garment.
-pub fn Order.forecast(self, tallest: Seconds) -> Forecast {
-  require tallest > 0
+pub fn Order.forecast(self, tallest: CycleTime) -> Forecast {
+  require tallest.seconds > 0
 
-  // The order is on time exactly when that station's work fits in the sewing hours.
+  // The order is on time exactly when that station's work fits in its workers' sewing hours.
   claim result.is_on_time
-    == (tallest.units * @quantity * 100 <= @working_days() * @hours.units * 3600 * @efficiency)
+    == (tallest.seconds.units * @quantity * 100
+      <= @working_days() * @hours.units * 3600 * @efficiency * tallest.garments)
   claim result.is_on_time == (result.garments_by_shipping >= @quantity)
   claim result.is_on_time == is_done_by(self, tallest, epoch_day(@ship))
 
   // It counts every whole garment that there's time for, and finishes on the first day that it can.
   spec garments = result.garments_by_shipping
-  claim garments * tallest.units
-    <= time_sewn(self, epoch_day(@ship))
-    < (garments + 1) * tallest.units
+  claim garments * tallest.seconds.units
+    <= time_sewn(self, epoch_day(@ship)) * tallest.garments
+    < (garments + 1) * tallest.seconds.units
   claim is_finish_of(result.finish, self, tallest)
 
   // The verdict never contradicts the date beside it.
@@ -133,19 +131,22 @@ pub fn Order.forecast(self, tallest: Seconds) -> Forecast {
 
   // Whatever the calendar, an order that needs more than every second until shipping is late.
   spec seconds_left = (epoch_day(@ship) - epoch_day(@start) + 1) * 86_400
-  claim if tallest.units * @quantity > seconds_left * 100 { not result.is_on_time }
+  claim if tallest.seconds.units * @quantity > seconds_left * 100 * tallest.garments {
+    not result.is_on_time
+  }
 
   finish = @finish_date(tallest)
   proof finish_agrees(finish, self, tallest)
+  pace = @pace()
   Forecast {
-    is_on_time: tallest <= @pace(),
-    garments_by_shipping: (@seconds_a_day() * @working_days()).units / tallest.units,
+    is_on_time: not tallest.exceeds(pace),
+    garments_by_shipping: pace.seconds.units * tallest.garments / tallest.seconds.units,
     finish,
   }
 }
 
-fn Order.finish_date(self, tallest: Seconds) -> Date? {
-  require tallest > 0
+fn Order.finish_date(self, tallest: CycleTime) -> Date? {
+  require tallest.seconds > 0
   claim is_finish_of(result, self, tallest)
 
   proof time.epoch_day_round_trip(@start)
@@ -153,7 +154,8 @@ fn Order.finish_date(self, tallest: Seconds) -> Date? {
   // If the days that it needs overflow, they're far more than the calendar has.
   prove days_worked(self, last_day) <= 4_000_000
 
-  var days_left = try tallest.units.mul_div(@quantity, @seconds_a_day().units, :up), date = @start
+  work_a_day = @seconds_a_day().units * tallest.garments
+  var days_left = try tallest.seconds.units.mul_div(@quantity, work_a_day, :up), date = @start
   spec days_needed = days_left
   loop {
     invariant epoch_day(@start) <= epoch_day(date) and days_left > 0

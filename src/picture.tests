@@ -1,5 +1,6 @@
 // The rules, checked on a chart's SVG. Nothing here asks the layout or the report what they meant.
-import ./line { Line, Operation, Seconds, Station }
+import ./cycle { Seconds }
+import ./line { Line, Operation, Station }
 import ./samples { keeps_rules, places_of }
 import ./shapes { Area, Shape, is_near, read_shapes }
 

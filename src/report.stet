@@ -1,8 +1,9 @@
 // What was found, in the sentences that the chart and the terminal share.
 import time { Date, epoch_day }
 import ./balance
+import ./cycle { CycleTime, Seconds }
 import ./direction { confine }
-import ./line { Line, Seconds, total_work }
+import ./line { Line, total_work }
 import ./order { Forecast, Order, is_done_by, is_finish_of, time_sewn }
 
 pub type Report {
@@ -38,7 +39,9 @@ pub fn Side.line(self, report: Report) -> read Line {
 
 // Every station has sewn the whole order by the end of the shipping date.
 spec fn ships_on_time(order: Order, arrangement: Line) -> Bool {
-  every load in arrangement.loads { is_done_by(order, load, epoch_day(order.ship)) }
+  every load in arrangement.loads {
+    is_done_by(order, CycleTime { seconds: load }, epoch_day(order.ship))
+  }
 }
 
 pub fn show_seconds(seconds: Seconds) -> Text { "{seconds.text().without_trailing_zeros()} s" }
@@ -51,13 +54,13 @@ pub fn Report.describe_order(self) -> Text {
   days = @order.working_days().with_noun("working day", "working days")
   hours = @order.hours.text().without_trailing_zeros()
   "{garments(@order.quantity)} from {@order.start} to ship on {@order.ship}: "
-    + "{days} of {hours} h at {@order.efficiency}% efficiency allow {show_seconds(@order.pace())} each."
+    + "{days} of {hours} h at {@order.efficiency}% efficiency allow {show_seconds(@order.pace().rounded_down())} each."
 }
 
 pub fn Report.forecast(self, side: Side) -> Forecast {
   claim result.is_on_time == ships_on_time(@order, side.line(self))
 
-  @order.forecast(side.line(self).tallest())
+  @order.forecast(CycleTime { seconds: side.line(self).tallest() })
 }
 
 pub fn Report.heading(self, side: Side) -> Text {
@@ -86,7 +89,7 @@ fn Report.outlook(self, side: Side) -> Outlook {
     station.number == result.slowest and line.loads[at] == result.tallest
   }
 
-  claim is_finish_of(result.finish, @order, result.tallest)
+  claim is_finish_of(result.finish, @order, CycleTime { seconds: result.tallest })
   claim ships_on_time(@order, line) == (result.finish is some(date) and date <= @order.ship)
   claim ships_on_time(@order, line) == (result.shortfall is none)
   claim if result.shortfall is some(short) {
@@ -179,7 +182,7 @@ fn Report.obstacle(self) -> Text? {
     }
   }
 
-  pace = @order.pace()
+  pace = @order.pace().rounded_down()
 
   // An arrangement that's on time has the same work, with no stack or operation above the pace.
   prove every other: Line {

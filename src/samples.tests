@@ -1,8 +1,9 @@
 // Lines for the other tests to share.
 import random
 import time { Date }
-import ./line { Line, Operation, Seconds, Station }
-import ./order { Order, Quantity }
+import ./cycle { Quantity, Seconds }
+import ./line { Line, Operation, Station }
+import ./order { Order }
 
 pub fn operation(
   seconds: Seconds,

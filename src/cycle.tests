@@ -1,0 +1,15 @@
+test "times are compared exactly, and shown rounded down" {
+  third = CycleTime { seconds: 200, garments: 3 }
+  same = CycleTime { seconds: 400, garments: 6 }
+  expect third.rounded_down() == 66.66
+  expect third.exceeds(CycleTime { seconds: 66.66 }) and CycleTime { seconds: 66.67 }.exceeds(third)
+  expect not third.exceeds(same) and not same.exceeds(third)
+}
+
+test "the largest times can be compared" {
+  most = Int.max_value()
+  expect CycleTime { seconds: Seconds.units(most), garments: most - 1 }.exceeds(CycleTime {
+    seconds: Seconds.units(most),
+    garments: most,
+  })
+}
