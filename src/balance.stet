@@ -1,11 +1,11 @@
-// Searches for moves and swaps that lower a line's tallest stack.
+// Searches for moves and swaps that lower a line's tallest stack, which is its longest time.
 //
 // Relieving the slowest station often takes a chain of steps, of which only the last one helps. So
 // the search is simulated annealing: it sometimes takes a step for the worse, and remembers the
 // best line that it has passed through. Its seed is fixed, so a line always gets the same proposal.
 // A chain that's too long to be found by chance is left to `handovers.shift`.
 import random { Rng }
-import ./cycle { Seconds }
+import ./cycle { CycleTime, Limit, Seconds }
 import ./handovers
 import ./line { Line, is_rearrangement, total_work }
 
@@ -34,7 +34,7 @@ pub fn balance(present: Line) -> Line {
   require present.operations.size > 0
   claim is_rearrangement(present, result)
   claim total_work(result.operations) == total_work(present.operations)
-  claim result.tallest() <= present.tallest()
+  claim not result.tallest().exceeds(present.tallest())
   claim is_settled(result)
 
   var best = copy present, rng = random.new(1)
@@ -44,7 +44,7 @@ pub fn balance(present: Line) -> Line {
     }
 
     shifted = handovers.shift(present, best)
-    if score(present, shifted) < score(present, best) { best = shifted }
+    if is_better(present, shifted, best) { best = shifted }
   }
 
   settle(edit best)
@@ -53,12 +53,11 @@ pub fn balance(present: Line) -> Line {
 
 // The walks are random, and may end a step short. This takes each step that still helps.
 fn settle(edit line: Line) {
-  claim is_rearrangement(old line, line) and line.tallest() <= (old line).tallest()
+  claim is_rearrangement(old line, line) and not line.tallest().exceeds((old line).tallest())
   claim is_settled(line)
 
   loop {
-    invariant line.tallest() <= (old line).tallest()
-    decreases line.tallest().units
+    invariant not line.tallest().exceeds((old line).tallest())
 
     step = relieving_step(line) else return
     take_step(edit line, step)
@@ -73,10 +72,12 @@ fn relieving_step(line: Line) -> Step? {
   }
 
   tallest = line.tallest()
-  slowest = line.loads.find(tallest) else panic("some station is the tallest")
+  slowest = line.slowest()
 
   // One step can't lower two stacks.
-  if line.loads[slowest + 1..].has(tallest) { return none }
+  for station in slowest + 1..line.stations.size {
+    if not tallest.exceeds(line.time(station)) { return none }
+  }
 
   for operation, work in line.operations {
     invariant every step: Step {
@@ -86,14 +87,16 @@ fn relieving_step(line: Line) -> Step? {
     }
 
     if work.station != slowest { continue }
-    for station, load in line.loads {
+    for station in 0..line.stations.size {
       invariant every step: Step {
         if step.operation == operation and step.partner is none and step.station < station {
           not is_relief(line, step)
         }
       }
 
-      if work.seconds < tallest - load and line.can_move(operation, station) {
+      if station == slowest { continue }
+      if tallest.exceeds(line.time(station).plus(work.seconds))
+          and line.can_move(operation, station) {
         return Step { operation, station, partner: none }
       }
     }
@@ -105,8 +108,10 @@ fn relieving_step(line: Line) -> Step? {
         }
       }
 
-      room = tallest - line.loads[other.station]
-      if 0 < work.seconds - other.seconds < room and line.can_swap(operation, partner) {
+      shifted = work.seconds - other.seconds
+      if other.station == slowest or shifted <= 0 { continue }
+      if tallest.exceeds(line.time(other.station).plus(shifted))
+          and line.can_swap(operation, partner) {
         return Step { operation, station: other.station, partner }
       }
     }
@@ -122,9 +127,11 @@ fn relieving_step(line: Line) -> Step? {
   none
 }
 
-// Lower is better.
-fn score(present: Line, line: Line) -> (Seconds, Size) {
-  (line.tallest(), moved_operations(present, line).size)
+// The line is faster than its rival, or as fast with fewer moves.
+fn is_better(present: Line, line: Line, rival: Line) -> Bool {
+  if line.is_slower_than(rival.tallest()) { return false }
+  rival.is_slower_than(line.tallest())
+    or moved_operations(present, line).size < moved_operations(present, rival).size
 }
 
 type Aim = lower_tallest | fewer_moves
@@ -176,7 +183,8 @@ spec fn is_relief(line: Line, step: Step) -> Bool {
   every station, load in line.loads {
     given = if station == work.station { shifted } else { 0 }
     taken = if station == to { shifted } else { 0 }
-    load.units - given + taken < line.tallest().units
+    (load.units - given + taken) * line.tallest().garments
+      < line.tallest().seconds.units * line.stations[station].workers
   }
 }
 
@@ -188,7 +196,7 @@ pub spec fn is_settled(line: Line) -> Bool {
 // Walks away from `best`, and replaces it whenever it passes through a better line.
 fn anneal(present: Line, edit best: Line, round: Round, edit rng: Rng) {
   require present.operations.size == best.operations.size > 0
-  claim is_rearrangement(old best, best) and best.tallest() <= (old best).tallest()
+  claim is_rearrangement(old best, best) and not best.tallest().exceeds((old best).tallest())
 
   average = F64(present.total()) / F64(present.operations.size)
   tries = tries_per_operation * present.operations.size
@@ -200,11 +208,11 @@ fn anneal(present: Line, edit best: Line, round: Round, edit rng: Rng) {
   var best_tallest = best.tallest()
 
   for _ in 0..tries {
-    invariant best_tallest == best.tallest() <= (old best).tallest()
+    invariant best_tallest == best.tallest() and not best_tallest.exceeds((old best).tallest())
 
     heat *= cooling
     step = pick_step(present, line, stacks, edit rng) else continue
-    goal = if round.aim is :lower_tallest { best_tallest - 0.01 } else { best_tallest }
+    goal = Limit { time: best_tallest, is_strict: round.aim is :lower_tallest }
     more_moves = added_moves(present, line, step)
     harm = added_overload(line, step, goal, average) + F64(more_moves) * round.move_cost * heat
     if harm > 0.0 and rng.float() >= (-harm / heat).exp() { continue }
@@ -214,8 +222,8 @@ fn anneal(present: Line, edit best: Line, round: Round, edit rng: Rng) {
     if step.partner is some(partner) { restack(edit stacks, partner, step.station, from) }
     take_step(edit line, step)
     moves += more_moves
-    if line.loads.any(load => load > best_tallest) { continue }
-    if line.tallest() < best_tallest or moves < best_moves {
+    if line.is_slower_than(best_tallest) { continue }
+    if best_tallest.exceeds(line.tallest()) or moves < best_moves {
       best = copy line
       best_moves = moves
       best_tallest = line.tallest()
@@ -275,19 +283,19 @@ fn leaving(home: Size, from: Size, to: Size) -> Int {
 }
 
 // How much further a step would leave its two stations above the goal.
-fn added_overload(line: Line, step: Step, goal: Seconds, average: F64) -> F64 {
+fn added_overload(line: Line, step: Step, goal: Limit, average: F64) -> F64 {
   var shifted = line.operations[step.operation].seconds
   if step.partner is some(partner) { shifted -= line.operations[partner].seconds }
-  giver = line.loads[line.operations[step.operation].station]
-  taker = line.loads[step.station]
+  giver = line.time(line.operations[step.operation].station)
+  taker = line.time(step.station)
 
-  overload(giver - shifted, goal, average)
+  overload(giver.plus(-shifted), goal, average)
     - overload(giver, goal, average)
-    + overload(taker + shifted, goal, average)
+    + overload(taker.plus(shifted), goal, average)
     - overload(taker, goal, average)
 }
 
 // Being over at all has a price, or a miss by a hundredth of a second would look like success.
-fn overload(load: Seconds, goal: Seconds, average: F64) -> F64 {
-  if load > goal { F64(load - goal) + 0.1 * average } else { 0.0 }
+fn overload(time: CycleTime, goal: Limit, average: F64) -> F64 {
+  if goal.allows(time) { 0.0 } else { F64(goal.excess(time)) + 0.1 * average }
 }

@@ -1,7 +1,10 @@
 import ./bulletin
 import ./line { Operation, Station }
 import ./picture
-import ./samples { keeps_rules, operation, places_of, random_chain, random_line, tables }
+import ./samples {
+  keeps_rules, operation, places_of, random_chain, random_line, tables, with_random_workers,
+  with_workers, workers_of,
+}
 
 test "a move relieves the slowest station" {
   present = Line(tables(2), [operation(30, 0), operation(10, 0, after: [0]), operation(15, 1)])
@@ -45,7 +48,8 @@ test "work is shifted along the whole line, even if each move on the way is for 
     m,Sew,24,l,l,8
     n,Sew,28,l,m,8
     """
-  expect balance(bulletin.read_line(operations, bulletin.read_stations(stations))).tallest() == 81
+  expect balance(bulletin.read_line(operations, bulletin.read_stations(stations))).tallest().seconds
+    == 81
 }
 
 test "an idle station gets no work that it lacks the machine for, or that's out of order" {
@@ -62,6 +66,12 @@ test "nothing is moved if the tallest stack can't be lowered" {
   expect places_of(balance(present)) == [0, 1, 1]
 }
 
+test "work goes to a station with more seconds, if it has the workers" {
+  line =
+    Line(tables(2), [operation(72, 0), operation(12, 1, after: [0]), operation(40, 1, after: [1])])
+  expect places_of(balance(with_workers(line, [2, 1]))) == [0, 0, 1]
+}
+
 type Few = Size where 1 <= it <= 8
 
 test "the proposal keeps the rules, and moves only for a gain" (
@@ -69,16 +79,28 @@ test "the proposal keeps the rules, and moves only for a gain" (
   count: Few,
   stations: Few,
 ) {
-  present = random_line(seed, count, stations)
+  present = with_random_workers(random_line(seed, count, stations), seed)
   proposed = balance(present)
   expect keeps_rules(present, places_of(proposed))
   expect proposed.loads.sum() == present.total()
-  expect proposed.tallest() < present.tallest() or places_of(proposed) == places_of(present)
+  expect present.tallest().exceeds(proposed.tallest()) or places_of(proposed) == places_of(present)
+}
+
+// In hundredths of a second. These fractions are so small that floats compare them exactly.
+fn longest_time(loads: [Seconds], workers: [Int]) -> F64 {
+  var longest = 0.0
+  for at, load in loads { longest = max(longest, F64(load.units) / F64(workers[at])) }
+  longest
+}
+
+fn score(present: Line, line: Line) -> (F64, Int) {
+  (longest_time(line.loads, workers_of(line)), moved_operations(present, line).size)
 }
 
 // Tries every arrangement, and returns the lowest tallest stack with the fewest moves that give it.
-fn best_possible(line: Line) -> (Seconds, Int) {
-  var best: (Seconds, Int) = (line.total(), Int.max_value())
+fn best_possible(line: Line) -> (F64, Int) {
+  workers = workers_of(line)
+  var best = (F64.infinity(), 0)
   for code in 0..line.stations.size.pow(line.operations.size) {
     var places = List<Size>(), loads = List.filled(line.stations.size, Seconds(0))
     var digits = code, moves = 0
@@ -90,8 +112,8 @@ fn best_possible(line: Line) -> (Seconds, Int) {
       if station != each_one.station { moves += 1 }
     }
 
-    score = (loads.max() else panic("there's a station"), moves)
-    if score < best and keeps_rules(line, places) { best = score }
+    found = (longest_time(loads, workers), moves)
+    if found < best and keeps_rules(line, places) { best = found }
   }
 
   best
@@ -99,17 +121,18 @@ fn best_possible(line: Line) -> (Seconds, Int) {
 
 test "on small lines, it does as well as trying every arrangement" {
   set_time_limit(120s)
-  present = random_line(each(0..100), 8, 4)
-  proposed = balance(present)
-  expect (proposed.tallest(), Int(moved_operations(present, proposed).size))
-    == best_possible(present)
+  seed = each(0..100)
+  line = random_line(seed, 8, 4)
+  for present in [line, with_random_workers(line, 2 * seed + 1)] {
+    expect score(present, balance(present)) == best_possible(present)
+  }
 }
 
 test "on a short chain, shifting the handovers does as well as trying every arrangement" (
   seed: Int,
   count: Few,
 ) {
-  present = random_chain(seed, count, 3)
+  present = with_random_workers(random_chain(seed, count, 3), seed)
   expect score(present, handovers.shift(present, present)) == best_possible(present)
 }
 
@@ -131,7 +154,7 @@ fn can_sew_chain(line: Line, limit: Seconds) -> Bool {
 test "on a long chain of operations, no arrangement is faster than the proposal" {
   set_time_limit(120s)
   present = random_chain(each(0..12), 48, each(12, 32))
-  tallest = balance(present).tallest()
+  tallest = balance(present).tallest().seconds
   expect can_sew_chain(present, tallest) and not can_sew_chain(present, tallest - 0.01)
 }
 
@@ -159,5 +182,5 @@ fn best_after_one_step(line: Line) -> Seconds {
 
 test "a swap that the random search passes by is still made" {
   proposed = balance(samples.varied_line(60, 40, 8))
-  expect best_after_one_step(proposed) == proposed.tallest()
+  expect best_after_one_step(proposed) == proposed.tallest().seconds
 }

@@ -47,7 +47,10 @@ test "the picture shows the line as it is, and every label can be read" (
   present = varied_line(seed, count, stations)
 
   // The pace is from far below the tallest stack to far above it.
-  check_chart(present, max(1, 34_560_000 * 64 / (present.tallest().units * (Int(pace) + 1))))
+  check_chart(
+    present,
+    max(1, 34_560_000 * 64 / (present.tallest().seconds.units * (Int(pace) + 1))),
+  )
 }
 
 test "a total is clear of the pace line, however near its bar comes" {

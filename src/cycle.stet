@@ -13,9 +13,28 @@ pub fn CycleTime.exceeds(self, other: CycleTime) -> Bool {
   i128(@seconds.units) * other.garments > i128(other.seconds.units) * @garments
 }
 
+// A station's time once it's given more work.
+pub fn CycleTime.plus(self, work: Seconds) -> CycleTime {
+  CycleTime { ..self, seconds: @seconds + work }
+}
+
 // The seconds for one garment, as they're shown.
 pub fn CycleTime.rounded_down(self) -> Seconds {
   claim result.units * @garments <= @seconds.units < (result.units + 1) * @garments
 
   @seconds.div(@garments, :floor)
+}
+
+// A time that every station should keep to, or be below if the limit is strict.
+pub data Limit { time: CycleTime, is_strict: Bool = false }
+
+pub fn Limit.allows(self, time: CycleTime) -> Bool {
+  if @is_strict { @time.exceeds(time) } else { not time.exceeds(@time) }
+}
+
+// The seconds of work that a station with this time has to lose, to be within the limit.
+pub fn Limit.excess(self, time: CycleTime) -> Seconds {
+  if @allows(time) { return 0 }
+  room = i128(@time.seconds.units) * time.garments - if @is_strict { 1 } else { 0 }
+  time.seconds - Seconds.units(Int(room / @time.garments))
 }

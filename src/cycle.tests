@@ -13,3 +13,23 @@ test "the largest times can be compared" {
     garments: most,
   })
 }
+
+type Small = Int where 1 <= it <= 12
+
+test "the excess is the least work that a station has to lose" (
+  limit_units: Small,
+  limit_garments: Small,
+  is_strict: Bool,
+  units: Small,
+  garments: Small,
+) {
+  limit = Limit {
+    time: CycleTime { seconds: Seconds.units(limit_units), garments: limit_garments },
+    is_strict,
+  }
+
+  time = CycleTime { seconds: Seconds.units(units), garments }
+  var lightened = copy time
+  while not limit.allows(lightened) { lightened.seconds -= 0.01 }
+  expect limit.excess(time) == time.seconds - lightened.seconds
+}

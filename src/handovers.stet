@@ -3,7 +3,7 @@
 //
 // This can shift work along the whole line at once, which single moves could only do by way of much
 // slower lines.
-import ./cycle { Seconds }
+import ./cycle { CycleTime }
 import ./line { Line, is_rearrangement }
 
 // Returns the fastest line with `line`'s sequence, and of those, the fewest moves from `present`.
@@ -14,16 +14,16 @@ pub fn shift(present: Line, line: Line) -> Line {
   sequence = List
     .filled_by(line.operations.size, at => Size(at))
     .sorted_by(at => line.operations[at].station)
-  fastest = share_out(present, line, sequence, fast_enough: 0)
+  fastest = share_out(present, line, sequence, fast_enough: CycleTime { seconds: 0 })
   share_out(present, line, sequence, fast_enough: fastest.tallest())
 }
 
 // The best way found for the stations so far to do the start of the sequence. The last of those
 // stations begins at `first`.
-data Share { tallest: Seconds, moves: Int, first: Size }
+data Share { tallest: CycleTime, moves: Int, first: Size }
 
 // Gives each station a run of the sequence. Stacks up to `fast_enough` count as equally low.
-fn share_out(present: Line, line: Line, sequence: [Size], fast_enough: Seconds) -> Line {
+fn share_out(present: Line, line: Line, sequence: [Size], fast_enough: CycleTime) -> Line {
   claim is_rearrangement(line, result)
 
   // `shares[stations][done]` is for that many stations and that many operations.
@@ -34,14 +34,16 @@ fn share_out(present: Line, line: Line, sequence: [Size], fast_enough: Seconds) 
   for station in 0..line.stations.size {
     for first in 0..=sequence.size {
       before = shares[station][first] else continue
-      var load = Seconds(0), moves = before.moves
+      var time = CycleTime { seconds: 0, garments: line.stations[station].workers }
+      var moves = before.moves
       for done in first..=sequence.size {
-        share = Share { tallest: max(before.tallest, load), moves, first }
+        tallest = if time.exceeds(before.tallest) { time } else { before.tallest }
+        share = Share { tallest, moves, first }
         if share.beats(shares[station + 1][done]) { shares[station + 1][done] = share }
 
         next = sequence.get(done) else break
-        load += line.operations[next].seconds
-        if load > limit or not line.stations[station].can_do(line.operations[next]) { break }
+        time.seconds += line.operations[next].seconds
+        if time.exceeds(limit) or not line.stations[station].can_do(line.operations[next]) { break }
         if present.operations[next].station != station { moves += 1 }
       }
     }
@@ -59,5 +61,5 @@ fn share_out(present: Line, line: Line, sequence: [Size], fast_enough: Seconds) 
 
 fn Share.beats(self, other: Share?) -> Bool {
   rival = other else return true
-  (@tallest, @moves) < (rival.tallest, rival.moves)
+  rival.tallest.exceeds(@tallest) or (not @tallest.exceeds(rival.tallest) and @moves < rival.moves)
 }

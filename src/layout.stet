@@ -37,7 +37,7 @@ pub fn Scale.pixels(self, seconds: F64) -> F64 { seconds / @top_seconds * F64(@h
 
 // A pace far above every stack would flatten them, so it's left off the scale.
 pub fn is_pace_on_scale(report: Report) -> Bool {
-  F64(report.order.pace().rounded_down()) <= 2.0 * F64(report.present.tallest())
+  F64(report.order.pace().rounded_down()) <= 2.0 * F64(report.present.tallest().rounded_down())
 }
 
 // A station's bar has one block for each of its operations and no other, in the order that they're
@@ -87,7 +87,7 @@ pub fn Layout.new(report: Report) -> Layout {
   claim is_panel_of(result.present, report, report.present, result.scale)
   claim is_panel_of(result.proposed, report, report.proposed, result.scale)
 
-  tallest = report.present.tallest()
+  tallest = report.present.tallest().rounded_down()
   highest = if is_pace_on_scale(report) {
     max(tallest, report.order.pace().rounded_down())
   } else {

@@ -1,7 +1,7 @@
 // A sewing line: its stations, its operations, and which station does each.
 //
 // The line's rules are claims on its type, so no other module can hold a line that breaks them.
-import ./cycle { Seconds }
+import ./cycle { CycleTime, Seconds }
 
 // Stations and operations refer to each other by their positions in the line's lists.
 pub data Operation {
@@ -13,7 +13,10 @@ pub data Operation {
   station: Size,
 }
 
-pub data Station { number: Int, machines: List<Text> }
+pub type Workers = Int where it >= 1
+
+// A station's workers take garments in turn, and each does all of its operations.
+pub data Station { number: Int, machines: List<Text>, workers: Workers = 1 }
 
 pub fn Station.can_do(self, operation: Operation) -> Bool {
   claim result == (operation.machine is none or any m in @machines { operation.machine == m })
@@ -99,6 +102,8 @@ pub spec fn work_at(operations: [Operation], station: Int) -> Int {
   })
 }
 
+pub spec fn total_workers(stations: [Station]) -> Int { stations.sum(station => station.workers) }
+
 // No rearrangement changes the total seconds.
 pub proof fn work_is_unchanged(before: Line, after: Line) {
   require is_rearrangement(before, after)
@@ -175,11 +180,45 @@ fn positions_where(operations: [Operation], matches: pure fn(Operation) -> Bool)
   positions
 }
 
-// The slowest station's seconds. The line finishes one garment in this time.
-pub fn Line.tallest(self) -> Seconds {
-  claim @loads.has(result) and every load in @loads { load <= result }
+// A station's seconds divided by its workers.
+pub fn Line.time(self, station: Size) -> CycleTime {
+  require station < @stations.size
+  claim result.seconds.units == work_at(@operations, station)
+  claim result.garments == @stations[station].workers
 
-  @loads.max() else panic("a line has a station")
+  CycleTime { seconds: @loads[station], garments: @stations[station].workers }
+}
+
+// The first of the stations with the longest time.
+pub fn Line.slowest(self) -> Size {
+  claim result < @stations.size
+  claim every station in 0..@stations.size { not @time(station).exceeds(@time(result)) }
+
+  var slowest: Size = 0
+  for station in 1..@stations.size {
+    if @time(station).exceeds(@time(slowest)) { slowest = station }
+  }
+
+  slowest
+}
+
+// The slowest station's time. The line finishes one garment in this time.
+pub fn Line.tallest(self) -> CycleTime { @time(@slowest()) }
+
+pub fn Line.is_slower_than(self, time: CycleTime) -> Bool {
+  claim result == @tallest().exceeds(time)
+
+  for station in 0..@stations.size {
+    if @time(station).exceeds(time) { return true }
+  }
+
+  false
+}
+
+pub fn Line.workers(self) -> Int {
+  claim result == total_workers(@stations)
+
+  @stations.sum(station => station.workers)
 }
 
 pub fn Line.total(self) -> Seconds {

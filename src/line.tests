@@ -1,11 +1,18 @@
-import ./samples { keeps_rules, operation, places_of, random_line, tables }
+import ./samples { keeps_rules, operation, places_of, random_line, tables, with_workers }
 
 test "a line adds up each station's work" {
   line = Line(tables(3), [operation(10.5, 0), operation(30, 2), operation(20, 0, after: [0])])
   expect line.loads == [30.5, 0, 30]
-  expect line.tallest() == 30.5
+  expect line.tallest() == CycleTime { seconds: 30.5 }
   expect line.total() == 60.5
   expect line.stack(0) == [0, 2] and line.stack(1) == [] and line.stack(2) == [1]
+}
+
+test "the slowest station is the first with the most seconds for each worker" {
+  line = Line(tables(3), [operation(100, 0), operation(33.33, 1), operation(200, 2)])
+  expect with_workers(line, [3, 1, 6]).slowest() == 0
+  expect with_workers(line, [4, 1, 6]).slowest() == 2
+  expect with_workers(line, [4, 1, 7]).slowest() == 1
 }
 
 test "an operation can't be ahead of one that it depends on" {

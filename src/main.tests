@@ -170,6 +170,14 @@ fn Plan.available(self) -> Int {
   List.filled_by(@ship - @start + 1, at => @sewn_on(@start + at)).sum()
 }
 
+// The fewest workers who can do this work on every garment before shipping.
+fn Plan.workers_for(self, work: Seconds) -> Int {
+  available = @available()
+  var workers = 1
+  while available * workers < work.units * @quantity { workers += 1 }
+  workers
+}
+
 // Sews a day at a time, and returns the verdict and the sentences that follow it.
 fn Plan.outcome(self, line: Line, places: [Size]) -> (Text, Text) {
   loads = loads_of(line, places)
@@ -210,17 +218,16 @@ fn make_moves(line: Line, sentences: [Str]) -> List<Size> {
 }
 
 // What may be said to stand in the way of every arrangement.
-fn true_obstacles(line: Line, pace: Seconds) -> List<Text> {
+fn true_obstacles(line: Line, plan: Plan) -> List<Text> {
   start = "No arrangement can keep the pace:"
-  too_long = line.operations.filter(work => work.seconds > pace)
+  too_long = line.operations.filter(work => plan.workers_for(work.seconds) > 1)
   if not too_long.is_empty() {
     return too_long.map(work => "{start} {work.name} alone takes {seconds_text(work.seconds)}.")
   }
 
-  var needed = 1
-  while pace * needed < line.total() { needed += 1 }
+  needed = plan.workers_for(line.total())
   if needed <= line.stations.size { return [] }
-  ["{start} {seconds_text(line.total())} of work needs at least {needed} stations."]
+  ["{start} {seconds_text(line.total())} of work needs at least {needed} workers."]
 }
 
 type Count = Size where 1 <= it <= 10
@@ -234,7 +241,7 @@ test "all that's drawn and said is true of the files and options" (
 ) with scenarios {
   set_time_limit(120s)
   line = varied_line(line_seed, count, stations)
-  plan = random_plan(plan_seed, line.tallest())
+  plan = random_plan(plan_seed, line.tallest().seconds)
   with_tool(() => {
     write_file("ops.csv", operations_file(line, line_seed))
     write_file("stations.csv", stations_file(line, line_seed))
@@ -269,7 +276,7 @@ fn check_run(result: CommandResult, line: Line, plan: Plan) {
   expect make_moves(line, advice.filter(sentence => sentence.starts_with("Move "))) == proposed
   expect advice[0].starts_with("No moves") == (proposed == places_of(line))
 
-  obstacles = true_obstacles(line, pace)
+  obstacles = true_obstacles(line, plan)
   stated = advice.filter(sentence => sentence.starts_with("No arrangement"))
   expect stated.size == min(obstacles.size, 1) and stated.all(sentence => obstacles.has(sentence))
 }

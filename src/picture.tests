@@ -49,7 +49,7 @@ pub fn check_picture(svg: Str, line: Line, pace: Seconds) -> List<Size> {
 
   expect before == places_of(line)
   expect keeps_rules(line, after)
-  expect loads_of(line, after).all(load => load <= line.tallest())
+  expect loads_of(line, after).all(load => load <= line.tallest().seconds)
   present.check(line, pace, before, after, "leaving", "to")
   proposed.check(line, pace, after, before, "arrived", "from")
   after
@@ -183,7 +183,7 @@ fn Panel.check(
     @check_bar(bar, station, loads[at], pace)
   }
 
-  @check_pace(pace, scale, line.tallest())
+  @check_pace(pace, scale, line.tallest().seconds)
 }
 
 // Each block has a label of its own, which is inside it or joined to it by a leader line.

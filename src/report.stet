@@ -3,7 +3,7 @@ import time { Date, epoch_day }
 import ./balance
 import ./cycle { CycleTime, Seconds }
 import ./direction { confine }
-import ./line { Line, total_work }
+import ./line { Line, total_work, total_workers }
 import ./order { Forecast, Order, is_done_by, is_finish_of, time_sewn }
 
 pub type Report {
@@ -13,9 +13,7 @@ pub type Report {
 }
   claim line.is_rearrangement(@present, @proposed)
   claim balance.is_settled(@proposed)
-  claim every load in @proposed.loads {
-    any present_load in @present.loads { load <= present_load }
-  }
+  claim not @proposed.tallest().exceeds(@present.tallest())
 
 pub fn Report.new(take order: Order, take present: Line) -> Report {
   require present.operations.size > 0
@@ -39,12 +37,14 @@ pub fn Side.line(self, report: Report) -> read Line {
 
 // Every station has sewn the whole order by the end of the shipping date.
 spec fn ships_on_time(order: Order, arrangement: Line) -> Bool {
-  every load in arrangement.loads {
-    is_done_by(order, CycleTime { seconds: load }, epoch_day(order.ship))
+  every station in 0..arrangement.stations.size {
+    is_done_by(order, arrangement.time(station), epoch_day(order.ship))
   }
 }
 
 pub fn show_seconds(seconds: Seconds) -> Text { "{seconds.text().without_trailing_zeros()} s" }
+
+pub fn show_time(time: CycleTime) -> Text { show_seconds(time.rounded_down()) }
 
 fn garments(count: Int) -> Text {
   "{count.with_commas()} {if count == 1 { "garment" } else { "garments" }}"
@@ -54,13 +54,13 @@ pub fn Report.describe_order(self) -> Text {
   days = @order.working_days().with_noun("working day", "working days")
   hours = @order.hours.text().without_trailing_zeros()
   "{garments(@order.quantity)} from {@order.start} to ship on {@order.ship}: "
-    + "{days} of {hours} h at {@order.efficiency}% efficiency allow {show_seconds(@order.pace().rounded_down())} each."
+    + "{days} of {hours} h at {@order.efficiency}% efficiency allow {show_time(@order.pace())} each."
 }
 
 pub fn Report.forecast(self, side: Side) -> Forecast {
   claim result.is_on_time == ships_on_time(@order, side.line(self))
 
-  @order.forecast(CycleTime { seconds: side.line(self).tallest() })
+  @order.forecast(side.line(self).tallest())
 }
 
 pub fn Report.heading(self, side: Side) -> Text {
@@ -77,34 +77,33 @@ pub fn Report.heading(self, side: Side) -> Text {
 // What's said of one arrangement under its heading.
 data Outlook {
   slowest: Int,  // A station's number.
-  tallest: Seconds,
+  tallest: CycleTime,
   finish: Date?,
   shortfall: Int?,  // The garments that are missing at shipping, if any are.
 }
 
 fn Report.outlook(self, side: Side) -> Outlook {
   spec line = side.line(self)
-  claim every load in line.loads { load <= result.tallest }
+  claim every at in 0..line.stations.size { not line.time(at).exceeds(result.tallest) }
   claim any at, station in line.stations {
-    station.number == result.slowest and line.loads[at] == result.tallest
+    station.number == result.slowest and line.time(at) == result.tallest
   }
 
-  claim is_finish_of(result.finish, @order, CycleTime { seconds: result.tallest })
+  claim is_finish_of(result.finish, @order, result.tallest)
   claim ships_on_time(@order, line) == (result.finish is some(date) and date <= @order.ship)
   claim ships_on_time(@order, line) == (result.shortfall is none)
   claim if result.shortfall is some(short) {
     short > 0
       and @order.quantity - short
-        == time_sewn(@order, epoch_day(@order.ship)) / result.tallest.units
+        == time_sewn(@order, epoch_day(@order.ship)) * result.tallest.garments
+          / result.tallest.seconds.units
   }
 
   arrangement = side.line(self)
-  tallest = arrangement.tallest()
-  slowest = arrangement.loads.find(tallest) else panic("some station is the tallest")
   forecast = @forecast(side)
   Outlook {
-    slowest: arrangement.stations[slowest].number,
-    tallest,
+    slowest: arrangement.stations[arrangement.slowest()].number,
+    tallest: arrangement.tallest(),
     finish: forecast.finish,
     shortfall: if forecast.is_on_time {
       none
@@ -117,7 +116,7 @@ fn Report.outlook(self, side: Side) -> Outlook {
 fn Outlook.describe(self) -> Text {
   finish = if @finish is some(date) { "on {date}" } else { "after the year 9999" }
   shortfall = if @shortfall is some(short) { ", {garments(short)} short at shipping" } else { "" }
-  "Station {@slowest} is slowest at {show_seconds(@tallest)}. The order is finished {finish}{shortfall}."
+  "Station {@slowest} is slowest at {show_time(@tallest)}. The order is finished {finish}{shortfall}."
 }
 
 pub fn Report.describe_line(self, side: Side) -> Text { @outlook(side).describe() }
@@ -182,50 +181,33 @@ fn Report.obstacle(self) -> Text? {
     }
   }
 
-  pace = @order.pace().rounded_down()
-
-  // An arrangement that's on time has the same work, with no stack or operation above the pace.
-  prove every other: Line {
-    if line.is_rearrangement(@present, other) and ships_on_time(@order, other) {
-      total_work(other.operations) == total_work(@present.operations)
-        and (every load in other.loads { load <= pace })
-        and every operation in @present.operations { operation.seconds <= pace }
-    }
-  } by {
-    prove every at, operation in @present.operations { operation.seconds <= pace } by {
-      line.stack_holds(other, at)
-    }
-  }
-
+  pace = @order.pace()
   longest = try @present.operations.max_by(operation => operation.seconds)
-  if longest.seconds > pace {
+  largest = try @present.stations.max_by(station => station.workers)
+  if CycleTime { seconds: longest.seconds, garments: largest.workers }.exceeds(pace) {
     return "No arrangement can keep the pace: {confine(longest.name)} alone takes {show_seconds(longest.seconds)}."
   }
 
-  needed = stations_needed(@present.total(), pace)
-  if needed <= @present.stations.size { return none }
-  "No arrangement can keep the pace: {show_seconds(@present.total())} of work needs at least {needed} stations."
+  needed = workers_needed(@present.total(), pace)
+  if needed <= @present.workers() { return none }
+  "No arrangement can keep the pace: {show_seconds(@present.total())} of work needs at least {needed} workers."
 }
 
-fn stations_needed(work: Seconds, pace: Seconds) -> Int {
-  require pace > 0
+// The fewest workers who can share this work and keep the pace.
+fn workers_needed(work: Seconds, pace: CycleTime) -> i128 {
+  require pace.seconds > 0
+  claim (result - 1) * pace.seconds.units
+    < work.units * pace.garments
+    <= result * pace.seconds.units
 
-  // No line with fewer stations can do that much work at that pace.
+  // No line with fewer workers can do that much work at that pace.
   claim every other: Line {
-    if total_work(other.operations) == work.units and every load in other.loads { load <= pace } {
-      other.stations.size >= result
+    if total_work(other.operations) == work.units and not other.tallest().exceeds(pace) {
+      total_workers(other.stations) >= result
     }
   }
 
-  prove every other: Line {
-    if every load in other.loads { load <= pace } {
-      total_work(other.operations) <= pace.units * other.stations.size
-    }
-  } by {
-    sum_le(other.loads, load => load.units, _ => pace.units)
-  }
-
-  work.units.ceil_div(pace.units)
+  (i128(work.units) * pace.garments).div_round(pace.seconds.units, :ceiling) else never
 }
 
 pub fn Report.summary(self) -> List<Text> {

@@ -1,4 +1,4 @@
-import ./samples { operation, tables, two_weeks }
+import ./samples { operation, tables, two_weeks, with_workers }
 
 fn lopsided() -> Line {
   Line(tables(2), [operation(30, 0), operation(10.5, 0, after: [0]), operation(15, 1)])
@@ -22,6 +22,20 @@ test "it says when no arrangement could keep the pace" {
   expect Report(two_weeks(5760), one_table).obstacle() is none
   expect Report(two_weeks(5761), one_table).advice() == [
     "No moves or swaps were found that lower the tallest stack.",
-    "No arrangement can keep the pace: 60 s of work needs at least 2 stations.",
+    "No arrangement can keep the pace: 60 s of work needs at least 2 workers.",
   ]
+}
+
+test "a long operation is no obstacle if some station has the workers for it" {
+  line = with_workers(Line(tables(2), [operation(100, 0), operation(1, 1)]), [1, 3])
+  expect Report(two_weeks(10_368), line).obstacle() is none
+  expect Report(two_weeks(10_369), line).obstacle()
+    == "No arrangement can keep the pace: Sew alone takes 100 s."
+}
+
+test "the workers that all the work needs go by the exact pace" {
+  line = with_workers(Line(tables(1), [operation(50, 0), operation(50, 0)]), [3])
+  expect Report(two_weeks(10_368), line).obstacle() is none
+  expect Report(two_weeks(10_369), line).obstacle()
+    == "No arrangement can keep the pace: 100 s of work needs at least 4 workers."
 }

@@ -2,7 +2,7 @@
 import random
 import time { Date }
 import ./cycle { Quantity, Seconds }
-import ./line { Line, Operation, Station }
+import ./line { Line, Operation, Station, Workers }
 import ./order { Order }
 
 pub fn operation(
@@ -63,6 +63,20 @@ pub fn random_chain(seed: Int, count: Size, station_count: Size) -> Line {
 
   Line(line.stations, operations) catch _ { panic("they're listed by station") }
 }
+
+pub fn with_workers(line: Line, workers: [Int]) -> Line {
+  var stations = copy line.stations
+  for at, edit station in stations { station.workers = workers[at] }
+  Line(stations, line.operations) catch _ { panic("only the workers have changed") }
+}
+
+// For an odd seed, each station gets up to three workers.
+pub fn with_random_workers(line: Line, seed: Int) -> Line {
+  var rng = random.new(seed)
+  with_workers(line, line.stations.map(_ => if seed % 2 == 0 { 1 } else { rng.between(1, 3) }))
+}
+
+pub fn workers_of(line: Line) -> List<Int> { line.stations.map(station => Int(station.workers)) }
 
 // The spec's rules, written out for a line whose operations are put at `places`.
 pub fn keeps_rules(line: Line, places: [Size]) -> Bool {
