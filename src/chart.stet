@@ -4,7 +4,7 @@ import ./direction { confine }
 import ./labels { font_size, line_height }
 import ./layout { Block, Layout, bar_width, leader_width }
 import ./line { Line, Station }
-import ./report { Report, Side, show_seconds }
+import ./report { Report, Side, show_seconds, show_time }
 
 const margin = 28
 const plot_left = 76
@@ -91,9 +91,15 @@ fn Page.add_panel(edit self, report: Report, plan: Layout, side: Side) {
 
   @y += 10 + plan.scale.height
   axis = F64(@y)
-  pace = report.order.pace().rounded_down()
+  pace = report.order.pace()
   is_on_scale = layout.is_pace_on_scale(report)
-  pace_y = axis - if is_on_scale { plan.scale.pixels(F64(pace)) } else { F64(plan.scale.height) }
+  pace_y = axis
+    - if is_on_scale {
+      plan.scale.pixels(layout.drawn_pace(report))
+    } else {
+      F64(plan.scale.height)
+    }
+
   @add_grid(plan.scale, axis, pace_y)
 
   // The pace line goes over the blocks and under their labels.
@@ -108,14 +114,14 @@ fn Page.add_panel(edit self, report: Report, plan: Layout, side: Side) {
     }
   }
 
-  @add_pace(show_seconds(pace), is_on_scale, pace_y)
+  @add_pace(show_time(pace), is_on_scale, pace_y)
   var caption_rows = 0
   for station, blocks in columns {
     left = plot_left + plan.lefts[station]
     for block in blocks { @add_label(block, look_of(block, side), left, axis) }
-    load = arrangement.loads[station]
-    top = axis - plan.scale.pixels(F64(load))
-    @add_total(show_seconds(load), load > pace, left, top, pace_y)
+    time = arrangement.time(station)
+    top = axis - plan.scale.pixels(time.float_seconds())
+    @add_total(show_time(time), time.exceeds(pace), left, top, pace_y)
     caption_rows = max(caption_rows, @add_caption(arrangement.stations[station], left))
   }
 
@@ -229,18 +235,20 @@ fn Page.add_total(edit self, total: Str, is_over: Bool, left: Int, top: F64, pac
   )
 }
 
-// Names a station and its machines under the axis, and returns how many rows that took.
+// Names a station, its workers and its machines under the axis, and returns how many rows that
+// took.
 fn Page.add_caption(edit self, station: Station, left: Int) -> Int {
-  name = labels.wrap("Station {station.number}", F64(bar_width))
+  var title = labels.wrap("Station {station.number}", F64(bar_width))
+  if station.workers > 1 { title.push("{station.workers} workers") }
   machines = if station.machines.is_empty() {
     "no machine"
   } else {
     station.machines.map(machine => confine(machine)).join(", ")
   }
 
-  rows = name + labels.wrap(machines, F64(bar_width))
+  rows = title + labels.wrap(machines, F64(bar_width))
   for at, row in rows {
-    (weight, color) = if at < name.size { (700, ink) } else { (400, faint_ink) }
+    (weight, color) = if at < title.size { (700, ink) } else { (400, faint_ink) }
     @shapes.push(
       "<text x='{left + bar_width / 2}' y='{@y + 4 + (at + 1) * line_height}' text-anchor='middle' font-weight='{weight}' fill='{color}'>{row}</text>\n"
     )

@@ -4,7 +4,7 @@ import ./bulletin
 import ./cycle { Seconds }
 import ./line { Operation }
 import ./picture { check_picture }
-import ./samples { operation, tables, two_weeks, varied_line }
+import ./samples { operation, tables, two_weeks, varied_line, with_random_workers, with_workers }
 import ./shapes
 
 const polo: Str = embed "../examples/polo.csv"
@@ -26,7 +26,7 @@ test "each operation has one block in each arrangement, and moved ones are highl
 
 fn check_chart(present: Line, quantity: Int) {
   report = Report(two_weeks(quantity), present)
-  expect check_picture(draw(report), present, report.order.pace().rounded_down())
+  expect check_picture(draw(report), present, report.order.pace())
     == samples.places_of(report.proposed)
 }
 
@@ -44,17 +44,27 @@ test "the picture shows the line as it is, and every label can be read" (
   pace: u8,
 ) {
   set_time_limit(120s)
-  present = varied_line(seed, count, stations)
+  present = with_random_workers(varied_line(seed, count, stations), seed)
 
   // The pace is from far below the tallest stack to far above it.
-  check_chart(
-    present,
-    max(1, 34_560_000 * 64 / (present.tallest().seconds.units * (Int(pace) + 1))),
-  )
+  tallest = present.tallest()
+  quantity = 34_560_000 * 64 * tallest.garments / (tallest.seconds.units * (Int(pace) + 1))
+  check_chart(present, max(1, quantity))
 }
 
 test "a total is clear of the pace line, however near its bar comes" {
   check_chart(Line(tables(1), [operation(Seconds.units(each(440..490) * 10), 0)]), 7200)
+}
+
+test "a shared station's bar is as tall as its time, and its label keeps the full seconds" {
+  present = with_workers(Line(tables(1), [operation(100, 0)]), [3])
+  picture = draw(Report(two_weeks(7200), present))
+  expect [">33.33 s<", ">100\u{a0}s<", ">3 workers<"].all(text => picture.contains(text))
+  check_chart(present, 7200)
+}
+
+test "a bar between the pace that's shown and the exact one isn't drawn above the line" {
+  check_chart(with_workers(Line(tables(1), [operation(0.03, 0)]), [2]), 20_000_000)
 }
 
 test "a crowd of thin blocks is labeled legibly, wherever it is in the stack" {
@@ -101,7 +111,8 @@ test "the longest numbers have room" {
     operation(long + 0.02, 1),
     operation(long + 0.03, 2),
   ]
-  check_chart(Line(stations, operations), each(1, 7200, Int.max_value()))
+  present = with_workers(Line(stations, operations), [each(1, 99), 1, 1])
+  check_chart(present, each(1, 7200, Int.max_value()))
 }
 
 test "a name can't break the picture" {
@@ -174,7 +185,7 @@ test "no name, id or machine can turn the chart's figures around" (seed: Int) {
     Operation { ..operation(2.5, 0, after: [0]), id, name },
   ])
   picture = draw(Report(two_weeks(7200), present))
-  expect check_picture(picture, present, 48) == [0, 1]
+  expect check_picture(picture, present, two_weeks(7200).pace()) == [0, 1]
   expect shapes.read_shapes(picture).map(shape => shape.text).filter(row => has_turned_figure(row))
     == []
 }

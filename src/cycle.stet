@@ -25,6 +25,9 @@ pub fn CycleTime.rounded_down(self) -> Seconds {
   @seconds.div(@garments, :floor)
 }
 
+// The same, as they're drawn.
+pub fn CycleTime.float_seconds(self) -> F64 { F64(@seconds.units) / F64(@garments) / 100.0 }
+
 // A time that every station should keep to, or be below if the limit is strict.
 pub data Limit { time: CycleTime, is_strict: Bool = false }
 

@@ -1,5 +1,5 @@
 // Where the chart's blocks and labels go, in pixels. Heights are measured up from the axis.
-import ./cycle { Seconds }
+import ./cycle { CycleTime }
 import ./direction { confine }
 import ./labels { Span, line_height }
 import ./line { Line }
@@ -35,9 +35,17 @@ pub data Scale { height: Int, top_seconds: F64 }
 
 pub fn Scale.pixels(self, seconds: F64) -> F64 { seconds / @top_seconds * F64(@height) }
 
+// The seconds at which the pace line is drawn, so that just the late stacks rise above it. With one
+// worker at each station, times are whole hundredths, and the pace that's shown does that.
+pub fn drawn_pace(report: Report) -> F64 {
+  pace = report.order.pace()
+  is_shared = report.proposed.stations.any(station => station.workers > 1)
+  if is_shared { pace.float_seconds() } else { F64(pace.rounded_down()) }
+}
+
 // A pace far above every stack would flatten them, so it's left off the scale.
 pub fn is_pace_on_scale(report: Report) -> Bool {
-  F64(report.order.pace().rounded_down()) <= 2.0 * F64(report.present.tallest().rounded_down())
+  drawn_pace(report) <= 2.0 * report.present.tallest().float_seconds()
 }
 
 // A station's bar has one block for each of its operations and no other, in the order that they're
@@ -87,15 +95,11 @@ pub fn Layout.new(report: Report) -> Layout {
   claim is_panel_of(result.present, report, report.present, result.scale)
   claim is_panel_of(result.proposed, report, report.proposed, result.scale)
 
-  tallest = report.present.tallest().rounded_down()
-  highest = if is_pace_on_scale(report) {
-    max(tallest, report.order.pace().rounded_down())
-  } else {
-    tallest
-  }
+  tallest = report.present.tallest().float_seconds()
+  highest = if is_pace_on_scale(report) { max(tallest, drawn_pace(report)) } else { tallest }
 
   // The plot grows until every station has room for its side labels.
-  var scale = Scale { height: least_height, top_seconds: F64(highest) * 1.12 }
+  var scale = Scale { height: least_height, top_seconds: highest * 1.12 }
   loop {
     if stack_all(report, :present, scale) is some(present)
         and stack_all(report, :proposed, scale) is some(proposed) {
@@ -139,7 +143,8 @@ fn stack_station(report: Report, side: Side, station: Size, scale: Scale) -> Lis
   claim if result is some(bar) { are_labels_apart(bar, scale.height) }
 
   arrangement = side.line(report)
-  var blocks = List<Block>(), below = Seconds(0)
+  var blocks = List<Block>()
+  var below = CycleTime { seconds: 0, garments: arrangement.stations[station].workers }
   stack = arrangement.stack(station)
   for level, at in stack {
     invariant blocks.size == level
@@ -155,9 +160,9 @@ fn stack_station(report: Report, side: Side, station: Size, scale: Scale) -> Lis
     }
 
     operation = arrangement.operations[at]
-    bottom = scale.pixels(F64(below))
-    below += operation.seconds
-    top = scale.pixels(F64(below))
+    bottom = scale.pixels(below.float_seconds())
+    below.seconds += operation.seconds
+    top = scale.pixels(below.float_seconds())
 
     note = move_note(report, side, at)
     detail = unbroken(show_seconds(operation.seconds))

@@ -1,8 +1,8 @@
 // These tests run the real main on a simulated machine.
 import random
 import server/scenarios { CommandResult, read_file, run_command, write_file }
-import ./cycle { Seconds }
-import ./picture { check_picture, loads_of, seconds_text, squeezed, text_of }
+import ./cycle { CycleTime, Seconds }
+import ./picture { check_picture, loads_of, seconds_text, squeezed, text_of, time_text }
 import ./samples { places_of, varied_line }
 import ./shapes { read_shapes }
 import ./spreadsheet { operations_file, stations_file }
@@ -256,12 +256,11 @@ test "all that's drawn and said is true of the files and options" (
 
 fn check_run(result: CommandResult, line: Line, plan: Plan) {
   expect result.exit_code == 0
-  pace = Seconds.units(plan.available() / plan.quantity)
+  pace = CycleTime { seconds: Seconds.units(plan.available()), garments: plan.quantity }
   proposed = check_picture(result.stdout, line, pace)
   drawn = text_of(read_shapes(result.stdout))
   said = result.stderr.lines()
-  expect said[0].ends_with(" allow {seconds_text(pace)} each.")
-    and drawn.contains(squeezed(said[0]))
+  expect said[0].ends_with(" allow {time_text(pace)} each.") and drawn.contains(squeezed(said[0]))
 
   for at, (title, places) in [("Present line", places_of(line)), ("Proposed line", proposed)] {
     (verdict, details) = plan.outcome(line, places)

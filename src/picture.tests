@@ -1,5 +1,5 @@
 // The rules, checked on a chart's SVG. Nothing here asks the layout or the report what they meant.
-import ./cycle { Seconds }
+import ./cycle { CycleTime, Seconds }
 import ./line { Line, Operation, Station }
 import ./samples { keeps_rules, places_of }
 import ./shapes { Area, Shape, is_near, read_shapes }
@@ -8,6 +8,12 @@ const red = "#c0262d"
 const green = "#17753f"
 
 pub fn seconds_text(seconds: Seconds) -> Text { "{seconds.text().without_trailing_zeros()} s" }
+
+pub fn time_text(time: CycleTime) -> Text {
+  seconds_text(Seconds.units(time.seconds.units / time.garments))
+}
+
+fn exactly(time: CycleTime) -> F64 { F64(time.seconds) / F64(time.garments) }
 
 // Wrapping may break a line anywhere, so texts are compared without their spaces, and without the
 // unseen signs that set their direction. XML has no way to write most control characters.
@@ -34,8 +40,16 @@ pub fn loads_of(line: Line, places: [Size]) -> List<Seconds> {
   loads
 }
 
+pub fn times_of(line: Line, places: [Size]) -> List<CycleTime> {
+  loads = loads_of(line, places)
+  List.filled_by(loads.size, at => CycleTime {
+    seconds: loads[at],
+    garments: line.stations[at].workers,
+  })
+}
+
 // Checks a chart of `line`, and returns the station at which it proposes each operation.
-pub fn check_picture(svg: Str, line: Line, pace: Seconds) -> List<Size> {
+pub fn check_picture(svg: Str, line: Line, pace: CycleTime) -> List<Size> {
   shapes = read_shapes(svg)
   check_legible(shapes[0].area(), shapes[1..])
 
@@ -49,7 +63,7 @@ pub fn check_picture(svg: Str, line: Line, pace: Seconds) -> List<Size> {
 
   expect before == places_of(line)
   expect keeps_rules(line, after)
-  expect loads_of(line, after).all(load => load <= line.tallest().seconds)
+  expect not times_of(line, after).any(time => time.exceeds(line.tallest()))
   present.check(line, pace, before, after, "leaving", "to")
   proposed.check(line, pace, after, before, "arrived", "from")
   after
@@ -137,14 +151,14 @@ fn Panel.places(self, line: Line) -> List<Size> {
 fn Panel.check(
   self,
   line: Line,
-  pace: Seconds,
+  pace: CycleTime,
   places: [Size],
   others: [Size],
   moved: Str,
   direction: Str,
 ) {
-  loads = loads_of(line, places)
-  is_late = loads.any(load => load > pace)
+  times = times_of(line, places)
+  is_late = times.any(time => time.exceeds(pace))
   expect (@heading.text.cut(':').1, @heading.get("fill"))
     == if is_late { (" Late", red) } else { (" On time", green) }
 
@@ -169,21 +183,27 @@ fn Panel.check(
   @check_labels(wanted)
 
   // The tallest bar gives the scale, and all else has to agree with it.
-  tallest = loads.max() else panic("there's a station")
+  tallest = times.map(time => exactly(time)).max() else panic("there's a station")
   highest = areas.map(area => area.top).min() else panic("there's an operation")
-  scale = (@axis - highest) / F64(tallest)
+  scale = (@axis - highest) / tallest
   for at, work in line.operations {
-    expect is_near(areas[at].bottom - areas[at].top, F64(work.seconds) * scale)
+    share = F64(work.seconds) / F64(line.stations[places[at]].workers)
+    expect is_near(areas[at].bottom - areas[at].top, share * scale)
   }
 
   for at, station in line.stations {
-    top = @axis - F64(loads[at]) * scale
+    top = @axis - exactly(times[at]) * scale
     bar = Area { left: @centers[at] - 50.0, right: @centers[at] + 50.0, top, bottom: @axis }
     expect areas.count(area => bar.holds(area)) == places.count(place => place == at)
-    @check_bar(bar, station, loads[at], pace)
+    @check_bar(bar, station, times[at], pace)
   }
 
-  @check_pace(pace, scale, line.tallest().seconds)
+  is_shared = line.stations.any(station => station.workers > 1)
+  @check_pace(
+    if is_shared { pace } else { CycleTime { seconds: pace.rounded_down() } },
+    scale,
+    line.tallest(),
+  )
 }
 
 // Each block has a label of its own, which is inside it or joined to it by a leader line.
@@ -225,20 +245,24 @@ fn crosses(one: Shape, other: Shape) -> Bool {
     and one.number("y2") > other.number("y2")
 }
 
-// A bar has its own station's name and machines below it, and its own total just above it.
-fn Panel.check_bar(self, bar: Area, station: Station, load: Seconds, pace: Seconds) {
+// A bar has its own station's name, workers and machines below it, and its own total just above it.
+fn Panel.check_bar(self, bar: Area, station: Station, time: CycleTime, pace: CycleTime) {
   column =
     @texts.filter(text => text.get("text-anchor") == "middle" and text.number("x") == bar.center())
   machines = if station.machines.is_empty() { "no machine" } else { station.machines.join(", ") }
+  workers = if station.workers == 1 { "" } else { "{station.workers} workers" }
   expect text_of(column.filter(text => text.number("y") > bar.bottom))
-    == squeezed("Station {station.number} {machines}")
+    == squeezed("Station {station.number} {workers} {machines}")
 
   [total] = column.filter(text => text.number("y") < bar.top) else panic("a bar has one total")
-  expect total.text == seconds_text(load)
-  expect (total.get("fill") == red) == (load > pace)
+  expect total.text == time_text(time)
+  expect (total.get("fill") == red) == time.exceeds(pace)
+
+  pace_y = @pace_line.number("y1")
+  expect is_near(bar.top, pace_y) or (bar.top < pace_y) == time.exceeds(pace)
 
   // The pace line keeps clear of the total, and only comes between it and a bar that's just below.
-  (area, pace_y) = (total.area(), @pace_line.number("y1"))
+  area = total.area()
   expect pace_y < area.top - 2.0 or pace_y > area.bottom + 2.0
   if area.bottom < pace_y < bar.top {
     expect pace_y - area.bottom < 10.0 and bar.top - pace_y < 22.0
@@ -247,17 +271,17 @@ fn Panel.check_bar(self, bar: Area, station: Station, load: Seconds, pace: Secon
   }
 }
 
-fn Panel.check_pace(self, pace: Seconds, scale: F64, present_tallest: Seconds) {
+fn Panel.check_pace(self, pace: CycleTime, scale: F64, present_tallest: CycleTime) {
   y = @pace_line.number("y1")
   caption = text_of(@texts.filter(text => text.number("x") > @pace_line.number("x2")))
   expect @pace_line.number("y2") == y
   expect @centers.all(center => @pace_line.number("x1") < center < @pace_line.number("x2"))
-  if pace - present_tallest > present_tallest {
-    expect caption == squeezed("Pace {seconds_text(pace)} (above the scale)")
+  if pace.exceeds(present_tallest.plus(present_tallest.seconds)) {
+    expect caption == squeezed("Pace {time_text(pace)} (above the scale)")
     expect @blocks.all(block => y < block.area().top)
   } else {
-    expect caption == squeezed("Pace {seconds_text(pace)}")
-    expect is_near(y, @axis - F64(pace) * scale)
+    expect caption == squeezed("Pace {time_text(pace)}")
+    expect is_near(y, @axis - exactly(pace) * scale)
   }
 
   ticks = @texts.filter(text => text.get("text-anchor") == "end")
