@@ -3,7 +3,7 @@ import csv
 import graph
 import unicode
 import ./cycle { Seconds }
-import ./line { Fault, Line, Operation, Station, are_numbered_in_order }
+import ./line { Fault, Line, Operation, Station, Workers, are_numbered_in_order }
 
 pub data Mistake { message: Text }
 
@@ -12,18 +12,21 @@ fn mistake_at(row: Int, message: Str) -> Mistake { Mistake { message: "line {row
 // One row of a table, with the cells of the columns that were asked for.
 data Row { number: Int, cells: List<Text> }
 
-fn read_rows(text: Str, columns: [Str]) -> List<Row> {
+// The cells of the `optional` columns come last, and are blank if the table lacks the column.
+fn read_rows(text: Str, columns: [Str], optional: [Str] = []) -> List<Row> {
   var rows = List<Row>()
   {
     var reader = csv.reader(text, csv.guess_separator(text))
     headings: List<Text> = if reader.next() { reader.row } else { [] }
     places = find_columns(headings, columns)
+    optional_places = optional.map(column => find_column(headings, column))
     while reader.next() {
       if reader.row.size != headings.size {
         fail csv.ParseError { line: reader.line, kind: :wrong_cell_count }
       }
 
       cells = places.map(at => tidy(reader.row[at]))
+        + optional_places.map(place => if place is some(at) { tidy(reader.row[at]) } else { "" })
       if cells.any(cell => not cell.is_empty()) { rows.push(Row { number: reader.line, cells }) }
     }
   } catch csv.ParseError(e) {
@@ -35,16 +38,20 @@ fn read_rows(text: Str, columns: [Str]) -> List<Row> {
 
 // Where each column is among the headings. The other headings can be anything.
 fn find_columns(headings: [Text], columns: [Str]) -> List<Size> {
-  keys = headings.map(heading => unicode.name_key(heading))
   columns.map(column => {
-    if keys.count(key => key == column) > 1 {
-      fail Mistake { message: "there's more than one \"{column}\" column" }
-    }
-
-    keys.find_where(key => key == column) else fail Mistake {
+    find_column(headings, column) else fail Mistake {
       message: "there's no \"{column}\" column. The first line has to name {columns.join(", ")}",
     }
   })
+}
+
+fn find_column(headings: [Text], column: Str) -> Size? {
+  keys = headings.map(heading => unicode.name_key(heading))
+  if keys.count(key => key == column) > 1 {
+    fail Mistake { message: "there's more than one \"{column}\" column" }
+  }
+
+  keys.find_where(key => key == column)
 }
 
 // A spreadsheet's cell may have stray spaces and line breaks.
@@ -69,15 +76,29 @@ fn read_station_number(row: Row, cell: Str) -> Int {
     else fail mistake_at(row.number, "the station has to be a whole number, not \"{cell}\"")
 }
 
+fn read_workers(row: Row, cell: Str) -> Workers {
+  if cell.is_empty() { return 1 }
+  if cell.parse_digits(10) is some(workers) and 1 <= workers <= 99 { return workers }
+  fail mistake_at(row.number, "the workers have to be a whole number from 1 to 99, not \"{cell}\"")
+}
+
 const machine_separators = ascii_set(",;")
 
-fn station_rows(text: Str) -> List<Row> { read_rows(text, ["station", "machines"]) }
+fn station_rows(text: Str) -> List<Row> {
+  read_rows(text, ["station", "machines"], optional: ["workers"])
+}
 
-// The station has the row's number, and just the machines that the row lists.
+// The station has the row's number and workers, and just the machines that the row lists.
 spec fn is_station_of(station: Station, row: Row) -> Bool {
-  [number, machines] = row.cells else return false
+  [number, machines, workers] = row.cells else return false
   names = split_list(machines, machine_separators)
   number.parse_digits(10) == station.number
+    and (if workers.is_empty() {
+      station.workers == 1
+    } else {
+      workers.parse_digits(10) == station.workers
+    })
+    and station.workers <= 99
     and (every name in names { station.machines.has(unicode.name_key(name)) })
     and every machine in station.machines {
       any name in names { machine == unicode.name_key(name) }
@@ -87,14 +108,18 @@ spec fn is_station_of(station: Station, row: Row) -> Bool {
 fn read_station(row: Row) -> Station {
   claim if succeeds { is_station_of(result, row) }
 
-  [number, names] = row.cells else panic("two columns were asked for")
+  [number, names, workers] = row.cells else panic("three columns were asked for")
   var machines = List<Text>()
   for name in split_list(names, machine_separators) { machines.push_unique(unicode.name_key(name)) }
 
-  Station { number: read_station_number(row, number), machines }
+  Station {
+    number: read_station_number(row, number),
+    machines,
+    workers: read_workers(row, workers),
+  }
 }
 
-// Reads the columns station and machines. The result is in line order.
+// Reads the columns station, machines and, if it's there, workers. The result is in line order.
 pub fn read_stations(text: Str) -> List<Station> {
   claim if succeeds { are_numbered_in_order(result) }
   claim if succeeds and station_rows(text) returns rows {

@@ -1,4 +1,4 @@
-import ./samples { varied_line }
+import ./samples { varied_line, with_random_workers }
 import ./spreadsheet { operations_file, stations_file }
 
 const header = "id,operation,seconds,machine,after,station\n"
@@ -45,6 +45,21 @@ test "a list of stations gives spare machines and idle stations" {
   expect line.loads == [20, 0]
 }
 
+test "a station has one worker, unless its row gives more" {
+  expect read_stations("Workers,station,machines\n99,1,\n,2,\n 2 ,3,\n").map(each => each.workers)
+    == [99, 1, 2]
+  expect read_stations("station,machines\n1,\n")[0].workers == 1
+}
+
+test "a bad number of workers is refused, and so is a second column of them" {
+  cell = each("0", "100", "-1", "+2", "1.5", "2.0", "1 2", "two", "99999999999999999999")
+  expect ("{read_stations("station,machines,workers\n1,,1\n2,,{cell}\n")}" catch e { e.message })
+    == "line 3: the workers have to be a whole number from 1 to 99, not \"{cell}\""
+  expect read_stations("station,machines,workers,Workers\n1,,1,2\n") fails Mistake {
+    message: "there's more than one \"workers\" column",
+  }
+}
+
 test "a spreadsheet's export is read" {
   text = "\u{feff}Station; ID ;Operation;Note;Seconds;Machine;After\r\n1;a;\" Join\n seams \";x; 2.5 ;;\r\n;;;;;;\r\n"
   expect read_line(text).operations == [
@@ -89,7 +104,7 @@ fn described(line: Line) -> List<(Text, Text, Seconds, Text?, List<Text>, Int)> 
 }
 
 test "the line that's read is the one that was written" (seed: Int, count: Count, stations: Few) {
-  written = varied_line(seed, count, stations)
+  written = with_random_workers(varied_line(seed, count, stations), seed)
   line = read_line(operations_file(written, seed), read_stations(stations_file(written, seed)))
   expect described(line) == described(written)
   expect line.stations == written.stations

@@ -2,8 +2,8 @@
 import random
 import server/scenarios { CommandResult, read_file, run_command, write_file }
 import ./cycle { CycleTime, Seconds }
-import ./picture { check_picture, loads_of, seconds_text, squeezed, text_of, time_text }
-import ./samples { places_of, varied_line }
+import ./picture { check_picture, seconds_text, squeezed, text_of, time_text, times_of }
+import ./samples { places_of, varied_line, with_random_workers, workers_of }
 import ./shapes { read_shapes }
 import ./spreadsheet { operations_file, stations_file }
 
@@ -66,6 +66,9 @@ test "bad input is refused, with its reason" with scenarios {
     expect run_command("x.csv {order_options}") == refusal("x.csv: no such file or folder")
     expect run_command("ops.csv --stations bad.csv {order_options}")
       == refusal("bad.csv: line 2: the station has to be a whole number, not \"one\"")
+    write_file("bad.csv", "station,machines,workers\n1,lockstitch,1\n2,overlock,0\n")
+    expect run_command("ops.csv --stations bad.csv {order_options}")
+      == refusal("bad.csv: line 3: the workers have to be a whole number from 1 to 99, not \"0\"")
     expect run_command("ops.csv {order_options} --days-off someday")
       == refusal("--days-off has to be none, or days such as fri,sat")
     expect run_command("ops.csv --quantity 1 --start 2027-01-17 --ship 2027-01-17")
@@ -118,6 +121,57 @@ test "the chart never replaces an input, and a failed save is reported" with sce
   })
 }
 
+const one_week = "--start 2027-01-11 --ship 2027-01-16"
+
+// Charts these rows of operations, and checks all that's said.
+fn check_summary(rows: Str, options: Str, wanted: [Str], stations: Str? = none) {
+  with_tool(() => {
+    write_file("ops.csv", "id,operation,seconds,machine,after,station\n{rows}")
+    if stations is some(text) { write_file("stations.csv", text) }
+    listed = if stations is none { "" } else { " --stations stations.csv" }
+    result = run_command("ops.csv{listed} {options} -o chart.svg")
+    expect result == CommandResult { stderr: "{wanted.join("\n")}\n" }
+  })
+}
+
+test "a station with two workers is judged by its time, and can take more work" with scenarios {
+  rows = """
+    1,Hem cuffs,30,lockstitch,,1
+    2,Attach cuffs,72,lockstitch,1,2
+    3,Sew care label,12,lockstitch,2,3
+    4,Hem bottom,40,coverstitch,3,3
+    """
+  stations =
+    "station,machines,Workers\n1,lockstitch,1\n2,lockstitch,2\n3,lockstitch; coverstitch,\n"
+  check_summary(
+    rows,
+    "--quantity 3600 {one_week}",
+    [
+      "3,600 garments from 2027-01-11 to ship on 2027-01-16: 6 working days of 8 h at 100% efficiency allow 48 s each.",
+      "Present line: Late. Station 3 is slowest at 52 s. The order is finished on 2027-01-18, 277 garments short at shipping.",
+      "Proposed line: On time. Station 2 is slowest at 42 s. The order is finished on 2027-01-16.",
+      "Move Sew care label (#3, 12 s) from station 3 to station 2.",
+    ],
+    stations,
+  )
+}
+
+test "three workers who share 100 s are exactly at a pace of a third of that" with scenarios {
+  rows = "1,Close sides,33.33,overlock,,1\n2,Set zipper,100,lockstitch,1,2"
+  stations = "station,machines,workers\n1,overlock,1\n2,lockstitch,3\n"
+  check_summary(
+    rows,
+    "--quantity 864 --start 2027-01-11 --ship 2027-01-11",
+    [
+      "864 garments from 2027-01-11 to ship on 2027-01-11: 1 working day of 8 h at 100% efficiency allow 33.33 s each.",
+      "Present line: On time. Station 2 is slowest at 33.33 s. The order is finished on 2027-01-11.",
+      "Proposed line: On time. Station 2 is slowest at 33.33 s. The order is finished on 2027-01-11.",
+      "No moves or swaps were found that lower the tallest stack.",
+    ],
+    stations,
+  )
+}
+
 // A plain model of an order. Its days are counted from Monday 2027-12-20, so that they reach a new
 // year and a leap day.
 data Plan {
@@ -135,7 +189,7 @@ fn day_text(day: Int) -> Text {
 }
 
 // The quantity is near what a line can sew whose slowest station takes `tallest`.
-fn random_plan(seed: Int, tallest: Seconds) -> Plan {
+fn random_plan(seed: Int, tallest: CycleTime) -> Plan {
   var rng = random.new(seed)
   start = rng.below(60)
   var plan = Plan {
@@ -149,7 +203,8 @@ fn random_plan(seed: Int, tallest: Seconds) -> Plan {
   }
 
   percent = if rng.chance(0.3) { 100 } else { rng.between(70, 250) }
-  plan.quantity = max(1, plan.available() / tallest.units * percent / 100 + rng.below(2))
+  capacity = plan.available() * tallest.garments / tallest.seconds.units
+  plan.quantity = max(1, capacity * percent / 100 + rng.below(2))
   plan
 }
 
@@ -180,14 +235,16 @@ fn Plan.workers_for(self, work: Seconds) -> Int {
 
 // Sews a day at a time, and returns the verdict and the sentences that follow it.
 fn Plan.outcome(self, line: Line, places: [Size]) -> (Text, Text) {
-  loads = loads_of(line, places)
-  slowest = loads.find_where(load => loads.all(other => other <= load)) else panic("one is slowest")
-  var day = @start - 1, work_left = loads[slowest].units * @quantity, shortfall = ""
+  times = times_of(line, places)
+  slowest = times.find_where(time => not times.any(other => other.exceeds(time)))
+    else panic("one is slowest")
+  load = times[slowest].seconds
+  var day = @start - 1, work_left = load.units * @quantity, shortfall = ""
   while work_left > 0 {
     day += 1
-    work_left -= @sewn_on(day)
+    work_left -= @sewn_on(day) * line.stations[slowest].workers
     if day == @ship and work_left > 0 {
-      short = work_left.ceil_div(loads[slowest].units)
+      short = work_left.ceil_div(load.units)
       shortfall =
         ", {short.with_commas()} garment{if short == 1 { "" } else { "s" }} short at shipping"
     }
@@ -195,7 +252,7 @@ fn Plan.outcome(self, line: Line, places: [Size]) -> (Text, Text) {
 
   (
     if day <= @ship { "On time" } else { "Late" },
-    "Station {line.stations[slowest].number} is slowest at {seconds_text(loads[slowest])}. "
+    "Station {line.stations[slowest].number} is slowest at {time_text(times[slowest])}. "
       + "The order is finished on {day_text(day)}{shortfall}.",
   )
 }
@@ -220,13 +277,15 @@ fn make_moves(line: Line, sentences: [Str]) -> List<Size> {
 // What may be said to stand in the way of every arrangement.
 fn true_obstacles(line: Line, plan: Plan) -> List<Text> {
   start = "No arrangement can keep the pace:"
-  too_long = line.operations.filter(work => plan.workers_for(work.seconds) > 1)
+  too_long = line.operations.filter(
+    work => workers_of(line).all(workers => plan.workers_for(work.seconds) > workers)
+  )
   if not too_long.is_empty() {
     return too_long.map(work => "{start} {work.name} alone takes {seconds_text(work.seconds)}.")
   }
 
   needed = plan.workers_for(line.total())
-  if needed <= line.stations.size { return [] }
+  if needed <= workers_of(line).sum() { return [] }
   ["{start} {seconds_text(line.total())} of work needs at least {needed} workers."]
 }
 
@@ -240,8 +299,8 @@ test "all that's drawn and said is true of the files and options" (
   stations: Few,
 ) with scenarios {
   set_time_limit(120s)
-  line = varied_line(line_seed, count, stations)
-  plan = random_plan(plan_seed, line.tallest().seconds)
+  line = with_random_workers(varied_line(line_seed, count, stations), line_seed)
+  plan = random_plan(plan_seed, line.tallest())
   with_tool(() => {
     write_file("ops.csv", operations_file(line, line_seed))
     write_file("stations.csv", stations_file(line, line_seed))

@@ -24,10 +24,11 @@ pub fn stations_file(line: Line, seed: Int) -> Text {
   var rng = random.new(seed), rows = List<List<Text>>()
   for station in line.stations {
     machines = listed(station.machines, [";", " ; ", ","], edit rng)
-    rows.push(["{station.number}", any_case(machines, edit rng)])
+    workers = if station.workers == 1 and rng.chance(0.5) { "" } else { "{station.workers}" }
+    rows.push(["{station.number}", any_case(machines, edit rng), workers])
   }
 
-  export(["station", "machines"], rows, edit rng)
+  export(["station", "machines", "workers"], rows, edit rng)
 }
 
 fn any_case(text: Str, edit rng: Rng) -> Text {
