@@ -289,6 +289,20 @@ fn true_obstacles(line: Line, plan: Plan) -> List<Text> {
   ["{start} {seconds_text(line.total())} of work needs at least {needed} workers."]
 }
 
+fn true_shortages(line: Line, places: [Size], plan: Plan) -> List<Text> {
+  var total = 0, parts = List<Text>()
+  for at, time in times_of(line, places) {
+    more = plan.workers_for(time.seconds) - time.garments
+    if more <= 0 { continue }
+    total += more
+    parts.push("{more} at station {line.stations[at].number}")
+  }
+
+  if total == 0 { return [] }
+  plural = if total == 1 { "" } else { "s" }
+  ["Without further moves, the order needs {total} more worker{plural}: {parts.join(", ")}."]
+}
+
 type Count = Size where 1 <= it <= 10
 type Few = Size where 1 <= it <= 4
 
@@ -337,4 +351,6 @@ fn check_run(result: CommandResult, line: Line, plan: Plan) {
   obstacles = true_obstacles(line, plan)
   stated = advice.filter(sentence => sentence.starts_with("No arrangement"))
   expect stated.size == min(obstacles.size, 1) and stated.all(sentence => obstacles.has(sentence))
+  expect advice.filter(sentence => sentence.starts_with("Without")).map(sentence => Text(sentence))
+    == true_shortages(line, proposed, plan)
 }

@@ -165,6 +165,8 @@ pub fn Report.advice(self) -> List<Text> {
   }
 
   if @obstacle() is some(obstacle) { sentences.push(obstacle) }
+  shortages = @shortages()
+  if not shortages.is_empty() { sentences.push(describe_shortages(shortages)) }
   sentences
 }
 
@@ -191,6 +193,31 @@ fn Report.obstacle(self) -> Text? {
   needed = workers_needed(@present.total(), pace)
   if needed <= @present.workers() { return none }
   "No arrangement can keep the pace: {show_seconds(@present.total())} of work needs at least {needed} workers."
+}
+
+// A station, by its number, and the workers that it lacks.
+data Shortage { station: Int, workers: i128 }
+
+fn Report.shortages(self) -> List<Shortage> {
+  claim result.is_empty() == ships_on_time(@order, @proposed)
+
+  pace = @order.pace()
+  var shortages = List<Shortage>()
+  for at, station in @proposed.stations {
+    workers = workers_needed(@proposed.loads[at], pace) - station.workers
+    if workers > 0 {
+      shortages.push(Shortage { station: station.number, workers })
+    }
+  }
+
+  shortages
+}
+
+fn describe_shortages(shortages: [Shortage]) -> Text {
+  total = shortages.sum(shortage => shortage.workers)
+  noun = if total == 1 { "worker" } else { "workers" }
+  places = shortages.map(shortage => "{shortage.workers} at station {shortage.station}")
+  "Without further moves, the order needs {total} more {noun}: {places.join(", ")}."
 }
 
 // The fewest workers who can share this work and keep the pace.

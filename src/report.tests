@@ -23,6 +23,7 @@ test "it says when no arrangement could keep the pace" {
   expect Report(two_weeks(5761), one_table).advice() == [
     "No moves or swaps were found that lower the tallest stack.",
     "No arrangement can keep the pace: 60 s of work needs at least 2 workers.",
+    "Without further moves, the order needs 1 more worker: 1 at station 1.",
   ]
 }
 
@@ -38,4 +39,16 @@ test "the workers that all the work needs go by the exact pace" {
   expect Report(two_weeks(10_368), line).obstacle() is none
   expect Report(two_weeks(10_369), line).obstacle()
     == "No arrangement can keep the pace: 100 s of work needs at least 4 workers."
+}
+
+test "a late line is told the fewest workers that each station lacks" {
+  line = Line(tables(3), [operation(144, 0), operation(48, 1), operation(144.01, 2)])
+  expect Report(two_weeks(7200), line).advice().last()
+    == "Without further moves, the order needs 5 more workers: 2 at station 1, 3 at station 3."
+}
+
+test "the workers that are lacking can be more than an Int holds" {
+  line = Line(tables(1), [operation(345_600_000, 0)])
+  expect Report(two_weeks(10.pow(18)), line).shortages()
+    == [Shortage { station: 1, workers: i128(10.pow(18)) * 1000 - 1 }]
 }
