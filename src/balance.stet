@@ -47,21 +47,23 @@ pub fn balance(present: Line) -> Line {
     if is_better(present, shifted, best) { best = shifted }
   }
 
-  settle(edit best)
+  // The walks are random, and may end a step short.
+  while relieve(edit best) {}
   best
 }
 
-// The walks are random, and may end a step short. This takes each step that still helps.
-fn settle(edit line: Line) {
-  claim is_rearrangement(old line, line) and not line.tallest().exceeds((old line).tallest())
-  claim is_settled(line)
-
-  loop {
-    invariant not line.tallest().exceeds((old line).tallest())
-
-    step = relieving_step(line) else return
-    take_step(edit line, step)
+// Takes a step that lowers the tallest stack. Returns false if there's none.
+pub fn relieve(edit line: Line) -> Bool {
+  claim is_rearrangement(old line, line) and line.stations == (old line).stations
+  claim if result {
+    (old line).tallest().exceeds(line.tallest())
+  } else {
+    line == old line and is_settled(line)
   }
+
+  step = relieving_step(line) else return false
+  take_step(edit line, step)
+  true
 }
 
 // A move or a swap that lowers the tallest stack, if there is one.

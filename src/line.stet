@@ -80,13 +80,24 @@ spec fn are_followers(followers: [List<Size>], operations: [Operation]) -> Bool 
   }
 }
 
-// The two lines have the same stations and operations, and differ only in who does what.
+// The two lines have the same stations and operations, and differ only in which station does what,
+// and with how many workers.
 pub spec fn is_rearrangement(before: Line, after: Line) -> Bool {
-  after.stations == before.stations
+  after.stations.size == before.stations.size
+    and (every at, station in before.stations {
+      after.stations[at] == Station { ..station, workers: after.stations[at].workers }
+    })
     and after.operations.size == before.operations.size
     and every at, operation in before.operations {
       after.operations[at] == Operation { ..operation, station: after.operations[at].station }
     }
+}
+
+// No station loses a worker, and they gain no more than `extra` between them.
+pub spec fn adds_at_most(before: Line, after: Line, extra: Int) -> Bool {
+  after.stations.size == before.stations.size
+    and total_workers(after.stations) <= total_workers(before.stations) + extra
+    and every at, station in before.stations { station.workers <= after.stations[at].workers }
 }
 
 // These two are in hundredths of a second.
@@ -148,7 +159,9 @@ pub fn Line.new(take stations: List<Station>, take operations: List<Operation>) 
 // The same line with each operation at its station in `places`, unless that breaks a rule.
 pub fn Line.rearranged(self, places: [Size]) -> Line {
   require places.size == @operations.size
-  claim if succeeds { is_rearrangement(self, result) }
+  claim if succeeds {
+    is_rearrangement(self, result) and result.stations == @stations
+  }
 
   Line(@stations, List.filled_by(places.size, at => Operation {
     ..@operations[at],
@@ -273,7 +286,7 @@ pub fn Line.can_swap(self, one: Size, other: Size) -> Bool {
 
 pub fn Line.move(edit self, at: Size, station: Size) {
   proved require at < @operations.size and @can_move(at, station)
-  claim is_rearrangement(old self, self)
+  claim is_rearrangement(old self, self) and @stations == old @stations
   claim every i, operation in @operations {
     operation.station == if i == at { station } else { (old @operations)[i].station }
   }
@@ -285,7 +298,7 @@ pub fn Line.move(edit self, at: Size, station: Size) {
 
 pub fn Line.swap(edit self, one: Size, other: Size) {
   proved require one < @operations.size and other < @operations.size and @can_swap(one, other)
-  claim is_rearrangement(old self, self)
+  claim is_rearrangement(old self, self) and @stations == old @stations
 
   first = @operations[one].station
   second = @operations[other].station
@@ -294,4 +307,17 @@ pub fn Line.swap(edit self, one: Size, other: Size) {
   @loads[second] += difference
   @operations[one].station = second
   @operations[other].station = first
+}
+
+pub fn Line.set_workers(edit self, station: Size, workers: Workers) {
+  require station < @stations.size
+  claim is_rearrangement(old self, self) and @operations == old @operations and @loads == old @loads
+  claim every at, each in @stations {
+    each.workers == if at == station { workers } else { (old @stations)[at].workers }
+  }
+
+  claim total_workers(@stations)
+    == total_workers(old @stations) - (old @stations)[station].workers + workers
+
+  @stations[station].workers = workers
 }

@@ -1,0 +1,52 @@
+import ./cycle { Seconds }
+import ./samples {
+  keeps_rules, operation, places_of, random_line, tables, with_random_workers, with_workers,
+  workers_of,
+}
+
+const usual_pace = CycleTime { seconds: 48 }
+
+// One operation at each station.
+fn line_of(timings: [Seconds]) -> Line {
+  Line(tables(timings.size), List.filled_by(timings.size, at => operation(timings[at], at)))
+}
+
+test "just the workers that put the order on time are added" {
+  expect workers_of(propose(line_of([96, 48, 97]), usual_pace, each(3, 4, 99))) == [2, 1, 3]
+  expect workers_of(propose(line_of([48, 10]), usual_pace, 99)) == [1, 1]
+}
+
+test "a late line gets only the workers that make it faster" {
+  expect workers_of(propose(line_of([200, 90, 200]), usual_pace, 1)) == [1, 1, 1]
+  expect workers_of(propose(line_of([200, 100, 200]), usual_pace, 2)) == [2, 1, 2]
+}
+
+test "added workers can take a station past 99" {
+  expect workers_of(propose(with_workers(line_of([10_000]), [99]), usual_pace, 99)) == [198]
+}
+
+type Few = Size where 1 <= it <= 8
+
+test "the proposal keeps the rules, and needs each worker that it adds" (
+  seed: Int,
+  count: Few,
+  stations: Few,
+  extra: ExtraWorkers,
+  seconds: u8,
+) {
+  set_time_limit(120s)
+  present = with_random_workers(random_line(seed, count, stations), seed)
+  pace = CycleTime { seconds: Seconds(Int(seconds) + 1), garments: 3 }
+  proposed = propose(present, pace, extra)
+  expect keeps_rules(present, places_of(proposed))
+  expect not proposed.tallest().exceeds(present.tallest())
+  expect workers_of(proposed).sum() <= workers_of(present).sum() + extra
+  for at, station in present.stations {
+    var workers = workers_of(proposed)
+    expect workers[at] >= station.workers
+    if workers[at] == station.workers { continue }
+    workers[at] -= 1
+    without = with_workers(proposed, workers).tallest()
+    expect without.exceeds(pace) and without.exceeds(proposed.tallest())
+  }
+}
