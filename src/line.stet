@@ -252,6 +252,28 @@ pub fn Line.stack(self, station: Size) -> List<Size> {
   positions_where(@operations, operation => operation.station == station)
 }
 
+// The machines that a station's operations use, which leaves out its spare ones.
+pub fn Line.machines_in_use(self, station: Size) -> List<Text> {
+  claim every operation in @operations {
+    if operation.station == station and operation.machine is some(machine) { result.has(machine) }
+  }
+
+  claim every machine in result {
+    any operation in @operations {
+      operation.station == station and operation.machine == machine
+    }
+  }
+
+  var machines = List<Text>()
+  for operation in @operations {
+    if operation.station == station and operation.machine is some(machine) {
+      machines.push_unique(machine)
+    }
+  }
+
+  machines
+}
+
 // The first and last stations that the required order lets an operation have, if no other moves.
 pub fn Line.window(self, at: Size) -> (Size, Size) {
   require at < @operations.size

@@ -1,26 +1,36 @@
 // What was found, in the sentences that the chart and the terminal share.
 import time { Date, epoch_day }
+import unicode
 import ./balance
 import ./cycle { CycleTime, Seconds }
 import ./direction { confine }
 import ./line { Line, total_work, total_workers }
 import ./order { Forecast, Order, is_done_by, is_finish_of, time_sewn }
+import ./staffing { ExtraWorkers }
 
 pub type Report {
   pub readonly order: Order,
+  pub readonly extra_workers: ExtraWorkers,  // The most that the proposal may add.
   pub readonly present: Line,
   pub readonly proposed: Line,
 }
   claim line.is_rearrangement(@present, @proposed)
+  claim line.adds_at_most(@present, @proposed, @extra_workers)
   claim balance.is_settled(@proposed)
   claim not @proposed.tallest().exceeds(@present.tallest())
 
-pub fn Report.new(take order: Order, take present: Line) -> Report {
+pub fn Report.new(
+  take order: Order,
+  take present: Line,
+  extra_workers: ExtraWorkers = 0,
+) -> Report {
   require present.operations.size > 0
   claim identical(result.order, old order) and result.present == old present
+  claim result.extra_workers == extra_workers
+  claim staffing.needs_each_worker(result.present, result.proposed, result.order.pace())
 
-  proposed = balance.balance(present)
-  Report { order, present, proposed }
+  proposed = staffing.propose(present, order.pace(), extra_workers)
+  Report { order, extra_workers, present, proposed }
 }
 
 pub table Side | title: Str {
@@ -121,6 +131,60 @@ fn Outlook.describe(self) -> Text {
 
 pub fn Report.describe_line(self, side: Side) -> Text { @outlook(side).describe() }
 
+// A station, by its number, that gains workers. Each of them needs the `machines`.
+data Addition { station: Int, added: Int, total: Int, machines: List<Text> }
+
+pub fn Report.added_workers(self, station: Size) -> Int {
+  @proposed.stations[station].workers - @present.stations[station].workers
+}
+
+fn Report.additions(self) -> List<Addition> {
+  // Each is for a different station, in the order of their numbers.
+  claim every at, addition in result {
+    addition.added > 0 and every earlier in 0..at { result[earlier].station < addition.station }
+  }
+
+  claim every addition in result {
+    any station in @present.stations {
+      station.number == addition.station and station.workers + addition.added == addition.total
+    }
+  }
+
+  // Making them all gives exactly the proposed workers.
+  claim every at, station in @present.stations {
+    @proposed.stations[at].workers
+      == match result.first_where(each => each.station == station.number) {
+        some(addition) => addition.total
+        none => station.workers
+      }
+  }
+
+  var additions = List<Addition>()
+  for at, station in @proposed.stations {
+    added = @added_workers(at)
+    if added == 0 { continue }
+    machines = @proposed.machines_in_use(at).sorted_by(machine => without_accents(machine))
+    additions.push(Addition { station: station.number, added, total: station.workers, machines })
+  }
+
+  additions
+}
+
+// For sorting, so that "überwendlich" comes before "zigzag".
+fn without_accents(name: Str) -> List<Char> {
+  unicode.nfd(name).char_list().filter(character => character is not '\u{300}'..='\u{36f}')
+}
+
+fn Addition.describe(self) -> Text {
+  machines = if @machines.is_empty() {
+    "none"
+  } else {
+    @machines.map(name => confine(name)).join(", ")
+  }
+
+  "Add {@added.with_noun("worker")} to station {@station}, making {@total}. Machines for each: {machines}."
+}
+
 // `from` and `to` are stations' numbers, as the user knows them.
 data Move { operation: Size, from: Int, to: Int }
 
@@ -154,12 +218,15 @@ fn Report.moves(self) -> List<Move> {
   moves.sorted_by(move => move.from)
 }
 
-// A sentence for each move, and then what stands in the way if the order is still late.
+// A sentence for each addition and move, and then what stands in the way if the order is still
+// late.
 pub fn Report.advice(self) -> List<Text> {
-  claim @moves().size <= result.size
-  claim every at, move in @moves() { result[at] == @describe_move(move) }
+  claim @additions().size + @moves().size <= result.size
+  claim every at, addition in @additions() { result[at] == addition.describe() }
+  claim every at, move in @moves() { result[@additions().size + at] == @describe_move(move) }
 
-  var sentences = @moves().map(move => @describe_move(move))
+  var sentences =
+    @additions().map(addition => addition.describe()) + @moves().map(move => @describe_move(move))
   if sentences.is_empty() {
     sentences.push("No moves or swaps were found that lower the tallest stack.")
   }
@@ -175,23 +242,29 @@ fn Report.describe_move(self, move: Move) -> Text {
   "Move {confine(operation.name)} (#{confine(operation.id)}, {show_seconds(operation.seconds)}) from station {move.from} to station {move.to}."
 }
 
-// A reason why no arrangement at all could keep the pace, if there's a simple one.
+// A reason why no arrangement at all could keep the pace, wherever the extra workers go, if
+// there's a simple one.
 fn Report.obstacle(self) -> Text? {
   claim if result is not none {
     every other: Line {
-      if line.is_rearrangement(@present, other) { not ships_on_time(@order, other) }
+      if line.is_rearrangement(@present, other)
+          and line.adds_at_most(@present, other, @extra_workers) {
+        not ships_on_time(@order, other)
+      }
     }
   }
 
   pace = @order.pace()
   longest = try @present.operations.max_by(operation => operation.seconds)
   largest = try @present.stations.max_by(station => station.workers)
-  if CycleTime { seconds: longest.seconds, garments: largest.workers }.exceeds(pace) {
+  if CycleTime { seconds: longest.seconds, garments: largest.workers + @extra_workers }.exceeds(
+    pace
+  ) {
     return "No arrangement can keep the pace: {confine(longest.name)} alone takes {show_seconds(longest.seconds)}."
   }
 
   needed = workers_needed(@present.total(), pace)
-  if needed <= @present.workers() { return none }
+  if needed <= @present.workers() + @extra_workers { return none }
   "No arrangement can keep the pace: {show_seconds(@present.total())} of work needs at least {needed} workers."
 }
 

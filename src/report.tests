@@ -1,3 +1,4 @@
+import ./line { Station }
 import ./samples { operation, tables, two_weeks, with_workers }
 
 fn lopsided() -> Line {
@@ -51,4 +52,31 @@ test "the workers that are lacking can be more than an Int holds" {
   line = Line(tables(1), [operation(345_600_000, 0)])
   expect Report(two_weeks(10.pow(18)), line).shortages()
     == [Shortage { station: 1, workers: i128(10.pow(18)) * 1000 - 1 }]
+}
+
+test "an added worker needs the machines of the proposed operations, in alphabetical order" {
+  stations: List<Station> = [
+    Station { number: 7, machines: ["zigzag", "spare", "überwendlich", "bar tack"] },
+    Station { number: 9, machines: ["bar tack", "iron"] },
+  ]
+  line = Line(stations, [
+    operation(40, 0, machine: "zigzag"),
+    operation(30, 0, machine: "überwendlich"),
+    operation(35, 0, machine: "zigzag"),
+    operation(10, 1, machine: "bar tack"),
+    operation(37, 1, machine: "iron"),
+  ])
+  expect Report(two_weeks(7200), line, 5).advice() == [
+    "Add 2 workers to station 7, making 3. Machines for each: bar tack, überwendlich, zigzag.",
+    "Move Sew (#10.00, 10 s) from station 9 to station 7.",
+  ]
+}
+
+test "an obstacle allows for the extra workers" {
+  line = with_workers(Line(tables(2), [operation(192, 0), operation(96, 1)]), [1, 2])
+  start = "No arrangement can keep the pace:"
+  expect Report(two_weeks(7200), line, 1).obstacle() == "{start} Sew alone takes 192 s."
+  expect Report(two_weeks(7200), line, 2).obstacle()
+    == "{start} 288 s of work needs at least 6 workers."
+  expect Report(two_weeks(7200), line, 3).obstacle() is none
 }
