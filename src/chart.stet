@@ -122,7 +122,8 @@ fn Page.add_panel(edit self, report: Report, plan: Layout, side: Side) {
     time = arrangement.time(station)
     top = axis - plan.scale.pixels(time.float_seconds())
     @add_total(show_time(time), time.exceeds(pace), left, top, pace_y)
-    caption_rows = max(caption_rows, @add_caption(arrangement.stations[station], left))
+    added = if side is :proposed { report.added_workers(station) } else { 0 }
+    caption_rows = max(caption_rows, @add_caption(arrangement.stations[station], added, left))
   }
 
   @y += 6 + caption_rows * line_height
@@ -237,9 +238,16 @@ fn Page.add_total(edit self, total: Str, is_over: Bool, left: Int, top: F64, pac
 
 // Names a station, its workers and its machines under the axis, and returns how many rows that
 // took.
-fn Page.add_caption(edit self, station: Station, left: Int) -> Int {
+fn Page.add_caption(edit self, station: Station, added_workers: Int, left: Int) -> Int {
   var title = labels.wrap("Station {station.number}", F64(bar_width))
-  if station.workers > 1 { title.push("{station.workers} workers") }
+  if added_workers > 0 {
+    workers = "{station.workers} workers (+{added_workers})"
+    @add_highlight(workers, left + bar_width / 2, @y + 7 + title.size * line_height)
+    title.push(workers)
+  } else if station.workers > 1 {
+    title.push("{station.workers} workers")
+  }
+
   machines = if station.machines.is_empty() {
     "no machine"
   } else {
@@ -255,4 +263,12 @@ fn Page.add_caption(edit self, station: Station, left: Int) -> Int {
   }
 
   rows.size
+}
+
+// A backing for one row of a caption, in the color of what has changed.
+fn Page.add_highlight(edit self, row: Str, center: Int, top: Int) {
+  width = labels.text_width(row) + 8.0
+  @shapes.push(
+    "<rect x='{px(F64(center) - width / 2.0)}' y='{top}' width='{px(width)}' height='{line_height}' rx='2' fill='{Look.arrived.fill}'/>\n"
+  )
 }

@@ -6,6 +6,7 @@ import ./line { Operation }
 import ./picture { check_picture }
 import ./samples { operation, tables, two_weeks, varied_line, with_random_workers, with_workers }
 import ./shapes
+import ./staffing { ExtraWorkers }
 
 const polo: Str = embed "../examples/polo.csv"
 const polo_stations: Str = embed "../examples/polo-stations.csv"
@@ -24,10 +25,9 @@ test "each operation has one block in each arrangement, and moved ones are highl
   expect before.contains(">Pace 48 s<") and after.contains(">Pace 48 s<")
 }
 
-fn check_chart(present: Line, quantity: Int) {
-  report = Report(two_weeks(quantity), present)
-  expect check_picture(draw(report), present, report.order.pace())
-    == samples.places_of(report.proposed)
+fn check_chart(present: Line, quantity: Int, extra: ExtraWorkers = 0) {
+  report = Report(two_weeks(quantity), present, extra)
+  expect check_picture(draw(report), present, report.order.pace()) == report.proposed
 }
 
 test "the example's picture keeps the rules" {
@@ -42,6 +42,7 @@ test "the picture shows the line as it is, and every label can be read" (
   count: Count,
   stations: Few,
   pace: u8,
+  extra: ExtraWorkers?,
 ) {
   set_time_limit(120s)
   present = with_random_workers(varied_line(seed, count, stations), seed)
@@ -49,7 +50,7 @@ test "the picture shows the line as it is, and every label can be read" (
   // The pace is from far below the tallest stack to far above it.
   tallest = present.tallest()
   quantity = 34_560_000 * 64 * tallest.garments / (tallest.seconds.units * (Int(pace) + 1))
-  check_chart(present, max(1, quantity))
+  check_chart(present, max(1, quantity), extra else 0)
 }
 
 test "a total is clear of the pace line, however near its bar comes" {
@@ -61,6 +62,26 @@ test "a shared station's bar is as tall as its time, and its label keeps the ful
   picture = draw(Report(two_weeks(7200), present))
   expect [">33.33 s<", ">100\u{a0}s<", ">3 workers<"].all(text => picture.contains(text))
   check_chart(present, 7200)
+}
+
+test "a station that gains workers says so in the proposed line" {
+  stations: List<line.Station> = [
+    line.Station { number: 1, machines: ["overlock"] },
+    line.Station { number: 2, machines: ["iron"], workers: 2 },
+  ]
+  present =
+    Line(stations, [operation(140, 0, machine: "overlock"), operation(90, 1, machine: "iron")])
+  (before, some(after)) = draw(Report(two_weeks(7200), present, 2)).cut_text("Proposed line")
+    else panic("there are two panels")
+  expect before.count(" workers") == 1 and before.contains(">2 workers<")
+  expect after.contains(">3 workers (+2)<") and after.contains(">2 workers<")
+  check_chart(present, 7200, 2)
+}
+
+test "the most workers, on the longest operation, have room" {
+  set_time_limit(120s)  // Looking for a finish date takes it to the end of the calendar.
+  line = Line(tables(2), [operation(Seconds.units(Int.max_value() - 1), 0), operation(0.01, 1)])
+  check_chart(with_workers(line, [99, 99]), each(1, Int.max_value()), 99)
 }
 
 test "a bar between the pace that's shown and the exact one isn't drawn above the line" {
@@ -184,8 +205,8 @@ test "no name, id or machine can turn the chart's figures around" (seed: Int) {
     Operation { ..operation(60, 0, machine: machine), id: "7", name },
     Operation { ..operation(2.5, 0, after: [0]), id, name },
   ])
-  picture = draw(Report(two_weeks(7200), present))
-  expect check_picture(picture, present, two_weeks(7200).pace()) == [0, 1]
+  picture = draw(Report(two_weeks(14_400), present, rng.below(2)))
+  expect samples.places_of(check_picture(picture, present, two_weeks(14_400).pace())) == [0, 1]
   expect shapes.read_shapes(picture).map(shape => shape.text).filter(row => has_turned_figure(row))
     == []
 }

@@ -330,7 +330,7 @@ test "all that's drawn and said is true of the files and options" (
 fn check_run(result: CommandResult, line: Line, plan: Plan) {
   expect result.exit_code == 0
   pace = CycleTime { seconds: Seconds.units(plan.available()), garments: plan.quantity }
-  proposed = check_picture(result.stdout, line, pace)
+  proposed = places_of(check_picture(result.stdout, line, pace))
   drawn = text_of(read_shapes(result.stdout))
   said = result.stderr.lines()
   expect said[0].ends_with(" allow {time_text(pace)} each.") and drawn.contains(squeezed(said[0]))

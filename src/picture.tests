@@ -1,10 +1,11 @@
 // The rules, checked on a chart's SVG. Nothing here asks the layout or the report what they meant.
 import ./cycle { CycleTime, Seconds }
 import ./line { Line, Operation, Station }
-import ./samples { keeps_rules, places_of }
+import ./samples { keeps_rules, places_of, with_workers }
 import ./shapes { Area, Shape, is_near, read_shapes }
 
 const red = "#c0262d"
+const amber = "#f9b233"
 const green = "#17753f"
 
 pub fn seconds_text(seconds: Seconds) -> Text { "{seconds.text().without_trailing_zeros()} s" }
@@ -48,8 +49,8 @@ pub fn times_of(line: Line, places: [Size]) -> List<CycleTime> {
   })
 }
 
-// Checks a chart of `line`, and returns the station at which it proposes each operation.
-pub fn check_picture(svg: Str, line: Line, pace: CycleTime) -> List<Size> {
+// Checks a chart of `line`, and returns the line that it proposes.
+pub fn check_picture(svg: Str, line: Line, pace: CycleTime) -> Line {
   shapes = read_shapes(svg)
   check_legible(shapes[0].area(), shapes[1..])
 
@@ -60,13 +61,14 @@ pub fn check_picture(svg: Str, line: Line, pace: CycleTime) -> List<Size> {
 
   (present, proposed) = (read_panel(shapes[first..second]), read_panel(shapes[second..end]))
   (before, after) = (present.places(line), proposed.places(line))
+  staffed = with_workers(line, proposed.workers())
 
   expect before == places_of(line)
   expect keeps_rules(line, after)
-  expect not times_of(line, after).any(time => time.exceeds(line.tallest()))
-  present.check(line, pace, before, after, "leaving", "to")
-  proposed.check(line, pace, after, before, "arrived", "from")
-  after
+  expect not times_of(staffed, after).any(time => time.exceeds(line.tallest()))
+  present.check(line, line, pace, before, after, "leaving", "to")
+  proposed.check(line, staffed, pace, after, before, "arrived", "from")
+  staffed.rearranged(after) catch _ { panic("it keeps the rules") }
 }
 
 // Everything is inside the picture, and no text runs into another or is painted over.
@@ -88,6 +90,7 @@ data Panel {
   texts: List<Shape>,
   blocks: List<Shape>,
   labels: List<Label>,
+  highlights: List<Shape>,  // The backings below the axis.
   leaders: List<Shape>,
   pace_line: Shape,
   axis: F64,
@@ -105,7 +108,8 @@ fn read_panel(shapes: [Shape]) -> Panel {
 
   // A label is the text on one backing.
   var labels = List<Label>()
-  for backing in shapes.filter(shape => shape.get("rx") != "") {
+  backings = shapes.filter(shape => shape.get("rx") != "")
+  for backing in backings.filter(shape => shape.number("y") < axis) {
     var label = Label { area: backing.area(), text: "" }
     for at, area in areas {
       if label.area.holds(area) { label.text.add(squeezed(texts[at].text)) }
@@ -122,6 +126,7 @@ fn read_panel(shapes: [Shape]) -> Panel {
     texts,
     blocks: shapes.filter(shape => shape.get("class") != ""),
     labels,
+    highlights: backings.filter(shape => shape.number("y") >= axis),
     leaders: lines.filter(each => each.get("stroke-width") == "0.8"),
     pace_line,
     axis,
@@ -146,10 +151,25 @@ fn Panel.places(self, line: Line) -> List<Size> {
   })
 }
 
-// `places` are this panel's, and `others` are the other's. A block that differs has the class
-// `moved`, and names its other station after `direction`.
+// The workers that each bar's caption gives.
+fn Panel.workers(self) -> List<Int> {
+  @centers.map(center => {
+    row = @texts.first_where(text => {
+      text.number("x") == center
+        and text.number("y") > @axis
+        and text.get("font-weight") == "700"
+        and text.text.contains(" workers")
+    })
+
+    if row is some(found) { found.text.cut(' ').0.to_int() else panic("it's a count") } else { 1 }
+  })
+}
+
+// `line` has this panel's workers. `places` are this panel's, and `others` are the other's. A block
+// that differs has the class `moved`, and names its other station after `direction`.
 fn Panel.check(
   self,
+  present: Line,
   line: Line,
   pace: CycleTime,
   places: [Size],
@@ -195,14 +215,15 @@ fn Panel.check(
     top = @axis - exactly(times[at]) * scale
     bar = Area { left: @centers[at] - 50.0, right: @centers[at] + 50.0, top, bottom: @axis }
     expect areas.count(area => bar.holds(area)) == places.count(place => place == at)
-    @check_bar(bar, station, times[at], pace)
+    @check_caption(bar, station, station.workers - present.stations[at].workers)
+    @check_total(bar, times[at], pace)
   }
 
   is_shared = line.stations.any(station => station.workers > 1)
   @check_pace(
     if is_shared { pace } else { CycleTime { seconds: pace.rounded_down() } },
     scale,
-    line.tallest(),
+    present.tallest(),
   )
 }
 
@@ -245,16 +266,30 @@ fn crosses(one: Shape, other: Shape) -> Bool {
     and one.number("y2") > other.number("y2")
 }
 
-// A bar has its own station's name, workers and machines below it, and its own total just above it.
-fn Panel.check_bar(self, bar: Area, station: Station, time: CycleTime, pace: CycleTime) {
-  column =
-    @texts.filter(text => text.get("text-anchor") == "middle" and text.number("x") == bar.center())
-  machines = if station.machines.is_empty() { "no machine" } else { station.machines.join(", ") }
-  workers = if station.workers == 1 { "" } else { "{station.workers} workers" }
-  expect text_of(column.filter(text => text.number("y") > bar.bottom))
-    == squeezed("Station {station.number} {workers} {machines}")
+fn Panel.column(self, bar: Area) -> List<Shape> {
+  @texts.filter(text => text.get("text-anchor") == "middle" and text.number("x") == bar.center())
+}
 
-  [total] = column.filter(text => text.number("y") < bar.top) else panic("a bar has one total")
+// A bar has its own station's name, workers and machines below it. Just a gain is highlighted.
+fn Panel.check_caption(self, bar: Area, station: Station, added: Int) {
+  rows = @column(bar).filter(text => text.number("y") > bar.bottom)
+  machines = if station.machines.is_empty() { "no machine" } else { station.machines.join(", ") }
+  gain = if added == 0 { "" } else { " (+{added})" }
+  workers = if station.workers == 1 { "" } else { "{station.workers} workers{gain}" }
+  expect added >= 0 and text_of(rows) == squeezed("Station {station.number} {workers} {machines}")
+
+  highlighted = rows.filter(
+    row => @highlights.any(
+      backing => backing.get("fill") == amber and backing.area().holds(row.area())
+    )
+  )
+  expect text_of(highlighted) == if added == 0 { "" } else { squeezed(workers) }
+}
+
+// A bar has its own total just above it.
+fn Panel.check_total(self, bar: Area, time: CycleTime, pace: CycleTime) {
+  [total] =
+    @column(bar).filter(text => text.number("y") < bar.top) else panic("a bar has one total")
   expect total.text == time_text(time)
   expect (total.get("fill") == red) == time.exceeds(pace)
 
@@ -276,7 +311,8 @@ fn Panel.check_pace(self, pace: CycleTime, scale: F64, present_tallest: CycleTim
   caption = text_of(@texts.filter(text => text.number("x") > @pace_line.number("x2")))
   expect @pace_line.number("y2") == y
   expect @centers.all(center => @pace_line.number("x1") < center < @pace_line.number("x2"))
-  if pace.exceeds(present_tallest.plus(present_tallest.seconds)) {
+  if i128(pace.seconds.units) * present_tallest.garments
+      > i128(present_tallest.seconds.units) * pace.garments * 2 {
     expect caption == squeezed("Pace {time_text(pace)} (above the scale)")
     expect @blocks.all(block => y < block.area().top)
   } else {
