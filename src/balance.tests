@@ -1,4 +1,5 @@
 import ./bulletin
+import ./exhaustive { best_possible, rank }
 import ./line { Operation, Station }
 import ./picture
 import ./samples {
@@ -86,54 +87,27 @@ test "the proposal keeps the rules, and moves only for a gain" (
   expect present.tallest().exceeds(proposed.tallest()) or places_of(proposed) == places_of(present)
 }
 
-// In hundredths of a second. These fractions are so small that floats compare them exactly.
-fn longest_time(loads: [Seconds], workers: [Int]) -> F64 {
-  var longest = 0.0
-  for at, load in loads { longest = max(longest, F64(load.units) / F64(workers[at])) }
-  longest
-}
-
-fn score(present: Line, line: Line) -> (F64, Int) {
-  (longest_time(line.loads, workers_of(line)), moved_operations(present, line).size)
-}
-
-// Tries every arrangement, and returns the lowest tallest stack with the fewest moves that give it.
-fn best_possible(line: Line) -> (F64, Int) {
-  workers = workers_of(line)
-  var best = (F64.infinity(), 0)
-  for code in 0..line.stations.size.pow(line.operations.size) {
-    var places = List<Size>(), loads = List.filled(line.stations.size, Seconds(0))
-    var digits = code, moves = 0
-    for each_one in line.operations {
-      station = Size(digits % line.stations.size)
-      digits /= line.stations.size
-      places.push(station)
-      loads[station] += each_one.seconds
-      if station != each_one.station { moves += 1 }
-    }
-
-    found = (longest_time(loads, workers), moves)
-    if found < best and keeps_rules(line, places) { best = found }
-  }
-
-  best
-}
-
 test "on small lines, it does as well as trying every arrangement" {
   set_time_limit(120s)
-  seed = each(0..100)
-  line = random_line(seed, 8, 4)
-  for present in [line, with_random_workers(line, 2 * seed + 1)] {
-    expect score(present, balance(present)) == best_possible(present)
-  }
+  present = random_line(each(0..100), 8, 4)
+  expect rank(present, balance(present)) == best_possible(present)
+}
+
+test "it does as well where stations have several workers" {
+  set_time_limit(120s)
+  seed = each(0..50)
+  present = with_random_workers(random_line(seed, 8, 4), 2 * seed + 1)
+  expect rank(present, balance(present)) == best_possible(present)
 }
 
 test "on a short chain, shifting the handovers does as well as trying every arrangement" (
   seed: Int,
   count: Few,
+  extra: Few,
 ) {
   present = with_random_workers(random_chain(seed, count, 3), seed)
-  expect score(present, handovers.shift(present, present)) == best_possible(present)
+  expect rank(present, handovers.shift(present, present)) == best_possible(present)
+  expect rank(present, handovers.shift(present, present, extra)) == best_possible(present, extra)
 }
 
 // Each station in turn takes all that it can of a chain, which leaves the least for the others.

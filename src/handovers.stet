@@ -1,65 +1,96 @@
 // Finds the best places to hand a garment from each station to the next, without changing the
 // sequence in which its operations are done.
 //
-// This can shift work along the whole line at once, which single moves could only do by way of much
-// slower lines.
-import ./cycle { CycleTime }
-import ./line { Line, is_rearrangement }
+// This can shift work and added workers along the whole line at once, which single moves could only
+// do by way of much slower lines.
+import ./cycle { CycleTime, Limit, Seconds }
+import ./line { Line, adds_at_most, is_rearrangement }
 
-// Returns the fastest line with `line`'s sequence, and of those, the fewest moves from `present`.
-pub fn shift(present: Line, line: Line) -> Line {
+// Returns the fastest line with `line`'s sequence and up to `extra` more workers than `present`. Of
+// those, it has the fewest workers, and then the fewest moves.
+pub fn shift(present: Line, line: Line, extra: Size = 0) -> Line {
   require present.operations.size == line.operations.size
-  claim is_rearrangement(line, result)
+  claim is_rearrangement(present, result) and adds_at_most(present, result, extra)
+
+  // Only the first try in each turn is exact. The second halves the times that are left to try.
+  var fastest = line.tallest(), too_fast = Seconds(0)
+  while share_out(present, line, Limit { time: fastest, is_strict: true }, extra) is some(faster) {
+    fastest = faster.tallest()
+    halfway = CycleTime { seconds: too_fast + (fastest.rounded_down() - too_fast).div(2, :floor) }
+    match share_out(present, line, Limit { time: halfway }, extra) {
+      some(found) => fastest = found.tallest()
+      none => too_fast = halfway.seconds
+    }
+  }
+
+  share_out(present, line, Limit { time: fastest }, extra) else panic("some line had that time")
+}
+
+// The best way found for the stations so far to do the start of the sequence. The last of those
+// stations begins at `first`, and `gain` of the added workers are its own.
+data Share { added: Int, moves: Int, first: Size, gain: Size }
+
+// Gives each station a run of `line`'s sequence, within the limit, with the fewest added workers
+// and then the fewest moves. It's none if that takes more than `extra` of them.
+pub fn share_out(present: Line, line: Line, limit: Limit, extra: Size) -> Line? {
+  claim if result is some(found) {
+    is_rearrangement(present, found) and adds_at_most(present, found, extra)
+  }
 
   sequence = List
     .filled_by(line.operations.size, at => Size(at))
     .sorted_by(at => line.operations[at].station)
-  fastest = share_out(present, line, sequence, fast_enough: CycleTime { seconds: 0 })
-  share_out(present, line, sequence, fast_enough: fastest.tallest())
+  shares = best_shares(present, sequence, limit, extra)
+
+  var places = List.filled(sequence.size, Size(0)), end = sequence.size
+  var gains = List.filled(line.stations.size, Size(0))
+  for station in reverse 0..line.stations.size {
+    share = try shares[station + 1][end]
+    for at in sequence[share.first..end] { places[at] = station }
+    gains[station] = share.gain
+    end = share.first
+  }
+
+  var shared_out = present.rearranged(places) catch _ {
+    panic("the sequence and the machines were kept to")
+  }
+
+  for at, station in present.stations { shared_out.set_workers(at, station.workers + gains[at]) }
+  if shared_out.workers() > present.workers() + extra { panic("the extra workers were kept to") }
+  shared_out
 }
 
-// The best way found for the stations so far to do the start of the sequence. The last of those
-// stations begins at `first`.
-data Share { tallest: CycleTime, moves: Int, first: Size }
-
-// Gives each station a run of the sequence. Stacks up to `fast_enough` count as equally low.
-fn share_out(present: Line, line: Line, sequence: [Size], fast_enough: CycleTime) -> Line {
-  claim is_rearrangement(line, result)
-
-  // `shares[stations][done]` is for that many stations and that many operations.
+// `result[stations][done]` is for that many stations and that many operations.
+fn best_shares(present: Line, sequence: [Size], limit: Limit, extra: Size) -> List<List<Share?>> {
   nothing: List<Share?> = List.filled(sequence.size + 1, none)
-  var shares = List.filled(line.stations.size + 1, nothing)
-  shares[0][0] = Share { tallest: fast_enough, moves: 0, first: 0 }
-  limit = line.tallest()
-  for station in 0..line.stations.size {
+  var shares = List.filled(present.stations.size + 1, nothing)
+  shares[0][0] = Share { added: 0, moves: 0, first: 0, gain: 0 }
+  for at, station in present.stations {
     for first in 0..=sequence.size {
-      before = shares[station][first] else continue
-      var time = CycleTime { seconds: 0, garments: line.stations[station].workers }
-      var moves = before.moves
+      before = shares[at][first] else continue
+      var share = Share { ..before, first, gain: 0 }
+      var time = CycleTime { seconds: 0, garments: station.workers }
       for done in first..=sequence.size {
-        tallest = if time.exceeds(before.tallest) { time } else { before.tallest }
-        share = Share { tallest, moves, first }
-        if share.beats(shares[station + 1][done]) { shares[station + 1][done] = share }
+        if share.beats(shares[at + 1][done]) { shares[at + 1][done] = share }
 
-        next = sequence.get(done) else break
-        time.seconds += line.operations[next].seconds
-        if time.exceeds(limit) or not line.stations[station].can_do(line.operations[next]) { break }
-        if present.operations[next].station != station { moves += 1 }
+        next = present.operations[sequence.get(done) else break]
+        time.seconds += next.seconds
+        while share.added <= extra and not limit.allows(time) {
+          time.garments += 1
+          share.gain += 1
+          share.added += 1
+        }
+
+        if share.added > extra or not station.can_do(next) { break }
+        if next.station != at { share.moves += 1 }
       }
     }
   }
 
-  var places = List.filled(sequence.size, Size(0)), end = sequence.size
-  for station in reverse 0..line.stations.size {
-    share = shares[station + 1][end] else panic("the line itself is one way to share them out")
-    for at in sequence[share.first..end] { places[at] = station }
-    end = share.first
-  }
-
-  line.rearranged(places) catch _ { panic("the sequence and the machines were kept to") }
+  shares
 }
 
 fn Share.beats(self, other: Share?) -> Bool {
   rival = other else return true
-  rival.tallest.exceeds(@tallest) or (not @tallest.exceeds(rival.tallest) and @moves < rival.moves)
+  (@added, @moves) < (rival.added, rival.moves)
 }
