@@ -4,10 +4,13 @@
 // the search is simulated annealing: it sometimes takes a step for the worse, and remembers the
 // best line that it has passed through. Its seed is fixed, so a line always gets the same proposal.
 // A chain that's too long to be found by chance is left to `handovers.shift`.
+//
+// If `extra` workers may be added, they follow the work: each step shares them out again between
+// its two stations.
 import random { Rng }
 import ./cycle { CycleTime, Limit, Seconds }
 import ./handovers
-import ./line { Line, is_rearrangement, total_work }
+import ./line { Line, adds_at_most, is_rearrangement, total_work }
 
 // The operations that are at another station in `proposed`.
 pub fn moved_operations(present: Line, proposed: Line) -> List<Size> {
@@ -32,24 +35,54 @@ pub fn moved_operations(present: Line, proposed: Line) -> List<Size> {
 // Returns the fastest arrangement that the search finds, and of those, the one with fewest moves.
 pub fn balance(present: Line) -> Line {
   require present.operations.size > 0
-  claim is_rearrangement(present, result)
+  claim is_rearrangement(present, result) and adds_at_most(present, result, 0)
   claim total_work(result.operations) == total_work(present.operations)
   claim not result.tallest().exceeds(present.tallest())
   claim is_settled(result)
 
-  var best = copy present, rng = random.new(1)
-  for aim in Aim.all {
-    for round in rounds.filter(round => round.aim == aim) {
-      for _ in 0..walks_per_round { anneal(present, edit best, round, edit rng) }
-    }
-
-    shifted = handovers.shift(present, best)
-    if is_better(present, shifted, best) { best = shifted }
-  }
+  var best = copy present
+  improve(present, edit best, 0)
 
   // The walks are random, and may end a step short.
   while relieve(edit best) {}
   best
+}
+
+// The line has the present one's operations, and up to `extra` more workers.
+pub spec fn is_candidate(present: Line, line: Line, extra: Int) -> Bool {
+  is_rearrangement(present, line) and adds_at_most(present, line, extra)
+}
+
+// Replaces `best` with each better line that the search finds.
+pub fn improve(present: Line, edit best: Line, extra: Size) {
+  proved require is_candidate(present, best, extra)
+  claim is_candidate(present, best, extra) and not best.tallest().exceeds((old best).tallest())
+
+  var rng = random.new(1)
+  for aim in Aim.all {
+    for round in rounds.filter(round => round.aim == aim) {
+      for _ in 0..walks_per_round { anneal(present, edit best, extra, round, edit rng) }
+    }
+
+    shifted = handovers.shift(present, best, extra)
+    if is_better(present, shifted, best) { best = shifted }
+  }
+}
+
+// A shorter search, which stops as soon as `best` keeps the time `goal`.
+pub fn speed_up(present: Line, edit best: Line, extra: Size, goal: CycleTime) {
+  proved require is_candidate(present, best, extra)
+  claim is_candidate(present, best, extra)
+
+  var rng = random.new(2)
+  for round in rounds.filter(round => round.aim is :lower_tallest) {
+    best = handovers.share_out(present, best, Limit { time: goal }, extra)
+      else handovers.shift(present, best, extra)
+    for _ in 0..walks_per_round {
+      if not best.is_slower_than(goal) { return }
+      anneal(present, edit best, extra, round, edit rng)
+    }
+  }
 }
 
 // Takes a step that lowers the tallest stack. Returns false if there's none.
@@ -129,11 +162,24 @@ fn relieving_step(line: Line) -> Step? {
   none
 }
 
-// The line is faster than its rival, or as fast with fewer moves.
-fn is_better(present: Line, line: Line, rival: Line) -> Bool {
+// The line is faster than its rival, or as fast with fewer changes.
+pub fn is_better(present: Line, line: Line, rival: Line) -> Bool {
+  claim if result { not line.tallest().exceeds(rival.tallest()) }
+
   if line.is_slower_than(rival.tallest()) { return false }
-  rival.is_slower_than(line.tallest())
-    or moved_operations(present, line).size < moved_operations(present, rival).size
+  rival.is_slower_than(line.tallest()) or changes(present, line) < changes(present, rival)
+}
+
+// Fewer are better, and one worker outweighs any number of moves.
+data Changes { workers: Int, moves: Int }
+
+Changes is Ordered
+
+fn changes(present: Line, line: Line) -> Changes {
+  Changes {
+    workers: line.workers() - present.workers(),
+    moves: moved_operations(present, line).size,
+  }
 }
 
 type Aim = lower_tallest | fewer_moves
@@ -196,41 +242,90 @@ pub spec fn is_settled(line: Line) -> Bool {
 }
 
 // Walks away from `best`, and replaces it whenever it passes through a better line.
-fn anneal(present: Line, edit best: Line, round: Round, edit rng: Rng) {
+fn anneal(present: Line, edit best: Line, extra: Size, round: Round, edit rng: Rng) {
   require present.operations.size == best.operations.size > 0
-  claim is_rearrangement(old best, best) and not best.tallest().exceeds((old best).tallest())
+  proved require is_candidate(present, best, extra)
+  claim is_candidate(present, best, extra) and not best.tallest().exceeds((old best).tallest())
 
   average = F64(present.total()) / F64(present.operations.size)
   tries = tries_per_operation * present.operations.size
   cooling = (final_heat / round.heat).pow(1.0 / F64(tries))
   var heat = round.heat * average
   var line = copy best, stacks = List.filled_by(best.stations.size, at => best.stack(Size(at)))
-  var moves: Int = moved_operations(present, best).size
-  var best_moves = moves
+  var made = changes(present, best)
+  var best_made = made
   var best_tallest = best.tallest()
 
   for _ in 0..tries {
     invariant best_tallest == best.tallest() and not best_tallest.exceeds((old best).tallest())
 
     heat *= cooling
-    step = pick_step(present, line, stacks, edit rng) else continue
     goal = Limit { time: best_tallest, is_strict: round.aim is :lower_tallest }
-    more_moves = added_moves(present, line, step)
-    harm = added_overload(line, step, goal, average) + F64(more_moves) * round.move_cost * heat
-    if harm > 0.0 and rng.float() >= (-harm / heat).exp() { continue }
+    spare = extra - made.workers
+    if extra > 0 and rng.chance(0.1) {
+      // Workers can also pass between stations that no operation could.
+      (from, to) = (Size(rng.below(line.stations.size)), Size(rng.below(line.stations.size)))
+      if from == to { continue }
+      pair = pair_after(present, line, from, to, 0, spare, goal)
+      made.workers += seat_workers(edit line, pair)
+    } else {
+      step = pick_step(present, line, stacks, edit rng) else continue
+      from = line.operations[step.operation].station
+      pair = pair_after(present, line, from, step.station, shifted_work(line, step), spare, goal)
+      more_moves = added_moves(present, line, step)
+      harm = added_overload(line, pair, goal, average) + F64(more_moves) * round.move_cost * heat
+      if harm > 0.0 and rng.float() >= (-harm / heat).exp() { continue }
 
-    from = line.operations[step.operation].station
-    restack(edit stacks, step.operation, from, step.station)
-    if step.partner is some(partner) { restack(edit stacks, partner, step.station, from) }
-    take_step(edit line, step)
-    moves += more_moves
+      restack(edit stacks, step.operation, from, step.station)
+      if step.partner is some(partner) { restack(edit stacks, partner, step.station, from) }
+      take_step(edit line, step)
+      made.moves += more_moves
+      if extra > 0 { made.workers += seat_workers(edit line, pair) }
+    }
+
     if line.is_slower_than(best_tallest) { continue }
-    if best_tallest.exceeds(line.tallest()) or moves < best_moves {
+    if best_tallest.exceeds(line.tallest()) or made < best_made {
       best = copy line
-      best_moves = moves
+      best_made = made
       best_tallest = line.tallest()
     }
   }
+}
+
+// Two stations, with the seconds and workers that each would have.
+data Pair { from: Size, to: Size, giver: CycleTime, taker: CycleTime }
+
+// Passes `work` from one station to another. Their added workers, and the `spare` ones, then go one
+// at a time to whichever is further above the goal, until neither is.
+fn pair_after(
+  present: Line,
+  line: Line,
+  from: Size,
+  to: Size,
+  work: Seconds,
+  spare: Int,
+  goal: Limit,
+) -> Pair {
+  var giver = CycleTime {
+    seconds: line.loads[from] - work,
+    garments: present.stations[from].workers,
+  }
+
+  var taker = CycleTime { seconds: line.loads[to] + work, garments: present.stations[to].workers }
+  most = line.stations[from].workers + line.stations[to].workers + spare
+  while giver.garments + taker.garments < most and not (goal.allows(giver) and goal.allows(taker)) {
+    if goal.excess(giver) > goal.excess(taker) { giver.garments += 1 } else { taker.garments += 1 }
+  }
+
+  Pair { from, to, giver, taker }
+}
+
+// Gives the two stations their workers, and returns how many more the line now has.
+fn seat_workers(edit line: Line, pair: Pair) -> Int {
+  before = line.stations[pair.from].workers + line.stations[pair.to].workers
+  line.set_workers(pair.from, pair.giver.garments)
+  line.set_workers(pair.to, pair.taker.garments)
+  pair.giver.garments + pair.taker.garments - before
 }
 
 // Picks a move or a swap at random. It's none if the pick would break a rule.
@@ -258,7 +353,7 @@ fn pick_step(present: Line, line: Line, stacks: [List<Size>], edit rng: Rng) -> 
 
 fn take_step(edit line: Line, step: Step) {
   proved require is_allowed(line, step)
-  claim is_rearrangement(old line, line)
+  claim is_rearrangement(old line, line) and line.stations == (old line).stations
 
   match step.partner {
     some(partner) => line.swap(step.operation, partner)
@@ -284,17 +379,19 @@ fn leaving(home: Size, from: Size, to: Size) -> Int {
   if from == home { 1 } else if to == home { -1 } else { 0 }
 }
 
-// How much further a step would leave its two stations above the goal.
-fn added_overload(line: Line, step: Step, goal: Limit, average: F64) -> F64 {
-  var shifted = line.operations[step.operation].seconds
-  if step.partner is some(partner) { shifted -= line.operations[partner].seconds }
-  giver = line.time(line.operations[step.operation].station)
-  taker = line.time(step.station)
+// The seconds that a step takes from its operation's station.
+fn shifted_work(line: Line, step: Step) -> Seconds {
+  work = line.operations[step.operation].seconds
+  partner = step.partner else return work
+  work - line.operations[partner].seconds
+}
 
-  overload(giver.plus(-shifted), goal, average)
-    - overload(giver, goal, average)
-    + overload(taker.plus(shifted), goal, average)
-    - overload(taker, goal, average)
+// How much further the two stations would be above the goal.
+fn added_overload(line: Line, pair: Pair, goal: Limit, average: F64) -> F64 {
+  overload(pair.giver, goal, average)
+    - overload(line.time(pair.from), goal, average)
+    + overload(pair.taker, goal, average)
+    - overload(line.time(pair.to), goal, average)
 }
 
 // Being over at all has a price, or a miss by a hundredth of a second would look like success.

@@ -1,5 +1,5 @@
 // Decides how many workers to add to a line, and where.
-import ./balance { is_settled }
+import ./balance { is_candidate, is_settled }
 import ./cycle { CycleTime }
 import ./line { Line, adds_at_most, is_rearrangement, total_work }
 
@@ -27,11 +27,35 @@ pub fn propose(present: Line, pace: CycleTime, extra: ExtraWorkers) -> Line {
   var best = balance.balance(present)
   if extra == 0 or not best.is_slower_than(pace) { return best }
 
+  // It's tried with all the workers, and then with one fewer for as long as that's fast enough.
+  try_with(present, edit best, pace, extra, goal: pace)
+  while added(present, best) > 1 {
+    fewer = Size(added(present, best) - 1)
+    try_with(present, edit best, pace, fewer, goal: fast_enough(best, pace))
+    if added(present, best) > fewer { break }
+  }
+
+  balance.improve(present, edit best, added(present, best))
+
   // Other workers may make a step worth taking, and a step may free a worker.
   loop {
     restaff(present, edit best, pace, extra)
     if not balance.relieve(edit best) { return best }
   }
+}
+
+fn added(present: Line, line: Line) -> Size { Size(line.workers() - present.workers()) }
+
+// Aims for the time `goal` with up to `count` added workers. What it finds replaces `best`, if it's
+// on time or no slower.
+fn try_with(present: Line, edit best: Line, pace: CycleTime, count: Size, goal: CycleTime) {
+  var trial = copy best
+  for at, station in present.stations { trial.set_workers(at, station.workers) }
+  hire(edit trial, count)
+  balance.speed_up(present, edit trial, count, goal)
+  if trial.is_slower_than(fast_enough(best, pace)) { return }
+  release(present, edit trial, pace)
+  best = trial
 }
 
 // Puts the added workers where this arrangement needs them, and leaves out those that it doesn't.

@@ -1,4 +1,5 @@
 import ./cycle { Seconds }
+import ./exhaustive { best_possible, rank }
 import ./samples {
   keeps_rules, operation, places_of, random_line, tables, with_random_workers, with_workers,
   workers_of,
@@ -23,6 +24,31 @@ test "a late line gets only the workers that make it faster" {
 
 test "added workers can take a station past 99" {
   expect workers_of(propose(with_workers(line_of([10_000]), [99]), usual_pace, 99)) == [198]
+}
+
+test "a move is made that only helps because it saves a worker" {
+  line =
+    Line(tables(2), [operation(105, 0), operation(10, 1, after: [0]), operation(45, 1, after: [1])])
+  proposed = propose(line, usual_pace, 5)
+  expect workers_of(proposed) == [3, 1] and places_of(proposed) == [0, 0, 1]
+}
+
+test "a swap that would help without the added workers isn't made with them" {
+  proposed = propose(with_workers(line_of([140, 90]), [1, 2]), usual_pace, 2)
+  expect workers_of(proposed) == [3, 2] and places_of(proposed) == [0, 1]
+}
+
+test "on small lines, it does as well as trying every arrangement and every way to add workers" {
+  set_time_limit(120s)
+  seed = each(0..60)
+  present = with_random_workers(random_line(seed, 7, 4), seed)
+  extra = [1, 2, 4][seed % 3]
+
+  // The paces run from one that few lines need a worker for, to one that none can keep.
+  pace = CycleTime { seconds: present.total(), garments: present.workers() - 1 + seed % 5 }
+  hundredths = F64(pace.seconds.units) / F64(pace.garments)
+  expect rank(present, propose(present, pace, extra), hundredths)
+    == best_possible(present, extra, hundredths)
 }
 
 type Few = Size where 1 <= it <= 8
