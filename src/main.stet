@@ -12,21 +12,24 @@ import ./direction
 import ./line { Line, Station }
 import ./order { Hours, Order, Percent, Weekday }
 import ./report { Report }
+import ./staffing { ExtraWorkers }
 
 // Charts a sewing line against an order's pace, before and after moving operations to relieve the
 // slowest station. OPERATIONS is a CSV file with the columns id, operation, seconds, machine, after
 // and station.
 data Options {
   operations: cli.File,
-  stations: cli.File?,  // a CSV file of each station's machines (else it has those that it uses)
-  quantity: Quantity,  // the garments in the order
-  start: Date,  // the first day of sewing, as in 2027-01-11
-  ship: Date,  // the shipping date, which is also the last day of sewing
-  hours: Hours = 8,  // the length of a working day
-  efficiency: Percent = 100,  // the percentage of those hours that's spent sewing
-  days_off: Text = "sun",  // the weekly days off, as in fri,sat or none
-  holidays: List<Date>,  // another day off
-  out: cli.File?,  // where to save the SVG chart (else it's printed)
+  // a CSV file of each station's workers and machines (else one, and those that it uses)
+  stations: cli.File?,
+  quantity: Quantity,               // the garments in the order
+  start: Date,                      // the first day of sewing, as in 2027-01-11
+  ship: Date,                       // the shipping date, which is also the last day of sewing
+  hours: Hours = 8,                 // the length of a working day
+  efficiency: Percent = 100,        // the percentage of those hours that's spent sewing
+  days_off: Text = "sun",           // the weekly days off, as in fri,sat or none
+  holidays: List<Date>,             // another day off
+  extra_workers: ExtraWorkers = 0,  // the most workers that the proposal may add
+  out: cli.File?,                   // where to save the SVG chart (else it's printed)
 } where start <= ship, "--ship is before --start"
 
 Options is cli.Cli {
@@ -87,7 +90,7 @@ fn is_an_input(out: cli.File, options: Options) -> Bool {
 }
 
 fn run(options: Options) {
-  findings = Report(read_order(options), read_line(options))
+  findings = Report(read_order(options), read_line(options), options.extra_workers)
   picture = chart.draw(findings)
   {
     if options.out is some(out) and is_an_input(out, options) {

@@ -81,6 +81,9 @@ test "bad input is refused, with its reason" with scenarios {
       "{order_options} --hours 0",
       "{order_options} --hours 24.5",
       "{order_options} --efficiency 0",
+      "{order_options} --extra-workers 100",
+      "{order_options} --extra-workers -1",
+      "{order_options} --extra-workers 1.5",
     ] {
       expect run_command("ops.csv {options}").exit_code == 2
     }
@@ -92,6 +95,7 @@ test "an option that's given twice is refused, and neither value is dropped" wit
     ("--days-off", "fri", "sat"),
     ("--stations", "bad.csv", "spare.csv"),
     ("--hours", "4", "8"),
+    ("--extra-workers", "1", "2"),
   )
   with_tool(() => {
     expect run_command("ops.csv {order_options} {option} {first} {option} {second}")
@@ -172,6 +176,85 @@ test "three workers who share 100 s are exactly at a pace of a third of that" wi
   )
 }
 
+test "one added worker and a move put the order on time" with scenarios {
+  rows = """
+    1,Attach plackets,72,lockstitch,,1
+    2,Trim plackets,15,,1,2
+    3,Set sleeves,45,overlock,2,2
+    4,Hem bottom,40,coverstitch,3,3
+    """
+  check_summary(rows, "--quantity 3600 {one_week} --extra-workers 5", [
+    "3,600 garments from 2027-01-11 to ship on 2027-01-16: 6 working days of 8 h at 100% efficiency allow 48 s each.",
+    "Present line: Late. Station 1 is slowest at 72 s. The order is finished on 2027-01-20, 1,200 garments short at shipping.",
+    "Proposed line: On time. Station 2 is slowest at 45 s. The order is finished on 2027-01-16.",
+    "Add 1 worker to station 1, making 2. Machines for each: lockstitch.",
+    "Move Trim plackets (#2, 15 s) from station 2 to station 1.",
+  ])
+}
+
+test "nobody is added if a move is enough" with scenarios {
+  rows = """
+    1,Attach pocket,30,lockstitch,,1
+    2,Sew label,25,lockstitch,1,1
+    3,Hem bottom,20,lockstitch,2,2
+    """
+  check_summary(rows, "--quantity 3600 {one_week} --extra-workers 3", [
+    "3,600 garments from 2027-01-11 to ship on 2027-01-16: 6 working days of 8 h at 100% efficiency allow 48 s each.",
+    "Present line: Late. Station 1 is slowest at 55 s. The order is finished on 2027-01-18, 459 garments short at shipping.",
+    "Proposed line: On time. Station 2 is slowest at 45 s. The order is finished on 2027-01-16.",
+    "Move Sew label (#2, 25 s) from station 1 to station 2.",
+  ])
+}
+
+test "nobody is added if it wouldn't make a late line faster" with scenarios {
+  rows = """
+    1,Attach plackets,72,lockstitch,,1
+    2,Close sides,20,overlock,1,2
+    3,Sew buttonholes,72,buttonhole,2,3
+    """
+  check_summary(rows, "--quantity 3600 {one_week} --extra-workers 1", [
+    "3,600 garments from 2027-01-11 to ship on 2027-01-16: 6 working days of 8 h at 100% efficiency allow 48 s each.",
+    "Present line: Late. Station 1 is slowest at 72 s. The order is finished on 2027-01-20, 1,200 garments short at shipping.",
+    "Proposed line: Late. Station 1 is slowest at 72 s. The order is finished on 2027-01-20, 1,200 garments short at shipping.",
+    "No moves or swaps were found that lower the tallest stack.",
+    "Without further moves, the order needs 2 more workers: 1 at station 1, 1 at station 3.",
+  ])
+}
+
+test "a line that stays late gets the workers that help, and is told what it lacks" with scenarios {
+  rows = """
+    1,Close sides,50,overlock,,1
+    2,Topstitch sides,50,lockstitch,1,1
+    3,Hem bottom,50,coverstitch,2,2
+    4,Sew beads,150,,3,3
+    """
+  check_summary(rows, "--quantity 4320 {one_week} --extra-workers 4", [
+    "4,320 garments from 2027-01-11 to ship on 2027-01-16: 6 working days of 8 h at 100% efficiency allow 40 s each.",
+    "Present line: Late. Station 3 is slowest at 150 s. The order is finished on 2027-02-05, 3,168 garments short at shipping.",
+    "Proposed line: Late. Station 1 is slowest at 50 s. The order is finished on 2027-01-19, 864 garments short at shipping.",
+    "Add 1 worker to station 1, making 2. Machines for each: lockstitch, overlock.",
+    "Add 2 workers to station 3, making 3. Machines for each: none.",
+    "No arrangement can keep the pace: 300 s of work needs at least 8 workers.",
+    "Without further moves, the order needs 3 more workers: 1 at station 1, 1 at station 2, 1 at station 3.",
+  ])
+}
+
+const shirt: Str = embed "../examples/shirt.csv"
+
+test "the shirt line needs a second worker at just its two long operations" with scenarios {
+  with_tool(() => {
+    write_file("ops.csv", shirt)
+    options = "--quantity 7000 --start 2027-01-11 --ship 2027-01-30 --efficiency 75"
+    result = run_command("ops.csv {options} --extra-workers 6 -o chart.svg")
+    expect result.exit_code == 0 and result.stdout == ""
+    said = result.stderr.lines()
+    expect said[2].ends_with("is slowest at 55 s. The order is finished on 2027-01-30.")
+    expect said[3] == "Add 1 worker to station 9, making 2. Machines for each: snls."
+    expect said[4] == "Add 1 worker to station 22, making 2. Machines for each: snls."
+    expect said[5].starts_with("Move ")
+  })
+}
+
 // A plain model of an order. Its days are counted from Monday 2027-12-20, so that they reach a new
 // year and a leap day.
 data Plan {
@@ -182,6 +265,7 @@ data Plan {
   hours: Int,  // In hundredths.
   efficiency: Int,
   quantity: Int,
+  extra_workers: Int = 0,
 }
 
 fn day_text(day: Int) -> Text {
@@ -205,6 +289,7 @@ fn random_plan(seed: Int, tallest: CycleTime) -> Plan {
   percent = if rng.chance(0.3) { 100 } else { rng.between(70, 250) }
   capacity = plan.available() * tallest.garments / tallest.seconds.units
   plan.quantity = max(1, capacity * percent / 100 + rng.below(2))
+  if rng.chance(0.6) { plan.extra_workers = rng.between(1, 4) }
   plan
 }
 
@@ -213,6 +298,7 @@ fn Plan.options(self) -> Text {
   "--quantity {@quantity} --start {day_text(@start)} --ship {day_text(@ship)}"
     + " --hours {Seconds.units(@hours)} --efficiency {@efficiency}"
     + " --days-off {if names.is_empty() { "none" } else { names.join(",") }}"
+    + (if @extra_workers == 0 { "" } else { " --extra-workers {@extra_workers}" })
     + @holidays.map(day => " --holiday {day_text(day)}").join("")
 }
 
@@ -234,8 +320,8 @@ fn Plan.workers_for(self, work: Seconds) -> Int {
 }
 
 // Sews a day at a time, and returns the verdict and the sentences that follow it.
-fn Plan.outcome(self, line: Line, places: [Size]) -> (Text, Text) {
-  times = times_of(line, places)
+fn Plan.outcome(self, line: Line) -> (Text, Text) {
+  times = times_of(line, places_of(line))
   slowest = times.find_where(time => not times.any(other => other.exceeds(time)))
     else panic("one is slowest")
   load = times[slowest].seconds
@@ -274,24 +360,43 @@ fn make_moves(line: Line, sentences: [Str]) -> List<Size> {
   places
 }
 
+fn true_additions(present: Line, proposed: Line) -> List<Text> {
+  var sentences = List<Text>()
+  for at, station in proposed.stations {
+    added = station.workers - present.stations[at].workers
+    if added == 0 { continue }
+    used = station.machines.sorted().filter(machine => {
+      proposed.operations.any(work => work.station == at and work.machine == machine)
+    })
+
+    sentences.push(
+      "Add {added} worker{if added == 1 { "" } else { "s" }} to station {station.number}, making {station.workers}. "
+        + "Machines for each: {if used.is_empty() { "none" } else { used.join(", ") }}."
+    )
+  }
+
+  sentences
+}
+
 // What may be said to stand in the way of every arrangement.
 fn true_obstacles(line: Line, plan: Plan) -> List<Text> {
   start = "No arrangement can keep the pace:"
   too_long = line.operations.filter(
-    work => workers_of(line).all(workers => plan.workers_for(work.seconds) > workers)
+    work => workers_of(line)
+      .all(workers => plan.workers_for(work.seconds) > workers + plan.extra_workers)
   )
   if not too_long.is_empty() {
     return too_long.map(work => "{start} {work.name} alone takes {seconds_text(work.seconds)}.")
   }
 
   needed = plan.workers_for(line.total())
-  if needed <= workers_of(line).sum() { return [] }
+  if needed <= workers_of(line).sum() + plan.extra_workers { return [] }
   ["{start} {seconds_text(line.total())} of work needs at least {needed} workers."]
 }
 
-fn true_shortages(line: Line, places: [Size], plan: Plan) -> List<Text> {
+fn true_shortages(line: Line, plan: Plan) -> List<Text> {
   var total = 0, parts = List<Text>()
-  for at, time in times_of(line, places) {
+  for at, time in times_of(line, places_of(line)) {
     more = plan.workers_for(time.seconds) - time.garments
     if more <= 0 { continue }
     total += more
@@ -330,13 +435,14 @@ test "all that's drawn and said is true of the files and options" (
 fn check_run(result: CommandResult, line: Line, plan: Plan) {
   expect result.exit_code == 0
   pace = CycleTime { seconds: Seconds.units(plan.available()), garments: plan.quantity }
-  proposed = places_of(check_picture(result.stdout, line, pace))
+  proposed = check_picture(result.stdout, line, pace)
+  expect workers_of(proposed).sum() <= workers_of(line).sum() + plan.extra_workers
   drawn = text_of(read_shapes(result.stdout))
   said = result.stderr.lines()
   expect said[0].ends_with(" allow {time_text(pace)} each.") and drawn.contains(squeezed(said[0]))
 
-  for at, (title, places) in [("Present line", places_of(line)), ("Proposed line", proposed)] {
-    (verdict, details) = plan.outcome(line, places)
+  for at, (title, arrangement) in [("Present line", line), ("Proposed line", proposed)] {
+    (verdict, details) = plan.outcome(arrangement)
     expect said[1 + at] == "{title}: {verdict}. {details}"
     expect drawn.contains(
       squeezed("{title}: {verdict} {details} Total work is {seconds_text(line.total())}.")
@@ -345,12 +451,22 @@ fn check_run(result: CommandResult, line: Line, plan: Plan) {
 
   advice = said[3..]
   expect drawn.ends_with(squeezed("What to change {advice.join("")}"))
-  expect make_moves(line, advice.filter(sentence => sentence.starts_with("Move "))) == proposed
-  expect advice[0].starts_with("No moves") == (proposed == places_of(line))
+  check_advice(advice, line, proposed, plan)
+}
+
+fn check_advice(advice: [Str], line: Line, proposed: Line, plan: Plan) {
+  moves = advice.filter(sentence => sentence.starts_with("Move "))
+  expect make_moves(line, moves) == places_of(proposed)
 
   obstacles = true_obstacles(line, plan)
   stated = advice.filter(sentence => sentence.starts_with("No arrangement"))
   expect stated.size == min(obstacles.size, 1) and stated.all(sentence => obstacles.has(sentence))
-  expect advice.filter(sentence => sentence.starts_with("Without")).map(sentence => Text(sentence))
-    == true_shortages(line, proposed, plan)
+
+  var wanted = true_additions(line, proposed)
+  if proposed == line {
+    wanted.push("No moves or swaps were found that lower the tallest stack.")
+  }
+
+  for sentence in moves + stated { wanted.push(sentence) }
+  expect advice.map(sentence => Text(sentence)) == wanted + true_shortages(proposed, plan)
 }

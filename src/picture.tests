@@ -66,8 +66,12 @@ pub fn check_picture(svg: Str, line: Line, pace: CycleTime) -> Line {
   expect before == places_of(line)
   expect keeps_rules(line, after)
   expect not times_of(staffed, after).any(time => time.exceeds(line.tallest()))
-  present.check(line, line, pace, before, after, "leaving", "to")
-  proposed.check(line, staffed, pace, after, before, "arrived", "from")
+
+  // Both panels have the same pace line, which is only exact if some time can be a fraction.
+  is_shared = staffed.stations.any(station => station.workers > 1)
+  drawn = if is_shared { pace } else { CycleTime { seconds: pace.rounded_down() } }
+  present.check(line, line, drawn, before, after, "leaving", "to")
+  proposed.check(line, staffed, drawn, after, before, "arrived", "from")
   staffed.rearranged(after) catch _ { panic("it keeps the rules") }
 }
 
@@ -219,12 +223,7 @@ fn Panel.check(
     @check_total(bar, times[at], pace)
   }
 
-  is_shared = line.stations.any(station => station.workers > 1)
-  @check_pace(
-    if is_shared { pace } else { CycleTime { seconds: pace.rounded_down() } },
-    scale,
-    present.tallest(),
-  )
+  @check_pace(pace, scale, present.tallest())
 }
 
 // Each block has a label of its own, which is inside it or joined to it by a leader line.
