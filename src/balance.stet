@@ -10,7 +10,7 @@
 import random { Rng }
 import ./cycle { CycleTime, Limit, Seconds }
 import ./handovers
-import ./line { Line, adds_at_most, is_rearrangement, total_work }
+import ./line { Line, adds_at_most, is_rearrangement, total_work, total_workers }
 
 // The operations that are at another station in `proposed`.
 pub fn moved_operations(present: Line, proposed: Line) -> List<Size> {
@@ -95,7 +95,9 @@ pub fn relieve(edit line: Line) -> Bool {
   }
 
   step = relieving_step(line) else return false
+  spec tallest = line.tallest()
   take_step(edit line, step)
+  prove tallest.exceeds(line.time(line.slowest()))
   true
 }
 
@@ -218,9 +220,8 @@ spec fn is_allowed(line: Line, step: Step) -> Bool {
   }
 }
 
-// The step is allowed, and would leave every stack below the tallest.
-spec fn is_relief(line: Line, step: Step) -> Bool {
-  if not is_allowed(line, step) { return false }
+// A station's work once the step is taken, in hundredths of a second.
+spec fn load_after(line: Line, step: Step, station: Int) -> Int {
   work = line.operations[step.operation]
   (shifted, to) = match step.partner {
     some(at) =>
@@ -228,11 +229,16 @@ spec fn is_relief(line: Line, step: Step) -> Bool {
     none => (work.seconds.units, step.station)
   }
 
-  every station, load in line.loads {
-    given = if station == work.station { shifted } else { 0 }
-    taken = if station == to { shifted } else { 0 }
-    (load.units - given + taken) * line.tallest().garments
-      < line.tallest().seconds.units * line.stations[station].workers
+  given = if station == work.station { shifted } else { 0 }
+  taken = if station == to { shifted } else { 0 }
+  line.loads[station].units - given + taken
+}
+
+// The step is allowed, and would leave every stack below the tallest.
+spec fn is_relief(line: Line, step: Step) -> Bool {
+  tallest = line.tallest()
+  is_allowed(line, step) and every at, station in line.stations {
+    load_after(line, step, at) * tallest.garments < tallest.seconds.units * station.workers
   }
 }
 
@@ -257,6 +263,8 @@ fn anneal(present: Line, edit best: Line, extra: Size, round: Round, edit rng: R
   var best_tallest = best.tallest()
 
   for _ in 0..tries {
+    invariant is_candidate(present, line, extra) and is_candidate(present, best, extra)
+    invariant made.workers == total_workers(line.stations) - total_workers(present.stations)
     invariant best_tallest == best.tallest() and not best_tallest.exceeds((old best).tallest())
 
     heat *= cooling
@@ -306,6 +314,14 @@ fn pair_after(
   spare: Int,
   goal: Limit,
 ) -> Pair {
+  claim result.from == from and result.to == to
+  claim result.giver.garments >= present.stations[from].workers
+  claim result.taker.garments >= present.stations[to].workers
+  claim result.giver.garments + result.taker.garments <= max(
+    present.stations[from].workers + present.stations[to].workers,
+    line.stations[from].workers + line.stations[to].workers + spare,
+  )
+
   var giver = CycleTime {
     seconds: line.loads[from] - work,
     garments: present.stations[from].workers,
@@ -322,6 +338,25 @@ fn pair_after(
 
 // Gives the two stations their workers, and returns how many more the line now has.
 fn seat_workers(edit line: Line, pair: Pair) -> Int {
+  require pair.from != pair.to
+  claim is_rearrangement(old line, line)
+  claim total_workers(line.stations) == total_workers((old line).stations) + result
+  claim result
+    == pair.giver.garments
+      + pair.taker.garments
+      - (old line).stations[pair.from].workers
+      - (old line).stations[pair.to].workers
+  claim every at, station in line.stations {
+    station.workers
+      == if at == pair.from {
+        pair.giver.garments
+      } else if at == pair.to {
+        pair.taker.garments
+      } else {
+        (old line).stations[at].workers
+      }
+  }
+
   before = line.stations[pair.from].workers + line.stations[pair.to].workers
   line.set_workers(pair.from, pair.giver.garments)
   line.set_workers(pair.to, pair.taker.garments)
@@ -330,7 +365,9 @@ fn seat_workers(edit line: Line, pair: Pair) -> Int {
 
 // Picks a move or a swap at random. It's none if the pick would break a rule.
 fn pick_step(present: Line, line: Line, stacks: [List<Size>], edit rng: Rng) -> Step? {
-  claim if result is some(step) { is_allowed(line, step) }
+  claim if result is some(step) {
+    is_allowed(line, step) and step.station != line.operations[step.operation].station
+  }
 
   operation = Size(rng.below(line.operations.size))
   (first, last) = line.window(operation)
@@ -353,6 +390,7 @@ fn pick_step(present: Line, line: Line, stacks: [List<Size>], edit rng: Rng) -> 
 
 fn take_step(edit line: Line, step: Step) {
   proved require is_allowed(line, step)
+  claim every station, load in line.loads { load.units == load_after(old line, step, station) }
   claim is_rearrangement(old line, line) and line.stations == (old line).stations
 
   match step.partner {

@@ -13,6 +13,10 @@ pub fn CycleTime.exceeds(self, other: CycleTime) -> Bool {
   i128(@seconds.units) * other.garments > i128(other.seconds.units) * @garments
 }
 
+pub proof fn is_transitive(low: CycleTime, middle: CycleTime, high: CycleTime) {
+  claim if not low.exceeds(middle) and not middle.exceeds(high) { not low.exceeds(high) }
+}
+
 // A station's time once it's given more work.
 pub fn CycleTime.plus(self, work: Seconds) -> CycleTime {
   CycleTime { ..self, seconds: @seconds + work }

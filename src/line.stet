@@ -93,11 +93,15 @@ pub spec fn is_rearrangement(before: Line, after: Line) -> Bool {
     }
 }
 
+pub spec fn loses_no_worker(before: Line, after: Line) -> Bool {
+  after.stations.size == before.stations.size
+    and every at, station in before.stations { station.workers <= after.stations[at].workers }
+}
+
 // No station loses a worker, and they gain no more than `extra` between them.
 pub spec fn adds_at_most(before: Line, after: Line, extra: Int) -> Bool {
-  after.stations.size == before.stations.size
+  loses_no_worker(before, after)
     and total_workers(after.stations) <= total_workers(before.stations) + extra
-    and every at, station in before.stations { station.workers <= after.stations[at].workers }
 }
 
 // These two are in hundredths of a second.
@@ -125,6 +129,56 @@ pub proof fn work_is_unchanged(before: Line, after: Line) {
 pub proof fn stack_holds(line: Line, at: Int) {
   require 0 <= at < line.operations.size
   claim line.operations[at].seconds <= line.loads[line.operations[at].station]
+}
+
+// No one station gains more than the line does.
+pub proof fn gain_is_bounded(before: Line, after: Line, extra: Int, at: Int) {
+  require adds_at_most(before, after, extra), 0 <= at < before.stations.size
+  claim after.stations[at].workers <= before.stations[at].workers + extra
+
+  gains_add_up(before.stations, after.stations)
+}
+
+proof fn gains_add_up(before: [Station], after: [Station]) {
+  require before.size == after.size
+  require every at, station in before { station.workers <= after[at].workers }
+  claim total_workers(before) <= total_workers(after)
+  claim every at, station in before {
+    after[at].workers - station.workers <= total_workers(after) - total_workers(before)
+  }
+
+  if before.size > 0 {
+    gains_add_up(before[..before.size - 1], after[..after.size - 1])
+  }
+}
+
+// A line that keeps a time has the workers to do all its work in that time.
+pub proof fn has_enough_workers(line: Line, time: CycleTime) {
+  require not line.tallest().exceeds(time)
+  claim total_work(line.operations) * time.garments
+    <= time.seconds.units * total_workers(line.stations)
+
+  prove every at, load in line.loads {
+    load.units * time.garments <= time.seconds.units * line.stations[at].workers
+  } by {
+    cycle.is_transitive(line.time(at), line.tallest(), time)
+  }
+
+  loads_add_up(line.loads, line.stations, time)
+}
+
+proof fn loads_add_up(loads: [Seconds], stations: [Station], time: CycleTime) {
+  require loads.size == stations.size
+  require every at, load in loads {
+    load.units * time.garments <= time.seconds.units * stations[at].workers
+  }
+
+  claim loads.sum(load => load.units) * time.garments
+    <= time.seconds.units * total_workers(stations)
+
+  if loads.size > 0 {
+    loads_add_up(loads[..loads.size - 1], stations[..loads.size - 1], time)
+  }
 }
 
 pub type Fault = lacks_machine(operation: Size) | too_early(operation: Size, depends_on: Size)
@@ -206,6 +260,7 @@ pub fn Line.time(self, station: Size) -> CycleTime {
 pub fn Line.slowest(self) -> Size {
   claim result < @stations.size
   claim every station in 0..@stations.size { not @time(station).exceeds(@time(result)) }
+  claim every station in 0..result { @time(result).exceeds(@time(station)) }
 
   var slowest: Size = 0
   for station in 1..@stations.size {

@@ -68,6 +68,7 @@ proof fn finish_agrees(finish: Date?, order: Order, each: CycleTime) {
     == (finish is some(date) and date <= order.ship)
 
   time.epoch_day_round_trip(order.ship)
+  time_only_grows(order, epoch_day(order.ship), last_day)
   if finish is some(date) {
     time_only_grows(order, epoch_day(date), epoch_day(order.ship))
 

@@ -161,6 +161,23 @@ fn Report.additions(self) -> List<Addition> {
 
   var additions = List<Addition>()
   for at, station in @proposed.stations {
+    invariant every i, addition in additions {
+      addition.added > 0 and every earlier in 0..i { additions[earlier].station < addition.station }
+    }
+
+    invariant every addition in additions {
+      any done in 0..at {
+        addition.station == @present.stations[done].number
+          and addition.total == @proposed.stations[done].workers
+          and addition.total == @present.stations[done].workers + addition.added
+      }
+    }
+
+    invariant every done in 0..at {
+      @proposed.stations[done].workers == @present.stations[done].workers
+        or any addition in additions { addition.station == @present.stations[done].number }
+    }
+
     added = @added_workers(at)
     if added == 0 { continue }
     machines = @proposed.machines_in_use(at).sorted_by(machine => without_accents(machine))
@@ -257,6 +274,31 @@ fn Report.obstacle(self) -> Text? {
   pace = @order.pace()
   longest = try @present.operations.max_by(operation => operation.seconds)
   largest = try @present.stations.max_by(station => station.workers)
+
+  // An arrangement that's on time has the same work, and the workers for its longest operation.
+  prove every other: Line {
+    if line.is_rearrangement(@present, other)
+        and line.adds_at_most(@present, other, @extra_workers)
+        and ships_on_time(@order, other) {
+      total_work(other.operations) == total_work(@present.operations)
+        and not other.tallest().exceeds(pace)
+        and every operation in @present.operations {
+          operation.seconds.units * pace.garments
+            <= pace.seconds.units * (largest.workers + @extra_workers)
+        }
+    }
+  } by {
+    line.work_is_unchanged(@present, other)
+    prove every at, operation in @present.operations {
+      operation.seconds.units * pace.garments
+        <= pace.seconds.units * (largest.workers + @extra_workers)
+    } by {
+      line.stack_holds(other, at)
+      line.gain_is_bounded(@present, other, @extra_workers, other.operations[at].station)
+      prove not other.time(other.operations[at].station).exceeds(pace)
+    }
+  }
+
   if CycleTime { seconds: longest.seconds, garments: largest.workers + @extra_workers }.exceeds(
     pace
   ) {
@@ -271,12 +313,37 @@ fn Report.obstacle(self) -> Text? {
 // A station, by its number, and the workers that it lacks.
 data Shortage { station: Int, workers: i128 }
 
+spec fn is_shortage_at(shortage: Shortage, arrangement: Line, at: Int, pace: CycleTime) -> Bool {
+  workers = arrangement.stations[at].workers + shortage.workers
+  work = arrangement.loads[at].units * pace.garments
+  shortage.station == arrangement.stations[at].number
+    and shortage.workers > 0
+    and (workers - 1) * pace.seconds.units < work <= workers * pace.seconds.units
+}
+
 fn Report.shortages(self) -> List<Shortage> {
   claim result.is_empty() == ships_on_time(@order, @proposed)
+
+  // Just the late stations are listed, each with the fewest workers that would put it on time.
+  claim every shortage in result {
+    any at in 0..@proposed.stations.size { is_shortage_at(shortage, @proposed, at, @order.pace()) }
+  }
+
+  claim every at, station in @proposed.stations {
+    if @proposed.time(at).exceeds(@order.pace()) {
+      any shortage in result { shortage.station == station.number }
+    }
+  }
 
   pace = @order.pace()
   var shortages = List<Shortage>()
   for at, station in @proposed.stations {
+    invariant every done in 0..at {
+      if @proposed.time(done).exceeds(pace) {
+        any shortage in shortages { shortage.station == @proposed.stations[done].number }
+      }
+    }
+
     workers = workers_needed(@proposed.loads[at], pace) - station.workers
     if workers > 0 {
       shortages.push(Shortage { station: station.number, workers })
@@ -305,6 +372,15 @@ fn workers_needed(work: Seconds, pace: CycleTime) -> i128 {
     if total_work(other.operations) == work.units and not other.tallest().exceeds(pace) {
       total_workers(other.stations) >= result
     }
+  }
+
+  prove every other: Line {
+    if not other.tallest().exceeds(pace) {
+      total_work(other.operations) * pace.garments
+        <= pace.seconds.units * total_workers(other.stations)
+    }
+  } by {
+    line.has_enough_workers(other, pace)
   }
 
   (i128(work.units) * pace.garments).div_round(pace.seconds.units, :ceiling) else never

@@ -1,18 +1,33 @@
 // Decides how many workers to add to a line, and where.
 import ./balance { is_candidate, is_settled }
 import ./cycle { CycleTime }
-import ./line { Line, adds_at_most, is_rearrangement, total_work }
+import ./line {
+  Line, Workers, adds_at_most, is_rearrangement, loses_no_worker, total_work, total_workers,
+}
 
 pub type ExtraWorkers = Int where 0 <= it <= 99
+
+// A station's time with one worker fewer.
+spec fn short_handed(line: Line, at: Int) -> CycleTime {
+  CycleTime { seconds: line.loads[at], garments: line.stations[at].workers - 1 }
+}
 
 // With one worker fewer, a station that gained some would be late, and slower than the line is now.
 pub spec fn needs_each_worker(present: Line, line: Line, pace: CycleTime) -> Bool {
   line.stations.size == present.stations.size and every at, station in line.stations {
     if station.workers > present.stations[at].workers {
-      without = CycleTime { seconds: line.loads[at], garments: station.workers - 1 }
-      without.exceeds(pace) and without.exceeds(line.tallest())
+      short_handed(line, at).exceeds(pace) and short_handed(line, at).exceeds(line.tallest())
     }
   }
+}
+
+// What the search keeps true all along. Losing a worker can slow a line as far as the pace, so it
+// matters that the present one is no faster than that.
+spec fn is_acceptable(present: Line, line: Line, pace: CycleTime) -> Bool {
+  is_rearrangement(present, line)
+    and loses_no_worker(present, line)
+    and not line.tallest().exceeds(present.tallest())
+    and not pace.exceeds(present.tallest())
 }
 
 // Returns the best line that the search finds with up to `extra` more workers.
@@ -27,20 +42,30 @@ pub fn propose(present: Line, pace: CycleTime, extra: ExtraWorkers) -> Line {
   var best = balance.balance(present)
   if extra == 0 or not best.is_slower_than(pace) { return best }
 
+  proof cycle.is_transitive(pace, best.tallest(), present.tallest())
+
   // It's tried with all the workers, and then with one fewer for as long as that's fast enough.
   try_with(present, edit best, pace, extra, goal: pace)
   while added(present, best) > 1 {
+    invariant is_acceptable(present, best, pace) and adds_at_most(present, best, extra)
+
     fewer = Size(added(present, best) - 1)
     try_with(present, edit best, pace, fewer, goal: fast_enough(best, pace))
     if added(present, best) > fewer { break }
   }
 
+  spec unimproved = best.tallest()
   balance.improve(present, edit best, added(present, best))
+  proof cycle.is_transitive(best.tallest(), unimproved, present.tallest())
 
   // Other workers may make a step worth taking, and a step may free a worker.
   loop {
+    invariant is_acceptable(present, best, pace) and adds_at_most(present, best, extra)
+
     restaff(present, edit best, pace, extra)
+    spec unrelieved = best.tallest()
     if not balance.relieve(edit best) { return best }
+    proof cycle.is_transitive(best.tallest(), unrelieved, present.tallest())
   }
 }
 
@@ -49,42 +74,107 @@ fn added(present: Line, line: Line) -> Size { Size(line.workers() - present.work
 // Aims for the time `goal` with up to `count` added workers. What it finds replaces `best`, if it's
 // on time or no slower.
 fn try_with(present: Line, edit best: Line, pace: CycleTime, count: Size, goal: CycleTime) {
+  proved require is_acceptable(present, best, pace)
+  claim is_acceptable(present, best, pace)
+  claim best == old best or adds_at_most(present, best, count)
+
   var trial = copy best
-  for at, station in present.stations { trial.set_workers(at, station.workers) }
+  for at, station in present.stations {
+    invariant is_rearrangement(present, trial)
+    invariant every done in 0..at { trial.stations[done] == present.stations[done] }
+
+    trial.set_workers(at, station.workers)
+  }
+
+  prove trial.stations == present.stations
   hire(edit trial, count)
   balance.speed_up(present, edit trial, count, goal)
   if trial.is_slower_than(fast_enough(best, pace)) { return }
+  proof cycle.is_transitive(trial.tallest(), fast_enough(best, pace), present.tallest())
   release(present, edit trial, pace)
   best = trial
 }
 
 // Puts the added workers where this arrangement needs them, and leaves out those that it doesn't.
 fn restaff(present: Line, edit line: Line, pace: CycleTime, extra: Int) {
+  proved require is_acceptable(present, line, pace) and adds_at_most(present, line, extra)
+  claim is_acceptable(present, line, pace) and adds_at_most(present, line, extra)
+  claim needs_each_worker(present, line, pace)
+
   release(present, edit line, pace)
-  hire(edit line, present.workers() + extra - line.workers())
+  spec unhelped = line.tallest()
+  hire(edit line, Size(extra - added(present, line)))
+  proof cycle.is_transitive(line.tallest(), unhelped, present.tallest())
   release(present, edit line, pace)
 }
 
 // Each worker goes to the station that's slowest by then.
-fn hire(edit line: Line, count: Int) {
-  for _ in 0..count {
+fn hire(edit line: Line, count: Size) {
+  claim is_candidate(old line, line, count)
+  claim not line.tallest().exceeds((old line).tallest())
+
+  for hired in 0..count {
+    invariant is_candidate(old line, line, hired) and line.loads == (old line).loads
+
     slowest = line.slowest()
     line.set_workers(slowest, line.stations[slowest].workers + 1)
   }
+
+  spec last = line.slowest()
+  prove line.loads[last] >= 0
+  proof cycle.is_transitive(line.time(last), (old line).time(last), (old line).tallest())
 }
 
 // Takes away each added worker without whom the line is still on time, or no slower.
 fn release(present: Line, edit line: Line, pace: CycleTime) {
+  proved require is_acceptable(present, line, pace)
+  claim is_acceptable(present, line, pace)
+  claim total_workers(line.stations) <= total_workers((old line).stations)
+  claim needs_each_worker(present, line, pace)
+
   limit = fast_enough(line, pace)
+  prove every at in 0..line.stations.size { not line.time(at).exceeds(limit) } by {
+    cycle.is_transitive(line.time(at), line.tallest(), limit)
+  }
+
   for at, station in present.stations {
-    var workers = line.stations[at].workers
-    while workers > station.workers
-        and not CycleTime { seconds: line.loads[at], garments: workers - 1 }.exceeds(limit) {
-      workers -= 1
+    invariant is_rearrangement(present, line) and loses_no_worker(present, line)
+    invariant total_workers(line.stations) <= total_workers((old line).stations)
+    invariant every each in 0..line.stations.size { not line.time(each).exceeds(limit) }
+    invariant every done in 0..at {
+      if line.stations[done].workers > present.stations[done].workers {
+        short_handed(line, done).exceeds(limit)
+      }
     }
 
-    line.set_workers(at, workers)
+    line.set_workers(at, fewest_workers(line.time(at), station.workers, limit))
   }
+
+  prove not line.tallest().exceeds(limit)
+  proof cycle.is_transitive(line.tallest(), limit, present.tallest())
+  prove every at, station in line.stations {
+    if station.workers > present.stations[at].workers {
+      short_handed(line, at).exceeds(pace) and short_handed(line, at).exceeds(line.tallest())
+    }
+  } by {
+    cycle.is_transitive(short_handed(line, at), pace, limit)
+    cycle.is_transitive(short_handed(line, at), line.tallest(), limit)
+  }
+}
+
+// How many of its workers a station with this time has to keep, if it can't have below `least`.
+fn fewest_workers(time: CycleTime, least: Workers, limit: CycleTime) -> Workers {
+  proved require least <= time.garments and not time.exceeds(limit)
+  claim least <= result <= time.garments
+  claim not CycleTime { ..time, garments: result }.exceeds(limit)
+  claim result == least or CycleTime { ..time, garments: result - 1 }.exceeds(limit)
+
+  var workers = time.garments
+  while workers > least and not CycleTime { ..time, garments: workers - 1 }.exceeds(limit) {
+    workers -= 1
+  }
+
+  workers
 }
 
 // A line with fewer workers is preferred to this one if it keeps this time.
