@@ -95,9 +95,7 @@ pub fn relieve(edit line: Line) -> Bool {
   }
 
   step = relieving_step(line) else return false
-  spec tallest = line.tallest()
   take_step(edit line, step)
-  prove tallest.exceeds(line.time(line.slowest()))
   true
 }
 

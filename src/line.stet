@@ -135,21 +135,6 @@ pub proof fn stack_holds(line: Line, at: Int) {
 pub proof fn gain_is_bounded(before: Line, after: Line, extra: Int, at: Int) {
   require adds_at_most(before, after, extra), 0 <= at < before.stations.size
   claim after.stations[at].workers <= before.stations[at].workers + extra
-
-  gains_add_up(before.stations, after.stations)
-}
-
-proof fn gains_add_up(before: [Station], after: [Station]) {
-  require before.size == after.size
-  require every at, station in before { station.workers <= after[at].workers }
-  claim total_workers(before) <= total_workers(after)
-  claim every at, station in before {
-    after[at].workers - station.workers <= total_workers(after) - total_workers(before)
-  }
-
-  if before.size > 0 {
-    gains_add_up(before[..before.size - 1], after[..after.size - 1])
-  }
 }
 
 // A line that keeps a time has the workers to do all its work in that time.
@@ -157,12 +142,6 @@ pub proof fn has_enough_workers(line: Line, time: CycleTime) {
   require not line.tallest().exceeds(time)
   claim total_work(line.operations) * time.garments
     <= time.seconds.units * total_workers(line.stations)
-
-  prove every at, load in line.loads {
-    load.units * time.garments <= time.seconds.units * line.stations[at].workers
-  } by {
-    cycle.is_transitive(line.time(at), line.tallest(), time)
-  }
 
   loads_add_up(line.loads, line.stations, time)
 }

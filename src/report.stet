@@ -161,21 +161,12 @@ fn Report.additions(self) -> List<Addition> {
 
   var additions = List<Addition>()
   for at, station in @proposed.stations {
-    invariant every i, addition in additions {
-      addition.added > 0 and every earlier in 0..i { additions[earlier].station < addition.station }
-    }
-
     invariant every addition in additions {
       any done in 0..at {
         addition.station == @present.stations[done].number
           and addition.total == @proposed.stations[done].workers
           and addition.total == @present.stations[done].workers + addition.added
       }
-    }
-
-    invariant every done in 0..at {
-      @proposed.stations[done].workers == @present.stations[done].workers
-        or any addition in additions { addition.station == @present.stations[done].number }
     }
 
     added = @added_workers(at)

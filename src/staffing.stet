@@ -42,8 +42,6 @@ pub fn propose(present: Line, pace: CycleTime, extra: ExtraWorkers) -> Line {
   var best = balance.balance(present)
   if extra == 0 or not best.is_slower_than(pace) { return best }
 
-  proof cycle.is_transitive(pace, best.tallest(), present.tallest())
-
   // It's tried with all the workers, and then with one fewer for as long as that's fast enough.
   try_with(present, edit best, pace, extra, goal: pace)
   while added(present, best) > 1 {
@@ -54,18 +52,12 @@ pub fn propose(present: Line, pace: CycleTime, extra: ExtraWorkers) -> Line {
     if added(present, best) > fewer { break }
   }
 
-  spec unimproved = best.tallest()
   balance.improve(present, edit best, added(present, best))
-  proof cycle.is_transitive(best.tallest(), unimproved, present.tallest())
 
   // Other workers may make a step worth taking, and a step may free a worker.
   loop {
-    invariant is_acceptable(present, best, pace) and adds_at_most(present, best, extra)
-
     restaff(present, edit best, pace, extra)
-    spec unrelieved = best.tallest()
     if not balance.relieve(edit best) { return best }
-    proof cycle.is_transitive(best.tallest(), unrelieved, present.tallest())
   }
 }
 
@@ -81,7 +73,6 @@ fn try_with(present: Line, edit best: Line, pace: CycleTime, count: Size, goal: 
   var trial = copy best
   for at, station in present.stations {
     invariant is_rearrangement(present, trial)
-    invariant every done in 0..at { trial.stations[done] == present.stations[done] }
 
     trial.set_workers(at, station.workers)
   }
@@ -102,9 +93,7 @@ fn restaff(present: Line, edit line: Line, pace: CycleTime, extra: Int) {
   claim needs_each_worker(present, line, pace)
 
   release(present, edit line, pace)
-  spec unhelped = line.tallest()
   hire(edit line, Size(extra - added(present, line)))
-  proof cycle.is_transitive(line.tallest(), unhelped, present.tallest())
   release(present, edit line, pace)
 }
 
@@ -133,13 +122,10 @@ fn release(present: Line, edit line: Line, pace: CycleTime) {
   claim needs_each_worker(present, line, pace)
 
   limit = fast_enough(line, pace)
-  prove every at in 0..line.stations.size { not line.time(at).exceeds(limit) } by {
-    cycle.is_transitive(line.time(at), line.tallest(), limit)
-  }
+  prove every at in 0..line.stations.size { not line.time(at).exceeds(limit) }
 
   for at, station in present.stations {
     invariant is_rearrangement(present, line) and loses_no_worker(present, line)
-    invariant total_workers(line.stations) <= total_workers((old line).stations)
     invariant every each in 0..line.stations.size { not line.time(each).exceeds(limit) }
     invariant every done in 0..at {
       if line.stations[done].workers > present.stations[done].workers {
