@@ -58,3 +58,17 @@ assert tallest(proposed) < 1.1 * sum(seconds) / STATIONS < tallest(present)
 moves = sum(before != now for before, now in zip(present, proposed))
 assert moves == sum(block.get("class") == "arrived" for block in blocks)
 assert moves == run.stderr.count(b"\nMove ")
+
+# A pace of 76.8 s is below the average stack, so it needs more workers. Do as the advice says.
+order = "--quantity 4500 --start 2027-01-11 --ship 2027-01-23 --extra-workers 10"
+run = subprocess.run([os.environ["PROGRAM"], "ops.csv", *order.split()], capture_output=True, text=True)
+assert run.returncode == 0 and "Proposed line: On time." in run.stderr, run.stderr
+places, workers = station.copy(), [1] * STATIONS
+for i, to in re.findall(r"Move .*\(#(\d+),.* to station (\d+)", run.stderr):
+    places[int(i)] = int(to) - 1
+for added, to in re.findall(r"Add (\d+) workers? to station (\d+)", run.stderr):
+    workers[int(to) - 1] += int(added)
+assert STATIONS < sum(workers) <= STATIONS + 10
+for one, count in enumerate(workers):
+    tenths = sum(round(10 * s) for s, at in zip(seconds, places) if at == one)
+    assert tenths <= 768 * count and (count == 1 or tenths > 768 * (count - 1))
