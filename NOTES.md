@@ -28,6 +28,7 @@ A station's *time* is its seconds divided by its workers. Faster, slower and on 
 - An operation may share a station with one that it depends on, and is then stacked above it.
 - The pace and stations' times are shown rounded down to a hundredth of a second, but compared exactly, so a late station may show the same figure as the pace. A time exactly at the pace is on time.
 - The workers that a late line still needs are counted in full, even if that's more than `--extra-workers` could allow.
+- An added worker's machines are sorted without regard to accents.
 - A bar's total goes above the pace line if the line would cross it.
 - A pace more than twice the tallest stack is drawn at the top of the plot, and marked as above the scale.
 - A label also goes to the side when its name is too long for its block. A total or an axis number that's too long for its place is drawn smaller.

@@ -1,6 +1,6 @@
 # Sewing line balance chart
 
-`linebalance` tells you whether a sewing line can finish an order by its shipping date. It stacks each station's work against the pace (the seconds available per garment), searches for moves and swaps that lower the tallest stack, and draws both arrangements in one SVG.
+`linebalance` tells you whether a sewing line can finish an order by its shipping date. It stacks each station's work against the pace (the seconds available per garment), searches for moves and swaps that lower the tallest stack, adds workers if you allow it, and draws both arrangements in one SVG.
 
     stet build -o tmp/linebalance
     tmp/linebalance examples/polo.csv --stations examples/polo-stations.csv \
@@ -16,6 +16,21 @@ Without `-o`, the chart is printed. A summary goes to standard error:
 
 The calendar is set by `--hours` (8 a day), `--efficiency` (100%), `--days-off` (`sun`, or such as `fri,sat` or `none`) and `--holiday DATE`, which can be repeated. The exit code is 0 for a chart, even of a late order, 2 for bad input, and 3 if the chart couldn't be written.
 
+## Extra workers
+A station's workers take garments in turn, each doing all its operations, so its *time* is its seconds divided by its workers. Its bar is that tall, while each label keeps the operation's full seconds. Times and the pace are shown rounded down to a hundredth, but compared exactly.
+
+`--extra-workers N` (0 to 99) lets the proposal add up to N workers to existing stations. If the order can be on time, it prefers the fewest added workers, then the fastest line, then the fewest moves. Otherwise speed comes first.
+
+    tmp/linebalance examples/shirt.csv --quantity 7000 --start 2027-01-11 --ship 2027-01-30 \
+      --efficiency 75 --extra-workers 6 -o tmp/shirt.svg
+
+The advice then begins:
+
+    Add 1 worker to station 9, making 2. Machines for each: snls.
+    Add 1 worker to station 22, making 2. Machines for each: snls.
+
+Whenever the proposed line is late, the advice ends with the workers that each station still lacks.
+
 ## Input
 The operations are a CSV file with these columns, in any order. Other columns are ignored.
 
@@ -28,28 +43,35 @@ The operations are a CSV file with these columns, in any order. Other columns ar
 | `after` | the ids that it depends on, separated by spaces |
 | `station` | its present station's number. Garments pass from lower numbers to higher |
 
-Each station is taken to have just the machines that it uses now. To add spare machines or idle stations, give `--stations` a CSV file that lists every `station` with all its `machines`, separated by semicolons.
+Each station is taken to have just the machines that it uses now. To add spare machines or idle stations, give `--stations` a CSV file that lists every `station` with all its `machines`, separated by semicolons. It may also have a `workers` column, from 1 to 99. Where that's blank or absent, a station has one worker.
+
+## Limits
+- The shipping date is a sewing day. If the goods leave in the morning, give the day before.
+- A present line that breaks the required order is refused, and the message names the two operations.
+- The time to fill the line isn't counted. An empty line needs up to one garment's total seconds more, so an order that's only just on time may be a few minutes late.
+- The widths of text are measured for Latin, Greek, Cyrillic and emoji. In other scripts they're estimates, and wide letters may run out of a label.
 
 ## How sure it is
 **Proved,** for every run that ends with a chart:
-- *Reading.* Each row is one operation, with its own id, name, seconds, machine and station and every id that its `after` cell lists, and there are no other operations. A station has just the machines that are listed for it, or with no list, none that it doesn't use. This proof begins once the file has been split into rows and cells.
-- *The proposal.* It has the same operations as the present line, each at exactly one station, and the same total seconds. No operation is ahead of one that it depends on, or at a station without its machine. Each station's seconds are the sum of its operations', and the tallest stack is no taller than the present one's. No further move or swap that the line allows would lower it.
-- *The verdict.* An arrangement is called "On time" exactly when each of its stations' work on the order fits in the sewing hours from the start to the shipping date, less days off and holidays.
+- *Reading.* Each row is one operation, with its own id, name, seconds, machine and station and every id that its `after` cell lists, and there are no other operations. A station has just the machines and workers that are listed for it, or with no list, no machine that it doesn't use. This proof begins once the file has been split into rows and cells.
+- *The proposal.* It has the same operations as the present line, each at exactly one station, and the same total seconds. No operation is ahead of one that it depends on, or at a station without its machine. Each station's seconds are the sum of its operations', and the longest time is no longer than the present line's. No further move or swap that the line allows would shorten it.
+- *The added workers.* No more are added than were allowed, and no station loses one. Without any one of them, the proposed line would be late, and slower than it is.
+- *The verdict.* An arrangement is called "On time" exactly when each of its stations' work on the order fits in its workers' sewing hours from the start to the shipping date, less days off and holidays.
 - *The figures beside it.* The slowest station, the finish date and the shortfall are that arrangement's own. The date is the first by which its slowest station has sewn the whole order. It's on or before the shipping date, and there's no shortfall, exactly when the verdict is "On time".
-- *The advice.* The listed moves, made on the present line, give exactly the proposed one, and no operation is listed twice. When it says that no arrangement can keep the pace, none can, and a line with fewer stations than it asks for couldn't either.
+- *The advice.* The listed additions and moves, made on the present line, give exactly the proposed one, and none is listed twice. When it says that no arrangement can keep the pace, none can, wherever the extra workers go, and a line with fewer workers than it asks for couldn't either. Just the late stations are said to need more workers, each the fewest that would do.
 - *The layout.* Each bar is given one block for each of its station's operations and no other, and just those that move are marked. The places of a bar's side labels don't overlap, are tall enough for their rows, and are within the plot's height.
 
 These proofs end at the figures and the layout, before they're put into sentences and drawn.
 
-**Checked on every run:** that the rows were sorted so that each operation is stacked above those that it depends on, and that shifting work along the whole line kept to the order and the machines. If not, the command would stop without a chart.
+**Checked on every run:** that the rows were sorted so that each operation is stacked above those that it depends on, and that shifting work along the whole line kept to the order, the machines and the number of extra workers. If not, the command would stop without a chart.
 
 **Only tested:**
 - Splitting the files into cells, finding each column by its heading, which characters separate a list, and that valid files are accepted. Generated lines are written with shuffled rows and columns, and have to read back the same.
-- Reading the options, handing them and the files to the proved parts, and wording the sentences. For generated files and calendars, the whole command is compared with a model that sews a day at a time.
-- The picture. Tests read the SVG back and check that each operation is drawn once, to scale and at its station, that each label is in its own block or joined to it by a line, that each bar has its own caption and total, that all text is inside the picture and clear of other text, and that no right-to-left name turns the figures after it around.
+- Reading the options, handing them and the files to the proved parts, and wording the sentences, with the machines that they list for an added worker. For generated files and calendars, the whole command is compared with a model that sews a day at a time.
+- The picture. Tests read the SVG back and check that each operation is drawn once, to scale and at its station, that each label is in its own block or joined to it by a line, that each bar has its own caption and a total that the pace line keeps clear of, that all text is inside the picture and clear of other text, and that no right-to-left name turns the figures after it around.
 - The width of text, which is an estimate. It's tested against the characters of Liberation Sans, which has Helvetica's widths, and against emoji. In other scripts or fonts, a label may be wider than its place.
 - That the line allows every move and swap that keeps the rules.
-- How good the proposal is. On 100 small lines it equals the best of all arrangements, in speed and in number of moves. It's also the fastest on 24 lines of 48 operations in which each depends on the one before. On a long line with branches, a faster arrangement may be several moves away.
+- How good the proposal is. On 100 small lines it equals the best of all arrangements, in speed and in number of moves, as it does on 50 with several workers at a station. On 60 with extra workers, it equals the best of all arrangements with all ways to add them. It's also the fastest on 24 lines of 48 operations in which each depends on the one before. On a line with branches and more than about ten operations, a better proposal may be several moves away.
 - That the chart never replaces an input file.
 
-A line of 100 operations takes about a second, and one of 1,000 about ten.
+A line of 100 operations takes about a second, and one of 1,000 about ten. If workers have to be added, 100 operations take up to about four seconds, and 1,000 can take a few minutes.
