@@ -1,7 +1,8 @@
 # Notes
 
 ## Open questions
-None.
+- Should a `--place` that makes the line slower be charted? The ticket doesn't say, and SPEC.md says that the proposed line is never slower. So it's refused, even if the order would still be on time.
+- May a worker be added only to keep a placement from slowing a line that's on time anyway? Rule 12 calls that worker needless, so no. The proposal may then gather enough work at one station to need the worker. If it can't, the placement is refused.
 
 ## Rules that must always hold
 A station's *time* is its seconds divided by its workers. Faster, slower and on time all go by that exact time.
@@ -16,14 +17,16 @@ A station's *time* is its seconds divided by its workers. Faster, slower and on 
 8. The listed additions and moves, made on the present line, give exactly the proposed one.
 9. A verdict, its finish date and its shortfall belong to the same arrangement, and never contradict each other.
 10. I'm never told that no arrangement can keep the pace when one can, wherever the extra workers go.
-11. No one move or swap would make the proposed line faster.
+11. No one move or swap of operations that I haven't placed would make the proposed line faster.
 12. No added worker is needless: without any one of them, the proposed line would turn late, or be slower if it's late already.
 13. No more workers are added than `--extra-workers` allows, and no station loses one.
+14. Whenever I get a chart, each placed operation is at the station that I named in its proposed line.
 
 ## Other rules
 - Machines stay where they are, and an operation is never split. An added worker brings no new kind of machine to a station.
 - Added workers may take a station past 99. An idle station's workers count among the present ones.
-- If the order can be on time, the search prefers the fewest added workers, then the fastest line, then the fewest moves. Otherwise it prefers the fastest line, then the fewest added workers, then the fewest moves. So a line that's already on time gets no workers, but is still made faster by moves. The same input gives the same proposal.
+- If the order can be on time, the search prefers the fewest added workers, then the fastest line, then the fewest moves. Otherwise it prefers the fastest line, then the fewest added workers, then the fewest moves. So a line that's already on time gets no workers unless a placement calls for them, but is still made faster by moves. The same input gives the same proposal.
+- A placed operation takes along those that have to come before or after it. Placements that can't be kept together with the rules above are bad input, and the message quotes them.
 - A swap is listed as two moves. The moves are meant to be made together.
 - An operation may share a station with one that it depends on, and is then stacked above it.
 - The pace and stations' times are shown rounded down to a hundredth of a second, but compared exactly, so a late station may show the same figure as the pace. A time exactly at the pace is on time.
@@ -35,5 +38,5 @@ A station's *time* is its seconds divided by its workers. Faster, slower and on 
 - Unseen signs in a name that would set the direction of a whole row of text are left out, and the figures after a right-to-left name read from left to right.
 - If several stations are equally slow, the first is named.
 - Machine names and column headings ignore case, and machines are shown in lower case. Ids don't ignore it.
-- These are refused: a column that's used and is there twice, a row with too few or too many cells, a circle in the required order, an unknown or repeated id, a timing of zero, `workers` that aren't blank or a whole number from 1 to 99, a present station that `--stations` omits or leaves without the operation's machine, dates with no working day between them, any option but `--holiday` given twice, and an `--out` that is one of the inputs.
+- These are refused: a column that's used and is there twice, a row with too few or too many cells, a circle in the required order, an unknown or repeated id, a timing of zero, `workers` that aren't blank or a whole number from 1 to 99, a present station that `--stations` omits or leaves without the operation's machine, dates with no working day between them, any option but `--holiday` and `--place` given twice, and an `--out` that is one of the inputs.
 - Efficiency is a whole percentage from 1 to 100.
