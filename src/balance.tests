@@ -4,7 +4,7 @@ import ./line { Operation, Station }
 import ./picture
 import ./samples {
   keeps_rules, operation, places_of, random_chain, random_line, tables, with_random_workers,
-  with_workers, workers_of,
+  with_placed, with_workers, workers_of,
 }
 
 test "a move relieves the slowest station" {
@@ -73,6 +73,12 @@ test "work goes to a station with more seconds, if it has the workers" {
   expect places_of(balance(with_workers(line, [2, 1]))) == [0, 0, 1]
 }
 
+test "a placed operation stays, even where moving it would be faster" {
+  present = Line(tables(2), [operation(30, 0), operation(15, 0), operation(5, 0), operation(15, 1)])
+  expect balance(present).tallest().seconds == 35
+  expect places_of(balance(with_placed(present, [(0, 0), (1, 0)]))) == [0, 0, 1, 1]
+}
+
 type Few = Size where 1 <= it <= 8
 
 test "the proposal keeps the rules, and moves only for a gain" (
@@ -107,6 +113,13 @@ test "on a short chain, shifting the handovers does as well as trying every arra
 ) {
   present = with_random_workers(random_chain(seed, count, 3), seed)
   expect rank(present, handovers.shift(present, present)) == best_possible(present)
+  expect rank(present, handovers.shift(present, present, extra)) == best_possible(present, extra)
+}
+
+test "shifting the handovers does as well around a placed operation" (seed: Int, count: Few) {
+  chain = with_random_workers(random_chain(seed, count, 3), seed)
+  present = with_placed(chain, [(count / 2, chain.operations[count / 2].station)])
+  extra = each(0, 2)
   expect rank(present, handovers.shift(present, present, extra)) == best_possible(present, extra)
 }
 

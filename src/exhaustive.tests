@@ -41,13 +41,14 @@ pub fn best_possible(present: Line, extra: Int = 0, pace: F64 = 0.0) -> Rank {
   best
 }
 
-// Every way to place the operations that keeps the required order and the machines.
+// Every way to place the operations that keeps the required order, the machines and the placements.
 fn arrangements(line: Line) -> List<List<Size>> {
   var found: List<List<Size>> = [[]]
   for work in line.operations {
     for places in replace(edit found, []) {
       for at, station in line.stations {
         if work.machine is some(machine) and not station.machines.has(machine) { continue }
+        if work.placed is some(named) and named != at { continue }
         if work.after.all(earlier => places[earlier] <= at) { found.push(places + [at]) }
       }
     }

@@ -57,6 +57,7 @@ pub fn share_out(present: Line, line: Line, limit: Limit, extra: Size) -> Line? 
 
   for at, station in present.stations { shared_out.set_workers(at, station.workers + gains[at]) }
   if shared_out.workers() > present.workers() + extra { panic("the extra workers were kept to") }
+  if not shared_out.keeps_placements() { panic("the placements were kept to") }
   shared_out
 }
 
@@ -81,7 +82,7 @@ fn best_shares(present: Line, sequence: [Size], limit: Limit, extra: Size) -> Li
           share.added += 1
         }
 
-        if share.added > extra or not station.can_do(next) { break }
+        if share.added > extra or not present.can_take(at, next) { break }
         if next.station != at { share.moves += 1 }
       }
     }

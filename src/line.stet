@@ -11,6 +11,7 @@ pub data Operation {
   machine: Text?,     // Handwork needs none.
   after: List<Size>,  // The operations that it depends on.
   station: Size,
+  placed: Size? = none,  // The station that the user wants it to have in the proposed line.
 }
 
 pub type Workers = Int where it >= 1
@@ -68,6 +69,13 @@ pub spec fn is_in_order(operations: [Operation]) -> Bool {
     every earlier in operation.after {
       earlier < operations.size and operations[earlier].station <= operation.station
     }
+  }
+}
+
+// Each placed operation is at the station that was named for it. The present line needn't be.
+pub spec fn is_as_placed(operations: [Operation]) -> Bool {
+  every operation in operations {
+    if operation.placed is some(station) { operation.station == station }
   }
 }
 
@@ -323,11 +331,22 @@ pub fn Line.window(self, at: Size) -> (Size, Size) {
   (first, last)
 }
 
+// The station has the operation's machine, and the operation wasn't placed at another.
+pub fn Line.can_take(self, station: Size, operation: Operation) -> Bool {
+  (operation.placed is none or operation.placed == station) and @stations[station].can_do(operation)
+}
+
+pub fn Line.keeps_placements(self) -> Bool {
+  claim result == is_as_placed(@operations)
+
+  @operations.all(operation => operation.placed is none or operation.placed == operation.station)
+}
+
 pub fn Line.can_move(self, at: Size, station: Size) -> Bool {
   require at < @operations.size
 
   (first, last) = @window(at)
-  first <= station <= last and @stations[station].can_do(@operations[at])
+  first <= station <= last and @can_take(station, @operations[at])
 }
 
 // Two operations can trade stations if each could move alone, and neither depends on the other.
@@ -363,6 +382,13 @@ pub fn Line.swap(edit self, one: Size, other: Size) {
   @loads[second] += difference
   @operations[one].station = second
   @operations[other].station = first
+}
+
+// Says where an operation has to be in the proposed line. It isn't moved there yet.
+pub fn Line.place(edit self, at: Size, station: Size) {
+  require at < @operations.size
+
+  @operations[at].placed = station
 }
 
 pub fn Line.set_workers(edit self, station: Size, workers: Workers) {

@@ -1,4 +1,6 @@
-import ./samples { keeps_rules, operation, places_of, random_line, tables, with_workers }
+import ./samples {
+  keeps_placed, with_placed, keeps_rules, operation, places_of, random_line, tables, with_workers,
+}
 
 test "a line adds up each station's work" {
   line = Line(tables(3), [operation(10.5, 0), operation(30, 2), operation(20, 0, after: [0])])
@@ -51,6 +53,26 @@ test "a swap between two stations is allowed exactly when it keeps the rules" (s
       if places[one] == places[other] { continue }
       places.swap(one, other)
       expect line.can_swap(one, other) == keeps_rules(line, places)
+    }
+  }
+}
+
+test "just the moves and swaps that take a placed operation away are ruled out" (seed: Int) {
+  free = random_line(seed, 8, 4)
+  line = with_placed(free, [(2, free.operations[2].station), (5, free.operations[5].station)])
+  for at in 0..8 {
+    for station in 0..4 {
+      var places = places_of(line)
+      places[at] = station
+      expect line.can_move(at, station)
+        == (keeps_rules(line, places) and keeps_placed(line, places))
+    }
+
+    for other in 0..8 {
+      var places = places_of(line)
+      if places[at] == places[other] { continue }
+      places.swap(at, other)
+      expect line.can_swap(at, other) == (keeps_rules(line, places) and keeps_placed(line, places))
     }
   }
 }

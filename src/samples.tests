@@ -76,6 +76,12 @@ pub fn with_random_workers(line: Line, seed: Int) -> Line {
   with_workers(line, line.stations.map(_ => if seed % 2 == 0 { 1 } else { rng.between(1, 3) }))
 }
 
+// Each pair is an operation, and the station that it's wanted at.
+pub fn with_placed(take line: Line, placements: [(Size, Size)]) -> Line {
+  for (at, station) in placements { line.place(at, station) }
+  line
+}
+
 pub fn workers_of(line: Line) -> List<Int> { line.stations.map(station => Int(station.workers)) }
 
 // The spec's rules, written out for a line whose operations are put at `places`.
@@ -85,6 +91,14 @@ pub fn keeps_rules(line: Line, places: [Size]) -> Bool {
     if each_one.machine is some(machine) and not line.stations[places[at]].machines.has(machine) {
       return false
     }
+  }
+
+  true
+}
+
+pub fn keeps_placed(line: Line, places: [Size]) -> Bool {
+  for at, each_one in line.operations {
+    if each_one.placed is some(station) and places[at] != station { return false }
   }
 
   true
