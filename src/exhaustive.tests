@@ -42,7 +42,7 @@ pub fn best_possible(present: Line, extra: Int = 0, pace: F64 = 0.0) -> Rank {
 }
 
 // Every way to place the operations that keeps the required order, the machines and the placements.
-fn arrangements(line: Line) -> List<List<Size>> {
+pub fn arrangements(line: Line) -> List<List<Size>> {
   var found: List<List<Size>> = [[]]
   for work in line.operations {
     for places in replace(edit found, []) {

@@ -82,6 +82,18 @@ pub fn with_placed(take line: Line, placements: [(Size, Size)]) -> Line {
   line
 }
 
+// Up to three operations are placed, each at its own station or at any.
+pub fn with_random_placements(take line: Line, seed: Int) -> Line {
+  var rng = random.new(~seed)
+  for _ in 0..rng.between(1, 3) {
+    at = Size(rng.below(line.operations.size))
+    own = line.operations[at].station
+    line.place(at, if rng.chance(0.3) { own } else { Size(rng.below(line.stations.size)) })
+  }
+
+  line
+}
+
 pub fn workers_of(line: Line) -> List<Int> { line.stations.map(station => Int(station.workers)) }
 
 // The spec's rules, written out for a line whose operations are put at `places`.
