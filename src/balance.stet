@@ -7,10 +7,14 @@
 //
 // If `extra` workers may be added, they follow the work: each step shares them out again between
 // its two stations.
+//
+// The search starts from a line whose placed operations are at their stations, and no step takes
+// one away.
 import random { Rng }
 import ./cycle { CycleTime, Limit, Seconds }
 import ./handovers
-import ./line { Line, adds_at_most, is_rearrangement, total_work, total_workers }
+import ./line { Line, adds_at_most, is_as_placed, is_rearrangement, total_work, total_workers }
+import ./placing
 
 // The operations that are at another station in `proposed`.
 pub fn moved_operations(present: Line, proposed: Line) -> List<Size> {
@@ -35,12 +39,16 @@ pub fn moved_operations(present: Line, proposed: Line) -> List<Size> {
 // Returns the fastest arrangement that the search finds, and of those, the one with fewest moves.
 pub fn balance(present: Line) -> Line {
   require present.operations.size > 0
-  claim is_rearrangement(present, result) and adds_at_most(present, result, 0)
-  claim total_work(result.operations) == total_work(present.operations)
-  claim not result.tallest().exceeds(present.tallest())
-  claim is_settled(result)
+  claim if succeeds { is_candidate(present, result, 0) and is_settled(result) }
+  claim if succeeds {
+    total_work(result.operations) == total_work(present.operations)
+  }
 
-  var best = copy present
+  claim if is_as_placed(present.operations) {
+    succeeds and not result.tallest().exceeds(present.tallest())
+  }
+
+  var best = placing.carry_out(present)
   improve(present, edit best, 0)
 
   // The walks are random, and may end a step short.
@@ -48,9 +56,12 @@ pub fn balance(present: Line) -> Line {
   best
 }
 
-// The line has the present one's operations, and up to `extra` more workers.
+// The line has the present one's operations, with the placed ones at their stations, and up to
+// `extra` more workers.
 pub spec fn is_candidate(present: Line, line: Line, extra: Int) -> Bool {
-  is_rearrangement(present, line) and adds_at_most(present, line, extra)
+  is_rearrangement(present, line)
+    and is_as_placed(line.operations)
+    and adds_at_most(present, line, extra)
 }
 
 // Replaces `best` with each better line that the search finds.

@@ -1,10 +1,10 @@
 import ./bulletin
-import ./exhaustive { best_possible, rank }
+import ./exhaustive { arrangements, best_possible, rank }
 import ./line { Operation, Station }
 import ./picture
 import ./samples {
   keeps_rules, operation, places_of, random_chain, random_line, tables, with_random_workers,
-  with_placed, with_workers, workers_of,
+  with_placed, with_random_placements, with_workers, workers_of,
 }
 
 test "a move relieves the slowest station" {
@@ -104,6 +104,17 @@ test "it does as well where stations have several workers" {
   seed = each(0..50)
   present = with_random_workers(random_line(seed, 8, 4), 2 * seed + 1)
   expect rank(present, balance(present)) == best_possible(present)
+}
+
+test "it does as well around placed operations" {
+  set_time_limit(120s)
+  seed = each(0..120)
+  present = with_random_placements(with_random_workers(random_line(seed, 8, 4), seed), seed)
+  if arrangements(present).is_empty() {
+    expect balance(present) fails placing.NoStation { .. }
+  } else {
+    expect rank(present, balance(present)) == best_possible(present)
+  }
 }
 
 test "on a short chain, shifting the handovers does as well as trying every arrangement" (

@@ -29,16 +29,16 @@ fn rank_of(present: Line, places: [Size], loads: [Seconds], gains: [Int], pace: 
 
 pub fn best_possible(present: Line, extra: Int = 0, pace: F64 = 0.0) -> Rank {
   ways = ways_to_add(extra, present.stations.size)
-  var best = rank(present, present, pace)
+  var best: Rank? = none
   for places in arrangements(present) {
     loads = loads_of(present, places)
     for gains in ways {
       found = rank_of(present, places, loads, gains, pace)
-      if found < best { best = found }
+      if found <= (best else found) { best = found }
     }
   }
 
-  best
+  best else panic("some arrangement keeps the placements")
 }
 
 // Every way to place the operations that keeps the required order, the machines and the placements.

@@ -11,8 +11,9 @@ import ./cycle { Quantity }
 import ./direction
 import ./line { Line, Station }
 import ./order { Hours, Order, Percent, Weekday }
+import ./placing { NoStation }
 import ./report { Report }
-import ./staffing { ExtraWorkers }
+import ./staffing { ExtraWorkers, Slower }
 
 // Charts a sewing line against an order's pace, before and after moving operations to relieve the
 // slowest station. OPERATIONS is a CSV file with the columns id, operation, seconds, machine, after
@@ -28,6 +29,7 @@ data Options {
   efficiency: Percent = 100,        // the percentage of those hours that's spent sewing
   days_off: Text = "sun",           // the weekly days off, as in fri,sat or none
   holidays: List<Date>,             // another day off
+  places: List<Text>,               // put an operation at this station in the proposal, as in 20=14
   extra_workers: ExtraWorkers = 0,  // the most workers that the proposal may add
   out: cli.File?,                   // where to save the SVG chart (else it's printed)
 } where start <= ship, "--ship is before --start"
@@ -38,6 +40,7 @@ Options is cli.Cli {
   ship as "--ship DATE",
   days_off as "--days-off DAYS",
   holidays as "--holiday DATE",
+  places as "--place ID=STATION",
   out as "-o --out"
 }
 
@@ -84,13 +87,35 @@ fn read_line(options: Options) -> Line {
   parse_file(options.operations, text => bulletin.read_line(text, stations))
 }
 
+// Placements that can't be kept along with the line's other rules are bad input.
+fn make_report(options: Options) -> Report {
+  wanted = read_order(options)
+  var present = read_line(options)
+  placing.read(edit present, options.places) catch mistake {
+    fail Failure.bad_input("{quote([mistake.value])}: {mistake.reason}")
+  }
+
+  Report(wanted, present, options.extra_workers) catch clash {
+    reason = match clash {
+      NoStation(stuck) =>
+        "the required order leaves no station for \"{present.operations[stuck.operation].name}\""
+      Slower(slower) =>
+        "no proposal was found that's as fast as the present line's {report.show_time(slower.than)}"
+    }
+
+    fail Failure.bad_input("{quote(options.places)}: {reason}")
+  }
+}
+
+fn quote(places: [Text]) -> Text { places.map(value => "--place \"{value}\"").join(" ") }
+
 fn is_an_input(out: cli.File, options: Options) -> Bool {
   io.is_same_file(out.path(), options.operations.path())
     or (options.stations is some(file) and io.is_same_file(out.path(), file.path()))
 }
 
 fn run(options: Options) {
-  findings = Report(read_order(options), read_line(options), options.extra_workers)
+  findings = make_report(options)
   picture = chart.draw(findings)
   {
     if options.out is some(out) and is_an_input(out, options) {

@@ -1,6 +1,38 @@
 // The operations whose stations the user has chosen.
 import ./line { Line, is_as_placed, is_rearrangement }
 
+pub data BadPlace { value: Text, reason: Text }
+
+// Marks the operations that the values name. Each is ID=STATION, and the id may have an = in it.
+pub fn read(edit line: Line, values: [Text]) {
+  for value in values {
+    (at, station) = read_place(line, value)
+    line.place(at, station)
+  }
+}
+
+// Returns the positions of an operation that isn't placed yet, and of a station that can do it.
+fn read_place(line: Line, value: Str) -> (Size, Size) {
+  bad_form = BadPlace { value, reason: "it has to be ID=STATION, as in 20=14" }
+  (id, some(digits)) = value.cut_last('=') else fail bad_form
+  number = digits.parse_digits(10) else fail bad_form
+  at = line.operations.find_where(operation => operation.id == id)
+    else fail BadPlace { value, reason: "no operation has the id \"{id}\"" }
+  station = line.stations.find_where(each => each.number == number)
+    else fail BadPlace { value, reason: "the line has no station {number}" }
+
+  operation = line.operations[at]
+  if operation.placed is not none {
+    fail BadPlace { value, reason: "the id \"{id}\" is placed twice" }
+  }
+
+  if operation.machine is some(machine) and not line.stations[station].can_do(operation) {
+    fail BadPlace { value, reason: "station {number} has no {machine} machine" }
+  }
+
+  (at, station)
+}
+
 // The placements leave this operation no station that's in the required order and has its machine.
 pub data NoStation { operation: Size }
 

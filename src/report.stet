@@ -16,6 +16,7 @@ pub type Report {
 }
   claim line.is_rearrangement(@present, @proposed)
   claim line.adds_at_most(@present, @proposed, @extra_workers)
+  claim line.is_as_placed(@proposed.operations)
   claim balance.is_settled(@proposed)
   claim not @proposed.tallest().exceeds(@present.tallest())
 
@@ -25,9 +26,14 @@ pub fn Report.new(
   extra_workers: ExtraWorkers = 0,
 ) -> Report {
   require present.operations.size > 0
-  claim identical(result.order, old order) and result.present == old present
-  claim result.extra_workers == extra_workers
-  claim staffing.needs_each_worker(result.present, result.proposed, result.order.pace())
+  claim if succeeds {
+    identical(result.order, old order)
+      and result.present == old present
+      and result.extra_workers == extra_workers
+      and staffing.needs_each_worker(result.present, result.proposed, result.order.pace())
+  }
+
+  claim if line.is_as_placed((old present).operations) { succeeds }
 
   proposed = staffing.propose(present, order.pace(), extra_workers)
   Report { order, extra_workers, present, proposed }

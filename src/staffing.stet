@@ -2,7 +2,8 @@
 import ./balance { is_candidate, is_settled }
 import ./cycle { CycleTime }
 import ./line {
-  Line, Workers, adds_at_most, is_rearrangement, loses_no_worker, total_work, total_workers,
+  Line, Workers, adds_at_most, is_as_placed, is_rearrangement, loses_no_worker, total_work,
+  total_workers,
 }
 
 pub type ExtraWorkers = Int where 0 <= it <= 99
@@ -30,18 +31,30 @@ spec fn is_acceptable(present: Line, line: Line, pace: CycleTime) -> Bool {
     and not pace.exceeds(present.tallest())
 }
 
+// The placements slow the line, and the search found no way to make up for that.
+pub data Slower { than: CycleTime }
+
 // Returns the best line that the search finds with up to `extra` more workers.
 pub fn propose(present: Line, pace: CycleTime, extra: ExtraWorkers) -> Line {
   require present.operations.size > 0
-  claim is_rearrangement(present, result) and adds_at_most(present, result, extra)
-  claim total_work(result.operations) == total_work(present.operations)
-  claim not result.tallest().exceeds(present.tallest())
-  claim is_settled(result)
-  claim needs_each_worker(present, result, pace)
+  claim if succeeds {
+    is_candidate(present, result, extra)
+      and total_work(result.operations) == total_work(present.operations)
+      and not result.tallest().exceeds(present.tallest())
+      and is_settled(result)
+      and needs_each_worker(present, result, pace)
+  }
+
+  // Only a placement that changes an operation's station can be refused.
+  claim if is_as_placed(present.operations) { succeeds }
 
   var best = balance.balance(present)
-  if extra == 0 or not best.is_slower_than(pace) { return best }
+  if extra > 0 and best.is_slower_than(pace) { add_workers(present, edit best, pace, extra) }
+  if best.is_slower_than(present.tallest()) { fail Slower { than: present.tallest() } }
+  best
+}
 
+fn add_workers(present: Line, edit best: Line, pace: CycleTime, extra: ExtraWorkers) {
   // It's tried with all the workers, and then with one fewer for as long as that's fast enough.
   try_with(present, edit best, pace, extra, goal: pace)
   while added(present, best) > 1 {
@@ -57,7 +70,7 @@ pub fn propose(present: Line, pace: CycleTime, extra: ExtraWorkers) -> Line {
   // Other workers may make a step worth taking, and a step may free a worker.
   loop {
     restaff(present, edit best, pace, extra)
-    if not balance.relieve(edit best) { return best }
+    if not balance.relieve(edit best) { return }
   }
 }
 
