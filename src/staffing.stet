@@ -49,13 +49,20 @@ pub fn propose(present: Line, pace: CycleTime, extra: ExtraWorkers) -> Line {
   claim if is_as_placed(present.operations) { succeeds }
 
   var best = balance.balance(present)
-  if extra > 0 and best.is_slower_than(pace) { add_workers(present, edit best, pace, extra) }
+
+  // A placement may have slowed a line that beat the pace, and then the pace isn't enough.
+  target = if present.is_slower_than(pace) { pace } else { present.tallest() }
+  if extra > 0 and best.is_slower_than(target) {
+    add_workers(present, edit best, target, extra)
+    settle(present, edit best, pace, extra)
+  }
+
   if best.is_slower_than(present.tallest()) { fail Slower { than: present.tallest() } }
   best
 }
 
+// Tries all the workers, and then one fewer for as long as that's fast enough.
 fn add_workers(present: Line, edit best: Line, pace: CycleTime, extra: ExtraWorkers) {
-  // It's tried with all the workers, and then with one fewer for as long as that's fast enough.
   try_with(present, edit best, pace, extra, goal: pace)
   while added(present, best) > 1 {
     invariant is_acceptable(present, best, pace) and adds_at_most(present, best, extra)
@@ -66,8 +73,10 @@ fn add_workers(present: Line, edit best: Line, pace: CycleTime, extra: ExtraWork
   }
 
   balance.improve(present, edit best, added(present, best))
+}
 
-  // Other workers may make a step worth taking, and a step may free a worker.
+// Other workers may make a step worth taking, and a step may free a worker.
+fn settle(present: Line, edit best: Line, pace: CycleTime, extra: ExtraWorkers) {
   loop {
     restaff(present, edit best, pace, extra)
     if not balance.relieve(edit best) { return }

@@ -1,8 +1,8 @@
 import ./cycle { Seconds }
 import ./exhaustive { best_possible, rank }
 import ./samples {
-  keeps_rules, operation, places_of, random_line, tables, with_random_workers, with_workers,
-  workers_of,
+  keeps_rules, operation, places_of, random_line, tables, with_placed, with_random_workers,
+  with_workers, workers_of,
 }
 
 const usual_pace = CycleTime { seconds: 48 }
@@ -36,6 +36,36 @@ test "a move is made that only helps because it saves a worker" {
 test "a swap that would help without the added workers isn't made with them" {
   proposed = propose(with_workers(line_of([140, 90]), [1, 2]), usual_pace, 2)
   expect workers_of(proposed) == [3, 2] and places_of(proposed) == [0, 1]
+}
+
+test "added workers can make up for a placement that would slow a late line" {
+  line = with_placed(line_of([60, 30]), [(0, 0), (1, 0)])
+  expect propose(line, usual_pace, 0) fails Slower { .. }
+  expect workers_of(propose(line, usual_pace, 5)) == [2, 1]
+}
+
+// It takes 40 s, which beats the pace. With its third operation at the middle station, it takes 46.
+fn early_chain() -> Line {
+  Line(tables(3), [
+    operation(40, 0),
+    operation(30, 1, after: [0]),
+    operation(16, 2, after: [1]),
+    operation(24, 2, after: [2]),
+  ])
+}
+
+test "a placement can't slow a line, even if it would still be on time" {
+  line = with_placed(early_chain(), [(2, 1)])
+  expect propose(line, usual_pace, 0) fails Slower { .. }
+
+  proposed = propose(line, usual_pace, each(1, 99))
+  expect workers_of(proposed) == [2, 1, 1] and places_of(proposed) == [0, 0, 1, 2]
+}
+
+test "a placement is refused if only a needless worker would make up for it" {
+  line = with_placed(early_chain(), [(0, 0), (1, 1), (2, 1), (3, 2)])
+  expect propose(line, usual_pace, each(1, 99)) fails Slower { .. }
+  expect workers_of(propose(line, CycleTime { seconds: 45.99 }, 1)) == [1, 2, 1]
 }
 
 test "on small lines, it does as well as trying every arrangement and every way to add workers" {
