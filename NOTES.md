@@ -2,7 +2,7 @@
 
 ## Open questions
 - Should a `--place` that makes the line slower be charted? The ticket doesn't say, and SPEC.md says that the proposed line is never slower. So it's refused, even if the order would still be on time.
-- May a worker be added only to keep a placement from slowing a line that's on time anyway? Rule 12 calls that worker needless, so no. The proposal may then gather enough work at one station to need the worker. If it can't, the placement is refused.
+- May a worker be added only to keep a placement from slowing a line that's on time anyway? Rule 12 calls that worker needless, so no. The proposal may then gather enough work at one station to need the worker. If no such line is found, the placement is refused.
 
 ## Rules that must always hold
 A station's *time* is its seconds divided by its workers. Faster, slower and on time all go by that exact time.

@@ -5,6 +5,7 @@ import ./line {
   Line, Workers, adds_at_most, is_as_placed, is_rearrangement, loses_no_worker, total_work,
   total_workers,
 }
+import ./odometer
 
 pub type ExtraWorkers = Int where 0 <= it <= 99
 
@@ -53,12 +54,57 @@ pub fn propose(present: Line, pace: CycleTime, extra: ExtraWorkers) -> Line {
   // A placement may have slowed a line that beat the pace, and then the pace isn't enough.
   target = if present.is_slower_than(pace) { pace } else { present.tallest() }
   if extra > 0 and best.is_slower_than(target) {
+    if pace.exceeds(target) and best_of_all(present, best, pace, extra) is some(found) {
+      return found
+    }
+
     add_workers(present, edit best, target, extra)
     settle(present, edit best, pace, extra)
   }
 
   if best.is_slower_than(present.tallest()) { fail Slower { than: present.tallest() } }
   best
+}
+
+// `best_of_all` gives up once the arrangements that it has tried have this many operations in all.
+const most_operations_tried = 20_000_000
+
+// For a line that beat the pace until a placement slowed it. A station can then be too slow without
+// being late, which is when a worker would be needless, so more work can make it acceptable. The
+// walks don't know that, so this tries every arrangement. It's none if they're too many, or if none
+// keeps the rules.
+fn best_of_all(present: Line, start: Line, pace: CycleTime, extra: ExtraWorkers) -> Line? {
+  var line = copy start, best: Line? = none
+  odometer.reset(edit line)
+  for _ in 0..most_operations_tried / line.operations.size {
+    staff_for_pace(present, edit line, pace)
+    if added(present, line) <= extra
+        and not line.is_slower_than(present.tallest())
+        and is_preferred(present, line, best) {
+      var candidate = copy line
+      if not balance.relieve(edit candidate) { best = candidate }
+    }
+
+    if not odometer.advance(edit line) { return best }
+  }
+
+  none
+}
+
+// Gives each station the fewest workers who keep the pace, but no fewer than it has at present.
+fn staff_for_pace(present: Line, edit line: Line, pace: CycleTime) {
+  for at, station in present.stations {
+    var time = CycleTime { seconds: line.loads[at], garments: station.workers }
+    while time.exceeds(pace) { time.garments += 1 }
+    line.set_workers(at, time.garments)
+  }
+}
+
+// Both lines are on time, so fewer workers count before speed.
+fn is_preferred(present: Line, line: Line, rival: Line?) -> Bool {
+  other = rival else return true
+  if line.workers() != other.workers() { return line.workers() < other.workers() }
+  balance.is_better(present, line, other)
 }
 
 // Tries all the workers, and then one fewer for as long as that's fast enough.

@@ -1,8 +1,8 @@
 import ./cycle { Seconds }
-import ./exhaustive { best_possible, rank }
+import ./exhaustive { best_possible, best_proposal, rank }
 import ./samples {
-  keeps_rules, operation, places_of, random_line, tables, with_placed, with_random_workers,
-  with_workers, workers_of,
+  keeps_rules, operation, places_of, random_line, tables, with_placed, with_random_placements,
+  with_random_workers, with_workers, workers_of,
 }
 
 const usual_pace = CycleTime { seconds: 48 }
@@ -62,6 +62,11 @@ test "a placement can't slow a line, even if it would still be on time" {
   expect workers_of(proposed) == [2, 1, 1] and places_of(proposed) == [0, 0, 1, 2]
 }
 
+test "a station that's too slow but on time is given enough work to need a worker" {
+  proposed = propose(with_placed(early_chain(), [(0, 0), (1, 1), (2, 1)]), usual_pace, 1)
+  expect workers_of(proposed) == [1, 2, 1] and places_of(proposed) == [0, 1, 1, 1]
+}
+
 test "a placement is refused if only a needless worker would make up for it" {
   line = with_placed(early_chain(), [(0, 0), (1, 1), (2, 1), (3, 2)])
   expect propose(line, usual_pace, each(1, 99)) fails Slower { .. }
@@ -79,6 +84,27 @@ test "on small lines, it does as well as trying every arrangement and every way 
   hundredths = F64(pace.seconds.units) / F64(pace.garments)
   expect rank(present, propose(present, pace, extra), hundredths)
     == best_possible(present, extra, hundredths)
+}
+
+test "around placed operations, it finds the best line that keeps the rules, if any does" {
+  set_time_limit(120s)
+  seed = each(0..150)
+
+  // A line that's already balanced is the easiest to slow down.
+  balanced = balance.balance(with_random_workers(random_line(seed, 6, 3), seed))
+  present = with_random_placements(balanced, seed)
+  extra = [0, 1, 2, 4][seed / 2 % 4]
+  tallest = present.tallest()
+  pace = CycleTime {
+    seconds: tallest.seconds * [6, 9, 10, 12, 14][seed % 5],
+    garments: tallest.garments * 10,
+  }
+
+  hundredths = F64(pace.seconds.units) / F64(pace.garments)
+  match best_proposal(present, extra, hundredths) {
+    some(best) => expect rank(present, propose(present, pace, extra), hundredths) == best
+    none => expect propose(present, pace, extra) fails _
+  }
 }
 
 type Few = Size where 1 <= it <= 8
