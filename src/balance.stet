@@ -99,6 +99,7 @@ pub fn speed_up(present: Line, edit best: Line, extra: Size, goal: CycleTime) {
 // Takes a step that lowers the tallest stack. Returns false if there's none.
 pub fn relieve(edit line: Line) -> Bool {
   claim is_rearrangement(old line, line) and line.stations == (old line).stations
+  claim if is_as_placed((old line).operations) { is_as_placed(line.operations) }
   claim if result {
     (old line).tallest().exceeds(line.tallest())
   } else {
@@ -348,7 +349,7 @@ fn pair_after(
 // Gives the two stations their workers, and returns how many more the line now has.
 fn seat_workers(edit line: Line, pair: Pair) -> Int {
   require pair.from != pair.to
-  claim is_rearrangement(old line, line)
+  claim is_rearrangement(old line, line) and line.operations == (old line).operations
   claim total_workers(line.stations) == total_workers((old line).stations) + result
   claim result
     == pair.giver.garments
@@ -401,6 +402,7 @@ fn take_step(edit line: Line, step: Step) {
   proved require is_allowed(line, step)
   claim every station, load in line.loads { load.units == load_after(old line, step, station) }
   claim is_rearrangement(old line, line) and line.stations == (old line).stations
+  claim if is_as_placed((old line).operations) { is_as_placed(line.operations) }
 
   match step.partner {
     some(partner) => line.swap(step.operation, partner)

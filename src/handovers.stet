@@ -4,13 +4,14 @@
 // This can shift work and added workers along the whole line at once, which single moves could only
 // do by way of much slower lines.
 import ./cycle { CycleTime, Limit, Seconds }
-import ./line { Line, adds_at_most, is_rearrangement }
+import ./line { Line, adds_at_most, is_as_placed, is_rearrangement }
 
 // Returns the fastest line with `line`'s sequence and up to `extra` more workers than `present`. Of
 // those, it has the fewest workers, and then the fewest moves.
 pub fn shift(present: Line, line: Line, extra: Size = 0) -> Line {
   require present.operations.size == line.operations.size
   claim is_rearrangement(present, result) and adds_at_most(present, result, extra)
+  claim is_as_placed(result.operations)
 
   // Only the first try in each turn is exact. The second halves the times that are left to try.
   var fastest = line.tallest(), too_fast = Seconds(0)
@@ -34,7 +35,9 @@ data Share { added: Int, moves: Int, first: Size, gain: Size }
 // and then the fewest moves. It's none if that takes more than `extra` of them.
 pub fn share_out(present: Line, line: Line, limit: Limit, extra: Size) -> Line? {
   claim if result is some(found) {
-    is_rearrangement(present, found) and adds_at_most(present, found, extra)
+    is_rearrangement(present, found)
+      and adds_at_most(present, found, extra)
+      and is_as_placed(found.operations)
   }
 
   sequence = List

@@ -387,6 +387,11 @@ pub fn Line.swap(edit self, one: Size, other: Size) {
 // Says where an operation has to be in the proposed line. It isn't moved there yet.
 pub fn Line.place(edit self, at: Size, station: Size) {
   require at < @operations.size
+  claim @stations == old @stations and @operations.size == (old @operations).size
+  claim every i, operation in old @operations {
+    @operations[i]
+      == Operation { ..operation, placed: if i == at { station } else { operation.placed } }
+  }
 
   @operations[at].placed = station
 }

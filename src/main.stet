@@ -87,8 +87,19 @@ fn read_line(options: Options) -> Line {
   parse_file(options.operations, text => bulletin.read_line(text, stations))
 }
 
+// Each --place names an operation, and the station that it has in this line.
+spec fn is_as_asked(proposed: Line, options: Options) -> Bool {
+  every value in options.places {
+    any operation in proposed.operations {
+      placing.names(value, proposed, operation, operation.station)
+    }
+  }
+}
+
 // Placements that can't be kept along with the line's other rules are bad input.
 fn make_report(options: Options) -> Report {
+  claim if succeeds { is_as_asked(result.proposed, options) }
+
   wanted = read_order(options)
   var present = read_line(options)
   placing.read(edit present, options.places) catch mistake {
@@ -115,6 +126,8 @@ fn is_an_input(out: cli.File, options: Options) -> Bool {
 }
 
 fn run(options: Options) {
+  claim before chart.draw(drawn) { is_as_asked(drawn.proposed, options) }
+
   findings = make_report(options)
   picture = chart.draw(findings)
   {

@@ -24,12 +24,22 @@ pub spec fn needs_each_worker(present: Line, line: Line, pace: CycleTime) -> Boo
 }
 
 // What the search keeps true all along. Losing a worker can slow a line as far as the pace, so it
-// matters that the present one is no faster than that.
+// matters that the present one is no faster than that, unless a placement has slowed it anyway.
 spec fn is_acceptable(present: Line, line: Line, pace: CycleTime) -> Bool {
   is_rearrangement(present, line)
     and loses_no_worker(present, line)
+    and is_as_placed(line.operations)
+    and if is_as_placed(present.operations) {
+      not line.tallest().exceeds(present.tallest()) and not pace.exceeds(present.tallest())
+    }
+}
+
+// All that the proposed line has to be.
+spec fn is_proposal(present: Line, line: Line, pace: CycleTime, extra: Int) -> Bool {
+  is_candidate(present, line, extra)
     and not line.tallest().exceeds(present.tallest())
-    and not pace.exceeds(present.tallest())
+    and is_settled(line)
+    and needs_each_worker(present, line, pace)
 }
 
 // The placements slow the line, and the search found no way to make up for that.
@@ -38,12 +48,9 @@ pub data Slower { than: CycleTime }
 // Returns the best line that the search finds with up to `extra` more workers.
 pub fn propose(present: Line, pace: CycleTime, extra: ExtraWorkers) -> Line {
   require present.operations.size > 0
+  claim if succeeds { is_proposal(present, result, pace, extra) }
   claim if succeeds {
-    is_candidate(present, result, extra)
-      and total_work(result.operations) == total_work(present.operations)
-      and not result.tallest().exceeds(present.tallest())
-      and is_settled(result)
-      and needs_each_worker(present, result, pace)
+    total_work(result.operations) == total_work(present.operations)
   }
 
   // Only a placement that changes an operation's station can be refused.
@@ -74,9 +81,15 @@ const most_operations_tried = 20_000_000
 // walks don't know that, so this tries every arrangement. It's none if they're too many, or if none
 // keeps the rules.
 fn best_of_all(present: Line, start: Line, pace: CycleTime, extra: ExtraWorkers) -> Line? {
+  proved require is_candidate(present, start, 0) and pace.exceeds(present.tallest())
+  claim if result is some(found) { is_proposal(present, found, pace, extra) }
+
   var line = copy start, best: Line? = none
   odometer.reset(edit line)
   for _ in 0..most_operations_tried / line.operations.size {
+    invariant is_rearrangement(present, line) and is_as_placed(line.operations)
+    invariant if best is some(found) { is_proposal(present, found, pace, extra) }
+
     staff_for_pace(present, edit line, pace)
     if added(present, line) <= extra
         and not line.is_slower_than(present.tallest())
@@ -93,10 +106,30 @@ fn best_of_all(present: Line, start: Line, pace: CycleTime, extra: ExtraWorkers)
 
 // Gives each station the fewest workers who keep the pace, but no fewer than it has at present.
 fn staff_for_pace(present: Line, edit line: Line, pace: CycleTime) {
+  proved require is_rearrangement(present, line)
+  claim is_rearrangement(present, line) and line.operations == (old line).operations
+  claim loses_no_worker(present, line)
+  claim if not line.tallest().exceeds(pace) { needs_each_worker(present, line, pace) }
+
   for at, station in present.stations {
+    invariant is_rearrangement(present, line) and line.operations == (old line).operations
+    invariant every done in 0..at {
+      line.stations[done].workers == present.stations[done].workers
+        or (line.stations[done].workers > present.stations[done].workers
+          and short_handed(line, done).exceeds(pace))
+    }
+
     var time = CycleTime { seconds: line.loads[at], garments: station.workers }
     while time.exceeds(pace) { time.garments += 1 }
     line.set_workers(at, time.garments)
+  }
+
+  prove every at, station in line.stations {
+    if station.workers > present.stations[at].workers and not line.tallest().exceeds(pace) {
+      short_handed(line, at).exceeds(line.tallest())
+    }
+  } by {
+    cycle.is_transitive(short_handed(line, at), line.tallest(), pace)
   }
 }
 
@@ -109,6 +142,9 @@ fn is_preferred(present: Line, line: Line, rival: Line?) -> Bool {
 
 // Tries all the workers, and then one fewer for as long as that's fast enough.
 fn add_workers(present: Line, edit best: Line, pace: CycleTime, extra: ExtraWorkers) {
+  proved require is_acceptable(present, best, pace) and adds_at_most(present, best, extra)
+  claim is_acceptable(present, best, pace) and adds_at_most(present, best, extra)
+
   try_with(present, edit best, pace, extra, goal: pace)
   while added(present, best) > 1 {
     invariant is_acceptable(present, best, pace) and adds_at_most(present, best, extra)
@@ -123,6 +159,10 @@ fn add_workers(present: Line, edit best: Line, pace: CycleTime, extra: ExtraWork
 
 // Other workers may make a step worth taking, and a step may free a worker.
 fn settle(present: Line, edit best: Line, pace: CycleTime, extra: ExtraWorkers) {
+  proved require is_acceptable(present, best, pace) and adds_at_most(present, best, extra)
+  claim is_acceptable(present, best, pace) and adds_at_most(present, best, extra)
+  claim is_settled(best) and needs_each_worker(present, best, pace)
+
   loop {
     restaff(present, edit best, pace, extra)
     if not balance.relieve(edit best) { return }
@@ -140,7 +180,7 @@ fn try_with(present: Line, edit best: Line, pace: CycleTime, count: Size, goal: 
 
   var trial = copy best
   for at, station in present.stations {
-    invariant is_rearrangement(present, trial)
+    invariant is_rearrangement(present, trial) and trial.operations == best.operations
 
     trial.set_workers(at, station.workers)
   }
@@ -167,6 +207,7 @@ fn restaff(present: Line, edit line: Line, pace: CycleTime, extra: Int) {
 
 // Each worker goes to the station that's slowest by then.
 fn hire(edit line: Line, count: Size) {
+  proved require is_as_placed(line.operations)
   claim is_candidate(old line, line, count)
   claim not line.tallest().exceeds((old line).tallest())
 
@@ -194,6 +235,7 @@ fn release(present: Line, edit line: Line, pace: CycleTime) {
 
   for at, station in present.stations {
     invariant is_rearrangement(present, line) and loses_no_worker(present, line)
+    invariant line.operations == (old line).operations
     invariant every each in 0..line.stations.size { not line.time(each).exceeds(limit) }
     invariant every done in 0..at {
       if line.stations[done].workers > present.stations[done].workers {
