@@ -11,9 +11,12 @@
 // The search starts from a line whose placed operations are at their stations, and no step takes
 // one away.
 import random { Rng }
-import ./cycle { CycleTime, Limit, Seconds }
+import ./cycle { CycleTime, Limit, Seconds, ticks }
 import ./handovers
-import ./line { Line, adds_at_most, is_as_placed, is_rearrangement, total_work, total_workers }
+import ./line {
+  Line, adds_at_most, faster_has_fewer_ticks, is_as_placed, is_rearrangement, total_work,
+  total_workers,
+}
 import ./placing
 
 // The operations that are at another station in `proposed`.
@@ -50,10 +53,26 @@ pub fn balance(present: Line) -> Line {
 
   var best = placing.carry_out(present)
   improve(present, edit best, 0)
-
-  // The walks are random, and may end a step short.
-  while relieve(edit best) {}
+  settle(edit best)
   best
+}
+
+// The walks are random, and may end a step short. This takes each step that still helps.
+fn settle(edit line: Line) {
+  proved require is_as_placed(line.operations)
+  claim terminates
+  claim is_candidate(old line, line, 0) and is_settled(line)
+  claim not line.tallest().exceeds((old line).tallest())
+
+  spec most = total_workers(line.stations)
+  loop {
+    invariant line.stations == (old line).stations
+    decreases ticks(line.tallest(), most)
+
+    spec before = line
+    if not relieve(edit line) { return }
+    proof faster_has_fewer_ticks(line, before, most)
+  }
 }
 
 // The line has the present one's operations, with the placed ones at their stations, and up to

@@ -17,6 +17,40 @@ pub proof fn is_transitive(low: CycleTime, middle: CycleTime, high: CycleTime) {
   claim if not low.exceeds(middle) and not middle.exceeds(high) { not low.exceeds(high) }
 }
 
+// A time as a whole number, for proving that a loop ends. Two times of at most `most` garments each
+// are equal or at least one tick apart.
+pub spec fn ticks(time: CycleTime, most: Int) -> Int {
+  time.seconds.units * (most * most) / time.garments
+}
+
+pub proof fn ticks_keep_order(fast: CycleTime, slow: CycleTime, most: Int) {
+  require fast.seconds >= 0, fast.garments <= most, slow.garments <= most, slow.exceeds(fast)
+  claim 0 <= ticks(fast, most) < ticks(slow, most)
+
+  prove fast.garments * slow.garments <= most * most
+
+  quotients_differ(
+    fast.seconds.units,
+    fast.garments,
+    slow.seconds.units,
+    slow.garments,
+    most * most,
+  )
+}
+
+// If a / b is below c / d, they're at least 1 / (b * d) apart.
+proof fn quotients_differ(a: Int, b: Int, c: Int, d: Int, scale: Int) {
+  require a >= 0, b >= 1, d >= 1, a * d < c * b, b * d <= scale
+  claim 0 <= a * scale / b < c * scale / d
+
+  low = a * scale / b
+  prove low * b <= a * scale
+  prove low * b * d <= a * scale * d
+  prove (a * d + 1) * scale <= c * b * scale
+  prove (low + 1) * d * b <= c * scale * b
+  prove (low + 1) * d <= c * scale
+}
+
 // A station's time once it's given more work.
 pub fn CycleTime.plus(self, work: Seconds) -> CycleTime {
   CycleTime { ..self, seconds: @seconds + work }

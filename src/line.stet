@@ -1,7 +1,7 @@
 // A sewing line: its stations, its operations, and which station does each.
 //
 // The line's rules are claims on its type, so no other module can hold a line that breaks them.
-import ./cycle { CycleTime, Seconds }
+import ./cycle { CycleTime, Seconds, ticks }
 
 // Stations and operations refer to each other by their positions in the line's lists.
 pub data Operation {
@@ -143,6 +143,15 @@ pub proof fn stack_holds(line: Line, at: Int) {
 pub proof fn gain_is_bounded(before: Line, after: Line, extra: Int, at: Int) {
   require adds_at_most(before, after, extra), 0 <= at < before.stations.size
   claim after.stations[at].workers <= before.stations[at].workers + extra
+}
+
+// A line can't keep getting faster for ever, if it never has more than `most` workers.
+pub proof fn faster_has_fewer_ticks(fast: Line, slow: Line, most: Int) {
+  require total_workers(fast.stations) <= most, total_workers(slow.stations) <= most
+  require slow.tallest().exceeds(fast.tallest())
+  claim 0 <= ticks(fast.tallest(), most) < ticks(slow.tallest(), most)
+
+  cycle.ticks_keep_order(fast.tallest(), slow.tallest(), most)
 }
 
 // A line that keeps a time has the workers to do all its work in that time.

@@ -1,9 +1,9 @@
 // Decides how many workers to add to a line, and where.
 import ./balance { is_candidate, is_settled }
-import ./cycle { CycleTime }
+import ./cycle { CycleTime, ticks }
 import ./line {
-  Line, Workers, adds_at_most, is_as_placed, is_rearrangement, loses_no_worker, total_work,
-  total_workers,
+  Line, Workers, adds_at_most, faster_has_fewer_ticks, is_as_placed, is_rearrangement,
+  loses_no_worker, total_work, total_workers,
 }
 import ./odometer
 
@@ -162,11 +162,31 @@ fn settle(present: Line, edit best: Line, pace: CycleTime, extra: ExtraWorkers) 
   proved require is_acceptable(present, best, pace) and adds_at_most(present, best, extra)
   claim is_acceptable(present, best, pace) and adds_at_most(present, best, extra)
   claim is_settled(best) and needs_each_worker(present, best, pace)
+  claim terminates
 
+  spec most = total_workers(present.stations) + extra
   loop {
+    invariant is_acceptable(present, best, pace) and adds_at_most(present, best, extra)
+    decreases (standing(best, pace, most), ticks(best.tallest(), most))
+
+    spec before = best
     restaff(present, edit best, pace, extra)
+    spec staffed = best
     if not balance.relieve(edit best) { return }
+    proof cycle.is_transitive(best.tallest(), staffed.tallest(), pace)
+    prove if not staffed.tallest().exceeds(before.tallest()) {
+      0 <= ticks(best.tallest(), most) < ticks(before.tallest(), most)
+    } by {
+      cycle.is_transitive(before.tallest(), best.tallest(), staffed.tallest())
+      cycle.is_transitive(staffed.tallest(), before.tallest(), best.tallest())
+      faster_has_fewer_ticks(best, before, most)
+    }
   }
+}
+
+// Lower is better. A late line counts as one with more than the `most` workers that it may have.
+spec fn standing(line: Line, pace: CycleTime, most: Int) -> Int {
+  if line.tallest().exceeds(pace) { most + 1 } else { total_workers(line.stations) }
 }
 
 fn added(present: Line, line: Line) -> Size { Size(line.workers() - present.workers()) }
@@ -200,7 +220,15 @@ fn restaff(present: Line, edit line: Line, pace: CycleTime, extra: Int) {
   claim is_acceptable(present, line, pace) and adds_at_most(present, line, extra)
   claim needs_each_worker(present, line, pace)
 
+  // The line only gets slower if it's on time with fewer workers, or on time at last.
+  spec most = total_workers(present.stations) + extra
+  claim standing(line, pace, most) <= standing(old line, pace, most)
+  claim if standing(line, pace, most) == standing(old line, pace, most) {
+    not line.tallest().exceeds((old line).tallest())
+  }
+
   release(present, edit line, pace)
+  if not line.is_slower_than(pace) { return }
   hire(edit line, Size(extra - added(present, line)))
   release(present, edit line, pace)
 }
@@ -227,7 +255,9 @@ fn hire(edit line: Line, count: Size) {
 fn release(present: Line, edit line: Line, pace: CycleTime) {
   proved require is_acceptable(present, line, pace)
   claim is_acceptable(present, line, pace)
-  claim total_workers(line.stations) <= total_workers((old line).stations)
+  claim line.stations == (old line).stations
+    or total_workers(line.stations) < total_workers((old line).stations)
+  claim line.loads == (old line).loads and not line.tallest().exceeds(fast_enough(old line, pace))
   claim needs_each_worker(present, line, pace)
 
   limit = fast_enough(line, pace)
@@ -235,7 +265,9 @@ fn release(present: Line, edit line: Line, pace: CycleTime) {
 
   for at, station in present.stations {
     invariant is_rearrangement(present, line) and loses_no_worker(present, line)
-    invariant line.operations == (old line).operations
+    invariant line.operations == (old line).operations and line.loads == (old line).loads
+    invariant line.stations == (old line).stations
+      or total_workers(line.stations) < total_workers((old line).stations)
     invariant every each in 0..line.stations.size { not line.time(each).exceeds(limit) }
     invariant every done in 0..at {
       if line.stations[done].workers > present.stations[done].workers {
