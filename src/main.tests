@@ -2,8 +2,11 @@
 import random
 import server/scenarios { CommandResult, read_file, run_command, write_file }
 import ./cycle { CycleTime, Seconds }
+import ./exhaustive { best_proposal, rank }
 import ./picture { check_picture, seconds_text, squeezed, text_of, time_text, times_of }
-import ./samples { places_of, varied_line, with_random_workers, workers_of }
+import ./samples {
+  keeps_placed, places_of, varied_line, with_random_placements, with_random_workers, workers_of,
+}
 import ./shapes { read_shapes }
 import ./spreadsheet { operations_file, stations_file }
 
@@ -252,6 +255,16 @@ test "the shirt line needs a second worker at just its two long operations" with
     expect said[3] == "Add 1 worker to station 9, making 2. Machines for each: snls."
     expect said[4] == "Add 1 worker to station 22, making 2. Machines for each: snls."
     expect said[5].starts_with("Move ")
+  })
+}
+
+test "the shirt line is as fast with the button stand left where it is" with scenarios {
+  with_tool(() => {
+    write_file("ops.csv", shirt)
+    options = "--quantity 7000 --start 2027-01-11 --ship 2027-01-30 --efficiency 75"
+    result = run_command("ops.csv {options} --extra-workers 6 --place 20=14 -o chart.svg")
+    expect result.exit_code == 0 and not result.stderr.contains("Hem button stand")
+    expect result.stderr.lines()[2].ends_with("at 55 s. The order is finished on 2027-01-30.")
   })
 }
 
@@ -561,12 +574,44 @@ test "all that's drawn and said is true of the files and options" (
     if plan.available() == 0 {
       expect result == refusal("there's no working day from --start to --ship")
     } else {
-      check_run(result, line, plan)
+      _ = check_run(result, line, plan)
     }
   })
 }
 
-fn check_run(result: CommandResult, line: Line, plan: Plan) {
+type Several = Size where 1 <= it <= 6
+
+test "placements get the best chart that keeps the rules, or are refused if none does" (
+  line_seed: Int,
+  plan_seed: Int,
+  count: Several,
+  stations: Few,
+) with scenarios {
+  set_time_limit(120s)
+  line = with_random_workers(varied_line(line_seed, count, stations), line_seed)
+  plan = Plan { ..random_plan(plan_seed, line.tallest()), days_off: [], holidays: [] }
+  placed = with_random_placements(line, plan_seed)
+  places = placed.operations.filter_map(work => {
+    "--place {work.id}={line.stations[try work.placed].number}"
+  })
+
+  pace = F64(plan.available()) / F64(plan.quantity)
+  with_tool(() => {
+    write_file("ops.csv", operations_file(line, line_seed))
+    write_file("stations.csv", stations_file(line, line_seed))
+    result = run_command("ops.csv --stations stations.csv {plan.options()} {places.join(" ")}")
+    if best_proposal(placed, plan.extra_workers, pace) is some(best) {
+      proposed = check_run(result, line, plan)
+      expect keeps_placed(placed, places_of(proposed)) and rank(line, proposed, pace) == best
+    } else {
+      expect result.exit_code == 2 and result.stdout == ""
+      expect result.stderr.starts_with("linebalance: --place \"")
+    }
+  })
+}
+
+// Returns the line that the chart proposes.
+fn check_run(result: CommandResult, line: Line, plan: Plan) -> Line {
   expect result.exit_code == 0
   pace = CycleTime { seconds: Seconds.units(plan.available()), garments: plan.quantity }
   proposed = check_picture(result.stdout, line, pace)
@@ -586,6 +631,7 @@ fn check_run(result: CommandResult, line: Line, plan: Plan) {
   advice = said[3..]
   expect drawn.ends_with(squeezed("What to change {advice.join("")}"))
   check_advice(advice, line, proposed, plan)
+  proposed
 }
 
 fn check_advice(advice: [Str], line: Line, proposed: Line, plan: Plan) {

@@ -21,18 +21,30 @@ with open("ops.csv", "w") as file:
         earlier = " ".join(map(str, after[i]))
         print(f"{i},Sew <part> {i},{seconds[i]},{machine[i]},{earlier},{station[i] + 1}", file=file)
 
-order = "--quantity 3456 --start 2027-01-11 --ship 2027-01-23"  # The pace is 100 s.
-run = subprocess.run([os.environ["PROGRAM"], "ops.csv", *order.split()], capture_output=True)
-assert run.returncode == 0, run.stderr
-picture = ElementTree.fromstring(run.stdout)
 
-blocks = [rect for rect in picture.iter(SVG + "rect") if rect.get("class")]
-lefts = sorted({float(block.get("x")) for block in blocks})
-assert len(blocks) == 2 * OPERATIONS and len(lefts) == STATIONS
-_legend, *pace_lines = [line for line in picture.iter(SVG + "line") if line.get("stroke-dasharray")]
+def chart(*options):
+    """Checks both panels. Returns the proposed line's places."""
+    order = "--quantity 3456 --start 2027-01-11 --ship 2027-01-23"  # The pace is 100 s.
+    run = subprocess.run([os.environ["PROGRAM"], "ops.csv", *order.split(), *options], capture_output=True)
+    assert run.returncode == 0, run.stderr
+    picture = ElementTree.fromstring(run.stdout)
+
+    blocks = [rect for rect in picture.iter(SVG + "rect") if rect.get("class")]
+    lefts = sorted({float(block.get("x")) for block in blocks})
+    assert len(blocks) == 2 * OPERATIONS and len(lefts) == STATIONS
+    _legend, *pace_lines = [line for line in picture.iter(SVG + "line") if line.get("stroke-dasharray")]
+
+    present = check_panel(blocks[:OPERATIONS], pace_lines[0], lefts)
+    proposed = check_panel(blocks[OPERATIONS:], pace_lines[1], lefts)
+    assert present == station
+    assert tallest(proposed) < 1.1 * sum(seconds) / STATIONS < tallest(present)
+    moves = sum(before != now for before, now in zip(present, proposed))
+    assert moves == sum(block.get("class") == "arrived" for block in blocks)
+    assert moves == run.stderr.count(b"\nMove ")
+    return proposed
 
 
-def check_panel(panel, pace_line):
+def check_panel(panel, pace_line, lefts):
     """Returns the station at which each operation is drawn."""
     drawn = {int(re.search(r"#(\d+)", block[0].text)[1]): block for block in panel}
     assert sorted(drawn) == list(range(OPERATIONS))
@@ -51,13 +63,7 @@ def tallest(places):
     return max(sum(s for s, at in zip(seconds, places) if at == one) for one in range(STATIONS))
 
 
-present = check_panel(blocks[:OPERATIONS], pace_lines[0])
-proposed = check_panel(blocks[OPERATIONS:], pace_lines[1])
-assert present == station
-assert tallest(proposed) < 1.1 * sum(seconds) / STATIONS < tallest(present)
-moves = sum(before != now for before, now in zip(present, proposed))
-assert moves == sum(block.get("class") == "arrived" for block in blocks)
-assert moves == run.stderr.count(b"\nMove ")
+chart()
 
 # A pace of 76.8 s is below the average stack, so it needs more workers. Do as the advice says.
 order = "--quantity 4500 --start 2027-01-11 --ship 2027-01-23 --extra-workers 10"
@@ -72,3 +78,10 @@ assert STATIONS < sum(workers) <= STATIONS + 10
 for one, count in enumerate(workers):
     tenths = sum(round(10 * s) for s, at in zip(seconds, places) if at == one)
     assert tenths <= 768 * count and (count == 1 or tenths > 768 * (count - 1))
+
+# Keep some operations where they are, and send some later handwork five stations on.
+wanted = {i: station[i] for i in range(0, 250, 10)}
+wanted |= {i: station[i] + 5 for i in range(255, 450, 20) if not machine[i]}
+proposed = chart(*(f"--place={i}={at + 1}" for i, at in wanted.items()))
+assert all(proposed[i] == at for i, at in wanted.items())
+assert any(station[i] != at for i, at in wanted.items())
