@@ -66,7 +66,6 @@ fn settle(edit line: Line) {
 
   spec most = total_workers(line.stations)
   loop {
-    invariant line.stations == (old line).stations
     decreases ticks(line.tallest(), most)
 
     spec before = line

@@ -27,8 +27,6 @@ pub proof fn ticks_keep_order(fast: CycleTime, slow: CycleTime, most: Int) {
   require fast.seconds >= 0, fast.garments <= most, slow.garments <= most, slow.exceeds(fast)
   claim 0 <= ticks(fast, most) < ticks(slow, most)
 
-  prove fast.garments * slow.garments <= most * most
-
   quotients_differ(
     fast.seconds.units,
     fast.garments,
@@ -43,11 +41,9 @@ proof fn quotients_differ(a: Int, b: Int, c: Int, d: Int, scale: Int) {
   require a >= 0, b >= 1, d >= 1, a * d < c * b, b * d <= scale
   claim 0 <= a * scale / b < c * scale / d
 
+  // So once they're scaled, the next whole number after the lower one is within the higher.
   low = a * scale / b
-  prove low * b <= a * scale
   prove low * b * d <= a * scale * d
-  prove (a * d + 1) * scale <= c * b * scale
-  prove (low + 1) * d * b <= c * scale * b
   prove (low + 1) * d <= c * scale
 }
 

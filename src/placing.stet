@@ -34,10 +34,7 @@ pub fn read(edit line: Line, values: [Text]) {
     every value in values { is_marked(line, value) }
   }
 
-  for done, value in values {
-    invariant line.stations == (old line).stations and are_marked(old line, line, values)
-    invariant every earlier in 0..done { is_marked(line, values[earlier]) }
-
+  for value in values {
     (at, station) = read_place(line, value)
     line.place(at, station)
   }
@@ -125,17 +122,11 @@ fn latest_stations(line: Line) -> List<Size> {
     invariant are_bounds(latest, line)
 
     while not line.can_take(latest[at], operation) {
-      invariant are_bounds(latest, line)
-
       if latest[at] == 0 { fail NoStation { operation: at } }
       latest[at] -= 1
     }
 
-    for earlier in operation.after {
-      invariant are_bounds(latest, line)
-
-      latest[earlier] = min(latest[earlier], latest[at])
-    }
+    for earlier in operation.after { latest[earlier] = min(latest[earlier], latest[at]) }
   }
 
   latest

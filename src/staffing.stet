@@ -88,7 +88,6 @@ fn best_of_all(present: Line, start: Line, pace: CycleTime, extra: ExtraWorkers)
   odometer.reset(edit line)
   for _ in 0..most_operations_tried / line.operations.size {
     invariant is_rearrangement(present, line) and is_as_placed(line.operations)
-    invariant if best is some(found) { is_proposal(present, found, pace, extra) }
 
     staff_for_pace(present, edit line, pace)
     if added(present, line) <= extra
@@ -112,7 +111,6 @@ fn staff_for_pace(present: Line, edit line: Line, pace: CycleTime) {
   claim if not line.tallest().exceeds(pace) { needs_each_worker(present, line, pace) }
 
   for at, station in present.stations {
-    invariant is_rearrangement(present, line) and line.operations == (old line).operations
     invariant every done in 0..at {
       line.stations[done].workers == present.stations[done].workers
         or (line.stations[done].workers > present.stations[done].workers
@@ -122,14 +120,6 @@ fn staff_for_pace(present: Line, edit line: Line, pace: CycleTime) {
     var time = CycleTime { seconds: line.loads[at], garments: station.workers }
     while time.exceeds(pace) { time.garments += 1 }
     line.set_workers(at, time.garments)
-  }
-
-  prove every at, station in line.stations {
-    if station.workers > present.stations[at].workers and not line.tallest().exceeds(pace) {
-      short_handed(line, at).exceeds(line.tallest())
-    }
-  } by {
-    cycle.is_transitive(short_handed(line, at), line.tallest(), pace)
   }
 }
 
@@ -166,7 +156,6 @@ fn settle(present: Line, edit best: Line, pace: CycleTime, extra: ExtraWorkers) 
 
   spec most = total_workers(present.stations) + extra
   loop {
-    invariant is_acceptable(present, best, pace) and adds_at_most(present, best, extra)
     decreases (standing(best, pace, most), ticks(best.tallest(), most))
 
     spec before = best
@@ -177,7 +166,6 @@ fn settle(present: Line, edit best: Line, pace: CycleTime, extra: ExtraWorkers) 
     prove if not staffed.tallest().exceeds(before.tallest()) {
       0 <= ticks(best.tallest(), most) < ticks(before.tallest(), most)
     } by {
-      cycle.is_transitive(before.tallest(), best.tallest(), staffed.tallest())
       cycle.is_transitive(staffed.tallest(), before.tallest(), best.tallest())
       faster_has_fewer_ticks(best, before, most)
     }
@@ -209,7 +197,6 @@ fn try_with(present: Line, edit best: Line, pace: CycleTime, count: Size, goal: 
   hire(edit trial, count)
   balance.speed_up(present, edit trial, count, goal)
   if trial.is_slower_than(fast_enough(best, pace)) { return }
-  proof cycle.is_transitive(trial.tallest(), fast_enough(best, pace), present.tallest())
   release(present, edit trial, pace)
   best = trial
 }
@@ -261,13 +248,9 @@ fn release(present: Line, edit line: Line, pace: CycleTime) {
   claim needs_each_worker(present, line, pace)
 
   limit = fast_enough(line, pace)
-  prove every at in 0..line.stations.size { not line.time(at).exceeds(limit) }
 
   for at, station in present.stations {
     invariant is_rearrangement(present, line) and loses_no_worker(present, line)
-    invariant line.operations == (old line).operations and line.loads == (old line).loads
-    invariant line.stations == (old line).stations
-      or total_workers(line.stations) < total_workers((old line).stations)
     invariant every each in 0..line.stations.size { not line.time(each).exceeds(limit) }
     invariant every done in 0..at {
       if line.stations[done].workers > present.stations[done].workers {
@@ -280,14 +263,6 @@ fn release(present: Line, edit line: Line, pace: CycleTime) {
 
   prove not line.tallest().exceeds(limit)
   proof cycle.is_transitive(line.tallest(), limit, present.tallest())
-  prove every at, station in line.stations {
-    if station.workers > present.stations[at].workers {
-      short_handed(line, at).exceeds(pace) and short_handed(line, at).exceeds(line.tallest())
-    }
-  } by {
-    cycle.is_transitive(short_handed(line, at), pace, limit)
-    cycle.is_transitive(short_handed(line, at), line.tallest(), limit)
-  }
 }
 
 // How many of its workers a station with this time has to keep, if it can't have below `least`.
