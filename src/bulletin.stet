@@ -337,6 +337,7 @@ spec fn is_operation_of(
     and operation.machine == entry.machine
     and operation.station < stations.size
     and stations[operation.station].number == entry.station
+    and operation.placed is none
     and operation.after.size == entry.after.size
     and every i, earlier in operation.after {
       earlier < entries.size and entries[earlier].id == entry.after[i]
@@ -399,6 +400,7 @@ spec fn is_as_written(line: Line, operation: Operation, row: Row) -> Bool {
     })
     and operation.station < line.stations.size
     and station.parse_digits(10) == line.stations[operation.station].number
+    and operation.placed is none
     and operation.after.size == earlier_ids.size
     and every i, earlier in operation.after {
       earlier < line.operations.size and line.operations[earlier].id == earlier_ids[i]
