@@ -31,6 +31,19 @@ The advice then begins:
 
 Whenever the proposed line is late, the advice ends with the workers that each station still lacks.
 
+## Placing an operation
+`--place ID=STATION` puts the operation with that id at that station in the proposed line, which may be its present one. It can be repeated. If the id has an `=` in it, the last `=` is the separator.
+
+    tmp/linebalance examples/shirt.csv --quantity 7000 --start 2027-01-11 --ship 2027-01-30 \
+      --efficiency 75 --extra-workers 6 --place 20=14 -o tmp/shirt.svg
+
+The other operations are balanced around the placed ones, and follow them where the required order calls for it. A placed operation that changes station is listed and highlighted like any other move.
+
+These are bad input, and the message quotes the values:
+- A value that isn't in that form, an unknown id or station, or an id that's placed twice.
+- A station without the operation's machine, or placements that no arrangement can keep in the required order.
+- Placements with which no proposal is found that's as fast as the present line, even if the order would be on time. `--extra-workers` may make up for them, but a worker is never added to a station that would be on time without one.
+
 ## Input
 The operations are a CSV file with these columns, in any order. Other columns are ignored.
 
@@ -54,7 +67,8 @@ Each station is taken to have just the machines that it uses now. To add spare m
 ## How sure it is
 **Proved,** for every run that ends with a chart:
 - *Reading.* Each row is one operation, with its own id, name, seconds, machine and station and every id that its `after` cell lists, and there are no other operations. A station has just the machines and workers that are listed for it, or with no list, no machine that it doesn't use. This proof begins once the file has been split into rows and cells.
-- *The proposal.* It has the same operations as the present line, each at exactly one station, and the same total seconds. No operation is ahead of one that it depends on, or at a station without its machine. Each station's seconds are the sum of its operations', and the longest time is no longer than the present line's. No further move or swap that the line allows would shorten it.
+- *The proposal.* It has the same operations as the present line, each at exactly one station, and the same total seconds. No operation is ahead of one that it depends on, or at a station without its machine. Each station's seconds are the sum of its operations', and the longest time is no longer than the present line's. No further move or swap that the line and the placements allow would shorten it. The moves and swaps that close the search come to an end, with or without added workers.
+- *The placements.* For each `--place`, the operation with that id is at that station in the proposed line, and no other operation is held. Placing changes nothing else about the present line. When the required order is said to leave no station, no arrangement keeps the placements. If each names its operation's present station, the search never refuses them.
 - *The added workers.* No more are added than were allowed, and no station loses one. Without any one of them, the proposed line would be late, and slower than it is.
 - *The verdict.* An arrangement is called "On time" exactly when each of its stations' work on the order fits in its workers' sewing hours from the start to the shipping date, less days off and holidays.
 - *The figures beside it.* The slowest station, the finish date and the shortfall are that arrangement's own. The date is the first by which its slowest station has sewn the whole order. It's on or before the shipping date, and there's no shortfall, exactly when the verdict is "On time".
@@ -63,7 +77,7 @@ Each station is taken to have just the machines that it uses now. To add spare m
 
 These proofs end at the figures and the layout, before they're put into sentences and drawn.
 
-**Checked on every run:** that the rows were sorted so that each operation is stacked above those that it depends on, and that shifting work along the whole line kept to the order, the machines and the number of extra workers. If not, the command would stop without a chart.
+**Checked on every run:** that the rows were sorted so that each operation is stacked above those that it depends on, and that carrying out the placements and shifting work along the whole line kept to the order, the machines, the placements and the number of extra workers, and that the placements haven't made the proposal slower than the present line. If not, the command would stop without a chart.
 
 **Only tested:**
 - Splitting the files into cells, finding each column by its heading, which characters separate a list, and that valid files are accepted. Generated lines are written with shuffled rows and columns, and have to read back the same.
@@ -71,7 +85,9 @@ These proofs end at the figures and the layout, before they're put into sentence
 - The picture. Tests read the SVG back and check that each operation is drawn once, to scale and at its station, that each label is in its own block or joined to it by a line, that each bar has its own caption and a total that the pace line keeps clear of, that all text is inside the picture and clear of other text, and that no right-to-left name turns the figures after it around.
 - The width of text, which is an estimate. It's tested against the characters of Liberation Sans, which has Helvetica's widths, and against emoji. In other scripts or fonts, a label may be wider than its place.
 - That the line allows every move and swap that keeps the rules.
+- That a bad `--place` is refused with its own reason, and that a good one is accepted.
 - How good the proposal is. On 100 small lines it equals the best of all arrangements, in speed and in number of moves, as it does on 50 with several workers at a station. On 60 with extra workers, it equals the best of all arrangements with all ways to add them. It's also the fastest on 24 lines of 48 operations in which each depends on the one before. On a line with branches and more than about ten operations, a better proposal may be several moves away.
+- How good it is around placed operations. On 150 small lines and on generated files, it's the best of all the proposals that keep every rule, and the placements are refused just when there's none. On a longer line, they may be refused although one exists. That's likeliest if the line beats the pace, and could only be kept as fast by giving a station so much work that it needs another worker.
 - That the chart never replaces an input file.
 
 A line of 100 operations takes about a second, and one of 1,000 about ten. If workers have to be added, 100 operations take up to about four seconds, and 1,000 can take a few minutes.
