@@ -65,29 +65,34 @@ Each station is taken to have just the machines that it uses now. To add spare m
 - The widths of text are measured for Latin, Greek, Cyrillic and emoji. In other scripts they're estimates, and wide letters may run out of a label.
 
 ## How sure it is
-**Proved,** for every run that ends with a chart:
-- *Reading.* Each row is one operation, with its own id, name, seconds, machine and station and every id that its `after` cell lists, and there are no other operations. A station has just the machines and workers that are listed for it, or with no list, no machine that it doesn't use. This proof begins once the file has been split into rows and cells.
-- *The proposal.* It has the same operations as the present line, each at exactly one station, and the same total seconds. No operation is ahead of one that it depends on, or at a station without its machine. Each station's seconds are the sum of its operations', and the longest time is no longer than the present line's. No further move or swap that the line and the placements allow would shorten it. The moves and swaps that close the search come to an end, with or without added workers.
-- *The placements.* For each `--place`, the operation with that id is at that station in the proposed line, and no other operation is held. Placing changes nothing else about the present line. When the required order is said to leave no station, no arrangement keeps the placements. If each names its operation's present station, the search never refuses them.
-- *The added workers.* No more are added than were allowed, and no station loses one. Without any one of them, the proposed line would be late, and slower than it is.
+The proofs say that a proposal keeps the rules and that its figures are right. They don't say that it's the best one. The search can miss a faster line or one with fewer added workers, call its proposal "Late" when another would be on time, or refuse placements that could be kept. REVIEWS.md has examples.
+
+**Proved,** from the files' rows and cells to the figures and the layout, before those are put into sentences and drawn:
+- *Reading.* Each row is one operation, with its own id, name, seconds, machine and station and every id that its `after` cell lists, and there are no other operations. With `--stations`, a station has just the machines and workers that are listed for it. Without, it has no machine that it doesn't use.
+- *The proposal.* It has the same operations as the present line, each at exactly one station, and the same total seconds. No operation is ahead of one that it depends on, or at a station without its machine. Each station's seconds are the sum of its operations'. The proposed line is no slower than the present one.
+- *The search's last stage.* It keeps making any one move or swap that speeds the line up, and can't go on for ever. No such move or swap of operations that you haven't placed is left in the proposal.
+- *The placements.* Each placed operation is at the station that you named in the proposed line. No other operation is held, and the present line isn't changed. If you're told that the required order leaves no station for an operation, no arrangement keeps your placements. The search never refuses placements that all name their operations' present stations.
+- *The added workers.* No more are added than were allowed, and no station loses one. If any one of them were left out and the moves stayed the same, the proposed line would be late, and slower than it is.
 - *The verdict.* An arrangement is called "On time" exactly when each of its stations' work on the order fits in its workers' sewing hours from the start to the shipping date, less days off and holidays.
 - *The figures beside it.* The slowest station, the finish date and the shortfall are that arrangement's own. The date is the first by which its slowest station has sewn the whole order. It's on or before the shipping date, and there's no shortfall, exactly when the verdict is "On time".
-- *The advice.* The listed additions and moves, made on the present line, give exactly the proposed one, and none is listed twice. When it says that no arrangement can keep the pace, none can, wherever the extra workers go, and a line with fewer workers than it asks for couldn't either. Just the late stations are said to need more workers, each the fewest that would do.
-- *The layout.* Each bar is given one block for each of its station's operations and no other, and just those that move are marked. The places of a bar's side labels don't overlap, are tall enough for their rows, and are within the plot's height.
+- *The advice.* The listed additions and moves, made on the present line, give exactly the proposed one, and none is listed twice. When it says that no arrangement can keep the pace, none can, wherever the extra workers go. When it says that the work needs at least so many workers, fewer couldn't keep the pace. Just the late stations are said to need more workers, each the fewest that would do without further moves.
+- *The layout.* Each bar is given one block for each of its station's operations and no other, and just those that move are marked. A bar's side labels are given places that don't overlap, are tall enough for their text, and are within the plot's height.
 
-These proofs end at the figures and the layout, before they're put into sentences and drawn.
-
-**Checked on every run:** that the rows were sorted so that each operation is stacked above those that it depends on, and that carrying out the placements and shifting work along the whole line kept to the order, the machines, the placements and the number of extra workers, and that the placements haven't made the proposal slower than the present line. If not, the command would stop without a chart.
+**Checked on every run.** Some of those rules hold because the command checks its own work, and would stop without a chart if a check failed. It checks that:
+- Each operation is stacked above those that it depends on.
+- Steps that move many operations at once, such as carrying out your placements, keep to the order, the machines, the placements and the number of extra workers.
+- Your placements haven't made the proposal slower than the present line.
 
 **Only tested:**
 - Splitting the files into cells, finding each column by its heading, which characters separate a list, and that valid files are accepted. Generated lines are written with shuffled rows and columns, and have to read back the same.
 - Reading the options, handing them and the files to the proved parts, and wording the sentences, with the machines that they list for an added worker. For generated files and calendars, the whole command is compared with a model that sews a day at a time.
 - The picture. Tests read the SVG back and check that each operation is drawn once, to scale and at its station, that each label is in its own block or joined to it by a line, that each bar has its own caption and a total that the pace line keeps clear of, that all text is inside the picture and clear of other text, and that no right-to-left name turns the figures after it around.
 - The width of text, which is an estimate. It's tested against the characters of Liberation Sans, which has Helvetica's widths, and against emoji. In other scripts or fonts, a label may be wider than its place.
-- That the line allows every move and swap that keeps the rules.
+- That a station has one worker when there's no `--stations`.
+- That the search's last stage overlooks no move or swap by wrongly taking it to break the order, the machines or a placement.
 - That a bad `--place` is refused with its own reason, and that a good one is accepted.
-- How good the proposal is. On 100 small lines it equals the best of all arrangements, in speed and in number of moves, as it does on 50 with several workers at a station. On 60 with extra workers, it equals the best of all arrangements with all ways to add them. It's also the fastest on 24 lines of 48 operations in which each depends on the one before. On a line with branches and more than about ten operations, a better proposal may be several moves away.
-- How good it is around placed operations. On 150 small lines and on generated files, it's the best of all the proposals that keep every rule, and the placements are refused just when there's none. On a longer line, they may be refused although one exists. That's likeliest if the line beats the pace, and could only be kept as fast by giving a station so much work that it needs another worker.
+- How good the proposal is. On 100 small lines it equals the best of all arrangements, in speed and in number of moves, as it does on 50 with several workers at a station. On 60 small lines with extra workers, it equals the best of all arrangements with all ways to add them, but a few other small lines are known to miss the best. It's also the fastest on 24 lines of 48 operations in which each depends on the one before. On a line with branches and more than about ten operations, a better proposal may be several moves away.
+- How good it is around placed operations. On 150 small lines and on generated files, it's the best of all the proposals that keep every rule, and the placements are refused just when there's none. On a longer line, they may be refused although one exists. That's likeliest if the line is already on time, and needs an added worker to stay as fast.
 - That the chart never replaces an input file.
 
 A line of 100 operations takes about a second, and one of 1,000 about ten. If workers have to be added, 100 operations take up to about four seconds, and 1,000 can take a few minutes.
