@@ -402,6 +402,42 @@ test "placements that slow the line are refused" with scenarios {
   )
 }
 
+const polo: Str = embed "../examples/polo.csv"
+const three_weeks = "--start 2027-01-11 --ship 2027-01-30 --efficiency 75"
+
+// Charts these files, and returns what's said from the proposed line's verdict on.
+fn proposal_for(bulletin: Str, options: Str, stations: Str? = none) -> List<Text> {
+  var said = List<Text>()
+  with_tool(() => {
+    write_file("ops.csv", bulletin)
+    if stations is some(text) { write_file("stations.csv", text) }
+    listed = if stations is none { "" } else { " --stations stations.csv" }
+    result = run_command("ops.csv{listed} {three_weeks} {options} -o chart.svg")
+    expect result == CommandResult { stderr: result.stderr }
+    said = result.stderr.lines()[2..].map(sentence => Text(sentence))
+  })
+
+  said
+}
+
+// The polo line is on time at 37 s with three added workers, and can't be with fewer.
+fn check_polo(bulletin: Str, options: Str) {
+  said = proposal_for(bulletin, "--quantity 10300 {options}")
+  expect said[..4] == [
+    "Proposed line: On time. Station 6 is slowest at 37 s. The order is finished on 2027-01-30.",
+    "Add 1 worker to station 7, making 2. Machines for each: overlock.",
+    "Add 1 worker to station 8, making 2. Machines for each: lockstitch.",
+    "Add 1 worker to station 10, making 2. Machines for each: button, buttonhole.",
+  ]
+  expect said[4].starts_with("Move ")
+}
+
+test "the polo line is on time with its rows reversed" with scenarios {
+  rows = polo.lines()
+  check_polo(polo, "--extra-workers 3")
+  check_polo("{rows[0]}\n{rows[1..].reversed().join("\n")}", "--extra-workers 3")
+}
+
 // A plain model of an order. Its days are counted from Monday 2027-12-20, so that they reach a new
 // year and a leap day.
 data Plan {
