@@ -64,6 +64,13 @@ pub fn random_chain(seed: Int, count: Size, station_count: Size) -> Line {
   Line(line.stations, operations) catch _ { panic("they're listed by station") }
 }
 
+// The operations' ids count up from 1, so that the line can be written to a file.
+pub fn numbered(line: Line) -> Line {
+  var operations = copy line.operations
+  for at, edit work in operations { work.id = "{at + 1}" }
+  Line(line.stations, operations) catch _ { panic("only the ids have changed") }
+}
+
 pub fn with_workers(line: Line, workers: [Int]) -> Line {
   var stations = copy line.stations
   for at, edit station in stations { station.workers = workers[at] }

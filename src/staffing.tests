@@ -1,9 +1,11 @@
+import ./bulletin
 import ./cycle { Seconds }
 import ./exhaustive { best_possible, best_proposal, rank }
 import ./samples {
-  keeps_rules, operation, places_of, random_line, tables, with_placed, with_random_placements,
-  with_random_workers, with_workers, workers_of,
+  keeps_rules, numbered, operation, places_of, random_line, tables, with_placed,
+  with_random_placements, with_random_workers, with_workers, workers_of,
 }
+import ./spreadsheet { operations_file, stations_file }
 
 const usual_pace = CycleTime { seconds: 48 }
 
@@ -105,6 +107,23 @@ test "around placed operations, it finds the best line that keeps the rules, if 
     some(best) => expect rank(present, propose(present, pace, extra), hundredths) == best
     none => expect propose(present, pace, extra) fails _
   }
+}
+
+// Writes the line to files whose rows are shuffled by `seed`, and returns what's proposed for them:
+// each id's station, and each station's workers.
+fn proposal_from_files(line: Line, seed: Int, pace: CycleTime) -> (Map<Text, Size>, List<Int>) {
+  stations = bulletin.read_stations(stations_file(line, seed))
+  proposed = propose(bulletin.read_line(operations_file(line, seed), stations), pace, 2)
+  (Map.of(proposed.operations, work => (work.id, work.station)), workers_of(proposed))
+}
+
+test "the order of the rows doesn't change the proposal" {
+  set_time_limit(120s)
+  (count, stations) = each((6, 3), (20, 8), (36, 14), (70, 20))
+  seed = each(0..4)
+  line = numbered(with_random_workers(random_line(seed, count, stations), seed))
+  pace = CycleTime { seconds: line.total(), garments: line.workers() + seed - 1 }
+  expect proposal_from_files(line, 1, pace) == proposal_from_files(line, 2, pace)
 }
 
 type Few = Size where 1 <= it <= 8
