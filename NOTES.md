@@ -21,6 +21,7 @@ A station's *time* is its seconds divided by its workers. Faster, slower and on 
 12. No added worker is needless: without any one of them, the proposed line would turn late, or be slower if it's late already.
 13. No more workers are added than `--extra-workers` allows, and no station loses one.
 14. Whenever I get a chart, each placed operation is at the station that I named in its proposed line.
+15. The order of the rows never changes a proposal's slowest time, or how many workers and moves it has.
 
 ## Other rules
 - Machines stay where they are, and an operation is never split. An added worker brings no new kind of machine to a station.

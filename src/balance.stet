@@ -144,13 +144,13 @@ fn relieving_step(line: Line) -> Step? {
     if not tallest.exceeds(line.time(station)) { return none }
   }
 
-  for operation, work in line.operations {
-    invariant every step: Step {
-      if step.operation < operation and line.operations[step.operation].station == slowest {
-        not is_relief(line, step)
-      }
+  order = line.search_order()
+  for turn, operation in order {
+    invariant every tried in order[..turn] {
+      if line.operations[tried].station == slowest { gives_no_relief(line, tried) }
     }
 
+    work = line.operations[operation]
     if work.station != slowest { continue }
     for station in 0..line.stations.size {
       invariant every step: Step {
@@ -166,19 +166,45 @@ fn relieving_step(line: Line) -> Step? {
       }
     }
 
-    for partner, other in line.operations {
+    for partner_turn, partner in order {
       invariant every step: Step {
-        if step.operation == operation and step.partner is some(tried) and tried < partner {
+        if step.operation == operation
+            and step.partner is some(tried)
+            and order[..partner_turn].has(tried) {
           not is_relief(line, step)
         }
       }
 
+      other = line.operations[partner]
       shifted = work.seconds - other.seconds
       if other.station == slowest or shifted <= 0 { continue }
       if tallest.exceeds(line.time(other.station).plus(shifted))
           and line.can_swap(operation, partner) {
         return Step { operation, station: other.station, partner }
       }
+    }
+
+    prove every step: Step {
+      if step.operation == operation and step.partner is none { not is_relief(line, step) }
+    }
+
+    prove every step: Step {
+      if step.operation == operation and step.partner is some(partner) and order.has(partner) {
+        not is_relief(line, step)
+      }
+    }
+
+    prove gives_no_relief(line, operation)
+  }
+
+  prove every at, work in line.operations {
+    if work.station == slowest { order.has(at) and gives_no_relief(line, at) }
+  }
+
+  prove every step: Step {
+    if step.operation < line.operations.size
+        and line.operations[step.operation].station == slowest {
+      not is_relief(line, step)
     }
   }
 
@@ -270,6 +296,12 @@ spec fn is_relief(line: Line, step: Step) -> Bool {
   }
 }
 
+spec fn gives_no_relief(line: Line, operation: Int) -> Bool {
+  every step: Step {
+    if step.operation == operation { not is_relief(line, step) }
+  }
+}
+
 // No one move or swap would lower the tallest stack.
 pub spec fn is_settled(line: Line) -> Bool {
   every step: Step { not is_relief(line, step) }
@@ -285,7 +317,9 @@ fn anneal(present: Line, edit best: Line, extra: Size, round: Round, edit rng: R
   tries = tries_per_operation * present.operations.size
   cooling = (final_heat / round.heat).pow(1.0 / F64(tries))
   var heat = round.heat * average
-  var line = copy best, stacks = List.filled_by(best.stations.size, at => best.stack(Size(at)))
+  order = present.search_order()
+  var line = copy best, stacks = List.filled(best.stations.size, List<Size>())
+  for operation in order { stacks[line.operations[operation].station].push(operation) }
   var made = changes(present, best)
   var best_made = made
   var best_tallest = best.tallest()
@@ -305,7 +339,7 @@ fn anneal(present: Line, edit best: Line, extra: Size, round: Round, edit rng: R
       pair = pair_after(present, line, from, to, 0, spare, goal)
       made.workers += seat_workers(edit line, pair)
     } else {
-      step = pick_step(present, line, stacks, edit rng) else continue
+      step = pick_step(present, line, order, stacks, edit rng) else continue
       from = line.operations[step.operation].station
       pair = pair_after(present, line, from, step.station, shifted_work(line, step), spare, goal)
       more_moves = added_moves(present, line, step)
@@ -392,12 +426,18 @@ fn seat_workers(edit line: Line, pair: Pair) -> Int {
 }
 
 // Picks a move or a swap at random. It's none if the pick would break a rule.
-fn pick_step(present: Line, line: Line, stacks: [List<Size>], edit rng: Rng) -> Step? {
+fn pick_step(
+  present: Line,
+  line: Line,
+  order: [Size],
+  stacks: [List<Size>],
+  edit rng: Rng,
+) -> Step? {
   claim if result is some(step) {
     is_allowed(line, step) and step.station != line.operations[step.operation].station
   }
 
-  operation = Size(rng.below(line.operations.size))
+  operation = order[rng.below(order.size)]
   (first, last) = line.window(operation)
 
   // Going back gets extra chances, since it's one station among many on a long line.

@@ -40,9 +40,7 @@ pub fn share_out(present: Line, line: Line, limit: Limit, extra: Size) -> Line? 
       and is_as_placed(found.operations)
   }
 
-  sequence = List
-    .filled_by(line.operations.size, at => Size(at))
-    .sorted_by(at => line.operations[at].station)
+  sequence = line.search_order().sorted_by(at => line.operations[at].station)
   shares = best_shares(present, sequence, limit, extra)
 
   var places = List.filled(sequence.size, Size(0)), end = sequence.size

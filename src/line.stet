@@ -1,6 +1,7 @@
 // A sewing line: its stations, its operations, and which station does each.
 //
 // The line's rules are claims on its type, so no other module can hold a line that breaks them.
+import graph
 import ./cycle { CycleTime, Seconds, ticks }
 
 // Stations and operations refer to each other by their positions in the line's lists.
@@ -301,6 +302,25 @@ pub fn Line.stack(self, station: Size) -> List<Size> {
   }
 
   positions_where(@operations, operation => operation.station == station)
+}
+
+// Each operation comes after those that it depends on, and otherwise they go by their ids. Their
+// positions follow the file's rows, which mustn't change a proposal, so a search uses this order.
+pub fn Line.search_order(self) -> List<Size> {
+  claim every at in result { at < @operations.size }
+  claim every at in 0..@operations.size { result.has(at) }
+
+  // The shorter id is first, so that 9 comes before 10.
+  by_id = List
+    .filled_by(@operations.size, at => Size(at))
+    .sorted_by(at => (@operations[at].id.size, @operations[at].id[..]))
+  dependencies = by_id.flat_map(at => @operations[at].after.map(earlier => (at, earlier)))
+  :sorted(sorted) = graph.dependency_order(by_id, dependencies) else panic("a line has no circle")
+
+  // The ranks only sort the operations, so a mistake in them can't lose one.
+  var ranks = List.filled(sorted.size, 0)
+  for rank, at in sorted { ranks[at] = rank }
+  by_id.sorted_by(at => ranks[at])
 }
 
 // The machines that a station's operations use, which leaves out its spare ones.
