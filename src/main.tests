@@ -438,6 +438,45 @@ test "the polo line is on time with its rows reversed" with scenarios {
   check_polo("{rows[0]}\n{rows[1..].reversed().join("\n")}", "--extra-workers 3")
 }
 
+const polo_stations: Str = embed "../examples/polo-stations.csv"
+
+fn check_on_time(said: [Text], added_workers: Int) {
+  expect said[0].starts_with("Proposed line: On time.")
+  expect said.filter_map(sentence => (try sentence.strip_prefix("Add ")).cut(' ').0.to_int()).sum()
+    == added_workers
+}
+
+test "one worker makes up for a placement on the polo line, which is on time anyway"
+    with scenarios {
+  options = "--quantity 5800 --extra-workers 1 --place 13=5"
+  check_on_time(proposal_for(polo, options, polo_stations), added_workers: 1)
+}
+
+test "one worker makes up for two placements on the shirt line" with scenarios {
+  options = "--quantity 5000 --extra-workers 2 --place 13=9 --place 30=9"
+  check_on_time(proposal_for(shirt, options), added_workers: 1)
+}
+
+test "no work is gathered at a station just so that it needs its added worker" with scenarios {
+  rows = """
+    a,Attach collar,40,snls,,1
+    b,Hem pocket,10,snls,,2
+    c,Attach cuffs,30,snls,,2
+    d,Set sleeves,40,overlock,,3
+    """
+  check_summary(
+    rows,
+    "--quantity 480 --start 2027-01-11 --ship 2027-01-11 --extra-workers 2 --place a=1 --place b=1",
+    [
+      "480 garments from 2027-01-11 to ship on 2027-01-11: 1 working day of 8 h at 100% efficiency allow 60 s each.",
+      "Present line: On time. Station 1 is slowest at 40 s. The order is finished on 2027-01-11.",
+      "Proposed line: On time. Station 3 is slowest at 40 s. The order is finished on 2027-01-11.",
+      "Add 1 worker to station 1, making 2. Machines for each: snls.",
+      "Move Hem pocket (#b, 10 s) from station 2 to station 1.",
+    ],
+  )
+}
+
 // A plain model of an order. Its days are counted from Monday 2027-12-20, so that they reach a new
 // year and a leap day.
 data Plan {
