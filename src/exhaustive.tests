@@ -41,53 +41,21 @@ pub fn best_possible(present: Line, extra: Int = 0, pace: F64 = 0.0) -> Rank {
   best else panic("some arrangement keeps the placements")
 }
 
-// The best of the lines that keep every rule, which a placement may leave none of.
+// The best of the lines that are no slower than the present one, which a placement may leave none
+// of.
 pub fn best_proposal(present: Line, extra: Int, pace: F64) -> Rank? {
   ways = ways_to_add(extra, present.stations.size)
-  possible = arrangements(present)
   limit = rank(present, present).2
   var best: Rank? = none
-  for places in possible {
+  for places in arrangements(present) {
     loads = loads_of(present, places)
     for gains in ways {
       found = rank_of(present, places, loads, gains, pace)
-      if found.2 > limit or (best is some(rival) and rival <= found) { continue }
-      if has_needless_worker(present, places, gains, pace) { continue }
-      if possible.any(other => {
-        is_one_step(places, other) and time_of(present, other, gains) < found.2
-      }) {
-        continue
-      }
-
-      best = found
+      if found.2 <= limit and found <= (best else found) { best = found }
     }
   }
 
   best
-}
-
-fn time_of(present: Line, places: [Size], gains: [Int]) -> F64 {
-  rank_of(present, places, loads_of(present, places), gains, 0.0).2
-}
-
-fn has_needless_worker(present: Line, places: [Size], gains: [Int], pace: F64) -> Bool {
-  for at, gain in gains {
-    if gain == 0 { continue }
-    var fewer = copy gains
-    fewer[at] -= 1
-    if time_of(present, places, fewer) <= max(pace, time_of(present, places, gains)) { return true }
-  }
-
-  false
-}
-
-// The two arrangements are one move or one swap apart.
-fn is_one_step(one: [Size], other: [Size]) -> Bool {
-  match List.filled_by(one.size, at => at).filter(at => one[at] != other[at]) {
-    [_] => true
-    [a, b] => one[a] == other[b] and one[b] == other[a]
-    else => false
-  }
 }
 
 // Every way to place the operations that keeps the required order, the machines and the placements.

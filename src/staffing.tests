@@ -109,6 +109,30 @@ test "around placed operations, it finds the best line that keeps the rules, if 
   }
 }
 
+test "enough workers make up for placements on a long line, and each of them is needed" {
+  set_time_limit(120s)
+  seed = each(0..8)
+  balanced = balance.balance(random_line(seed, 30, 12))
+
+  // The slowest station has to keep its work, and to take all that it can of its neighbors'.
+  var present = copy balanced
+  slowest = balanced.slowest()
+  for at, work in balanced.operations {
+    if (work.station - slowest).abs() <= 1 and balanced.can_move(at, slowest) {
+      present.place(at, slowest)
+    }
+  }
+
+  proposed = propose(present, CycleTime { seconds: present.total() }, 99)
+  expect not proposed.is_slower_than(present.tallest())
+  for at, station in present.stations {
+    var workers = workers_of(proposed)
+    if workers[at] == station.workers { continue }
+    workers[at] -= 1
+    expect with_workers(proposed, workers).is_slower_than(present.tallest())
+  }
+}
+
 // Writes the line to files whose rows are shuffled by `seed`, and returns what's proposed for them:
 // each id's station, and each station's workers.
 fn proposal_from_files(line: Line, seed: Int, pace: CycleTime) -> (Map<Text, Size>, List<Int>) {
