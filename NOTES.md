@@ -1,8 +1,7 @@
 # Notes
 
 ## Open questions
-- Should a `--place` that makes the line slower be charted? The ticket doesn't say, and SPEC.md says that the proposed line is never slower. So it's refused, even if the order would still be on time.
-- May a worker be added only to keep a placement from slowing a line that's on time anyway? Rule 12 calls that worker needless, so no. The proposal may then gather enough work at one station to need the worker. If no such line is found, the placement is refused.
+None.
 
 ## Rules that must always hold
 A station's *time* is its seconds divided by its workers. Faster, slower and on time all go by that exact time.
@@ -18,7 +17,7 @@ A station's *time* is its seconds divided by its workers. Faster, slower and on 
 9. A verdict, its finish date and its shortfall belong to the same arrangement, and never contradict each other.
 10. I'm never told that no arrangement can keep the pace when one can, wherever the extra workers go.
 11. No one move or swap of operations that I haven't placed would make the proposed line faster.
-12. No added worker is needless: without any one of them, the proposed line would turn late, or be slower if it's late already.
+12. No added worker is needless: without any one of them, the proposed line would turn late, or be slower than the present one, or be slower if it's late already.
 13. No more workers are added than `--extra-workers` allows, and no station loses one.
 14. Whenever I get a chart, each placed operation is at the station that I named in its proposed line.
 15. The order of the rows never changes a proposal's slowest time, or how many workers and moves it has.
@@ -26,7 +25,7 @@ A station's *time* is its seconds divided by its workers. Faster, slower and on 
 ## Other rules
 - Machines stay where they are, and an operation is never split. An added worker brings no new kind of machine to a station.
 - Added workers may take a station past 99. An idle station's workers count among the present ones.
-- If the order can be on time, the search prefers the fewest added workers, then the fastest line, then the fewest moves. Otherwise it prefers the fastest line, then the fewest added workers, then the fewest moves. So a line that's already on time gets no workers unless a placement calls for them, but is still made faster by moves. The same input gives the same proposal.
+- Only proposals that are no slower than the present line count. If one is on time, the search prefers the fewest added workers, then the fastest line, then the fewest moves. Otherwise it prefers the fastest line, then the fewest added workers, then the fewest moves. So a line that's already on time gets no workers unless a placement calls for them, but is still made faster by moves. The same input gives the same proposal.
 - A placed operation takes along those that have to come before or after it. Placements that can't be kept together with the rules above are bad input, and the message quotes them.
 - A swap is listed as two moves. The moves are meant to be made together.
 - An operation may share a station with one that it depends on, and is then stacked above it.

@@ -42,7 +42,7 @@ The other operations are balanced around the placed ones, and follow them where 
 These are bad input, and the message quotes the values:
 - A value that isn't in that form, an unknown id or station, or an id that's placed twice.
 - A station without the operation's machine, or placements that no arrangement can keep in the required order.
-- Placements with which no proposal is found that's as fast as the present line, even if the order would be on time. `--extra-workers` may make up for them, but a worker is never added to a station that would be on time without one.
+- Placements with which no proposal is found that's as fast as the present line, even if the order would be on time. `--extra-workers` may make up for them, also at a station that would be on time without one.
 
 ## Input
 The operations are a CSV file with these columns, in any order. Other columns are ignored.
@@ -72,7 +72,7 @@ The proofs say that a proposal keeps the rules and that its figures are right. T
 - *The proposal.* It has the same operations as the present line, each at exactly one station, and the same total seconds. No operation is ahead of one that it depends on, or at a station without its machine. Each station's seconds are the sum of its operations'. The proposed line is no slower than the present one.
 - *The search's last stage.* It keeps making any one move or swap that speeds the line up, and can't go on for ever. No such move or swap of operations that you haven't placed is left in the proposal.
 - *The placements.* Each placed operation is at the station that you named in the proposed line. No other operation is held, and the present line isn't changed. If you're told that the required order leaves no station for an operation, no arrangement keeps your placements. The search never refuses placements that all name their operations' present stations.
-- *The added workers.* No more are added than were allowed, and no station loses one. If any one of them were left out and the moves stayed the same, the proposed line would be late, and slower than it is.
+- *The added workers.* No more are added than were allowed, and no station loses one. If any one of them were left out and the moves stayed the same, the proposed line would be slower than it is, and either late or slower than the present line.
 - *The verdict.* An arrangement is called "On time" exactly when each of its stations' work on the order fits in its workers' sewing hours from the start to the shipping date, less days off and holidays.
 - *The figures beside it.* The slowest station, the finish date and the shortfall are that arrangement's own. The date is the first by which its slowest station has sewn the whole order. It's on or before the shipping date, and there's no shortfall, exactly when the verdict is "On time".
 - *The advice.* The listed additions and moves, made on the present line, give exactly the proposed one, and none is listed twice. When it says that no arrangement can keep the pace, none can, wherever the extra workers go. When it says that the work needs at least so many workers, fewer couldn't keep the pace. Just the late stations are said to need more workers, each the fewest that would do without further moves.

@@ -219,7 +219,7 @@ fn relieving_step(line: Line) -> Step? {
 }
 
 // The line is faster than its rival, or as fast with fewer changes.
-pub fn is_better(present: Line, line: Line, rival: Line) -> Bool {
+fn is_better(present: Line, line: Line, rival: Line) -> Bool {
   claim if result { not line.tallest().exceeds(rival.tallest()) }
 
   if line.is_slower_than(rival.tallest()) { return false }

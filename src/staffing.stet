@@ -1,11 +1,13 @@
 // Decides how many workers to add to a line, and where.
+//
+// The *target* is the pace, or the present line's time if that's faster. Workers are added to keep
+// it, or else to come as near to it as they can.
 import ./balance { is_candidate, is_settled }
 import ./cycle { CycleTime, ticks }
 import ./line {
   Line, Workers, adds_at_most, faster_has_fewer_ticks, is_as_placed, is_rearrangement,
   loses_no_worker, total_work, total_workers,
 }
-import ./odometer
 
 pub type ExtraWorkers = Int where 0 <= it <= 99
 
@@ -14,24 +16,25 @@ spec fn short_handed(line: Line, at: Int) -> CycleTime {
   CycleTime { seconds: line.loads[at], garments: line.stations[at].workers - 1 }
 }
 
-// With one worker fewer, a station that gained some would be late, and slower than the line is now.
+// With one worker fewer, a station that gained some would be slower than the line is now, and
+// either late or slower than the present line.
 pub spec fn needs_each_worker(present: Line, line: Line, pace: CycleTime) -> Bool {
   line.stations.size == present.stations.size and every at, station in line.stations {
     if station.workers > present.stations[at].workers {
-      short_handed(line, at).exceeds(pace) and short_handed(line, at).exceeds(line.tallest())
+      time = short_handed(line, at)
+      time.exceeds(line.tallest()) and (time.exceeds(pace) or time.exceeds(present.tallest()))
     }
   }
 }
 
-// What the search keeps true all along. Losing a worker can slow a line as far as the pace, so it
-// matters that the present one is no faster than that, unless a placement has slowed it anyway.
-spec fn is_acceptable(present: Line, line: Line, pace: CycleTime) -> Bool {
+// What the search keeps true all along. Losing a worker can slow a line as far as the target, so it
+// matters that the present one is no faster than that.
+spec fn is_acceptable(present: Line, line: Line, target: CycleTime) -> Bool {
   is_rearrangement(present, line)
     and loses_no_worker(present, line)
     and is_as_placed(line.operations)
-    and if is_as_placed(present.operations) {
-      not line.tallest().exceeds(present.tallest()) and not pace.exceeds(present.tallest())
-    }
+    and not target.exceeds(present.tallest())
+    and if is_as_placed(present.operations) { not line.tallest().exceeds(present.tallest()) }
 }
 
 // All that the proposed line has to be.
@@ -57,90 +60,27 @@ pub fn propose(present: Line, pace: CycleTime, extra: ExtraWorkers) -> Line {
   claim if is_as_placed(present.operations) { succeeds }
 
   var best = balance.balance(present)
-
-  // A placement may have slowed a line that beat the pace, and then the pace isn't enough.
   target = if present.is_slower_than(pace) { pace } else { present.tallest() }
   if extra > 0 and best.is_slower_than(target) {
-    if pace.exceeds(target) and best_of_all(present, best, pace, extra) is some(found) {
-      return found
-    }
-
     add_workers(present, edit best, target, extra)
-    settle(present, edit best, pace, extra)
+    settle(present, edit best, target, extra)
   }
 
   if best.is_slower_than(present.tallest()) { fail Slower { than: present.tallest() } }
   best
 }
 
-// `best_of_all` gives up once the arrangements that it has tried have this many operations in all.
-const most_operations_tried = 20_000_000
-
-// For a line that beat the pace until a placement slowed it. A station can then be too slow without
-// being late, which is when a worker would be needless, so more work can make it acceptable. The
-// walks don't know that, so this tries every arrangement. It's none if they're too many, or if none
-// keeps the rules.
-fn best_of_all(present: Line, start: Line, pace: CycleTime, extra: ExtraWorkers) -> Line? {
-  proved require is_candidate(present, start, 0) and pace.exceeds(present.tallest())
-  claim if result is some(found) { is_proposal(present, found, pace, extra) }
-
-  var line = copy start, best: Line? = none
-  odometer.reset(edit line)
-  for _ in 0..most_operations_tried / line.operations.size {
-    invariant is_rearrangement(present, line) and is_as_placed(line.operations)
-
-    staff_for_pace(present, edit line, pace)
-    if added(present, line) <= extra
-        and not line.is_slower_than(present.tallest())
-        and is_preferred(present, line, best) {
-      var candidate = copy line
-      if not balance.relieve(edit candidate) { best = candidate }
-    }
-
-    if not odometer.advance(edit line) { return best }
-  }
-
-  none
-}
-
-// Gives each station the fewest workers who keep the pace, but no fewer than it has at present.
-fn staff_for_pace(present: Line, edit line: Line, pace: CycleTime) {
-  proved require is_rearrangement(present, line)
-  claim is_rearrangement(present, line) and line.operations == (old line).operations
-  claim loses_no_worker(present, line)
-  claim if not line.tallest().exceeds(pace) { needs_each_worker(present, line, pace) }
-
-  for at, station in present.stations {
-    invariant every done in 0..at {
-      line.stations[done].workers == present.stations[done].workers
-        or (line.stations[done].workers > present.stations[done].workers
-          and short_handed(line, done).exceeds(pace))
-    }
-
-    var time = CycleTime { seconds: line.loads[at], garments: station.workers }
-    while time.exceeds(pace) { time.garments += 1 }
-    line.set_workers(at, time.garments)
-  }
-}
-
-// Both lines are on time, so fewer workers count before speed.
-fn is_preferred(present: Line, line: Line, rival: Line?) -> Bool {
-  other = rival else return true
-  if line.workers() != other.workers() { return line.workers() < other.workers() }
-  balance.is_better(present, line, other)
-}
-
 // Tries all the workers, and then one fewer for as long as that's fast enough.
-fn add_workers(present: Line, edit best: Line, pace: CycleTime, extra: ExtraWorkers) {
-  proved require is_acceptable(present, best, pace) and adds_at_most(present, best, extra)
-  claim is_acceptable(present, best, pace) and adds_at_most(present, best, extra)
+fn add_workers(present: Line, edit best: Line, target: CycleTime, extra: ExtraWorkers) {
+  proved require is_acceptable(present, best, target) and adds_at_most(present, best, extra)
+  claim is_acceptable(present, best, target) and adds_at_most(present, best, extra)
 
-  try_with(present, edit best, pace, extra, goal: pace)
+  try_with(present, edit best, target, extra, goal: target)
   while added(present, best) > 1 {
-    invariant is_acceptable(present, best, pace) and adds_at_most(present, best, extra)
+    invariant is_acceptable(present, best, target) and adds_at_most(present, best, extra)
 
     fewer = Size(added(present, best) - 1)
-    try_with(present, edit best, pace, fewer, goal: fast_enough(best, pace))
+    try_with(present, edit best, target, fewer, goal: fast_enough(best, target))
     if added(present, best) > fewer { break }
   }
 
@@ -148,21 +88,21 @@ fn add_workers(present: Line, edit best: Line, pace: CycleTime, extra: ExtraWork
 }
 
 // Other workers may make a step worth taking, and a step may free a worker.
-fn settle(present: Line, edit best: Line, pace: CycleTime, extra: ExtraWorkers) {
-  proved require is_acceptable(present, best, pace) and adds_at_most(present, best, extra)
-  claim is_acceptable(present, best, pace) and adds_at_most(present, best, extra)
-  claim is_settled(best) and needs_each_worker(present, best, pace)
+fn settle(present: Line, edit best: Line, target: CycleTime, extra: ExtraWorkers) {
+  proved require is_acceptable(present, best, target) and adds_at_most(present, best, extra)
+  claim is_acceptable(present, best, target) and adds_at_most(present, best, extra)
+  claim is_settled(best) and needs_each_worker(present, best, target)
   claim terminates
 
   spec most = total_workers(present.stations) + extra
   loop {
-    decreases (standing(best, pace, most), ticks(best.tallest(), most))
+    decreases (standing(best, target, most), ticks(best.tallest(), most))
 
     spec before = best
-    restaff(present, edit best, pace, extra)
+    restaff(present, edit best, target, extra)
     spec staffed = best
     if not balance.relieve(edit best) { return }
-    proof cycle.is_transitive(best.tallest(), staffed.tallest(), pace)
+    proof cycle.is_transitive(best.tallest(), staffed.tallest(), target)
     prove if not staffed.tallest().exceeds(before.tallest()) {
       0 <= ticks(best.tallest(), most) < ticks(before.tallest(), most)
     } by {
@@ -172,18 +112,19 @@ fn settle(present: Line, edit best: Line, pace: CycleTime, extra: ExtraWorkers) 
   }
 }
 
-// Lower is better. A late line counts as one with more than the `most` workers that it may have.
-spec fn standing(line: Line, pace: CycleTime, most: Int) -> Int {
-  if line.tallest().exceeds(pace) { most + 1 } else { total_workers(line.stations) }
+// Lower is better. Missing the target counts as having more than the `most` workers that are
+// allowed.
+spec fn standing(line: Line, target: CycleTime, most: Int) -> Int {
+  if line.tallest().exceeds(target) { most + 1 } else { total_workers(line.stations) }
 }
 
 fn added(present: Line, line: Line) -> Size { Size(line.workers() - present.workers()) }
 
-// Aims for the time `goal` with up to `count` added workers. What it finds replaces `best`, if it's
-// on time or no slower.
-fn try_with(present: Line, edit best: Line, pace: CycleTime, count: Size, goal: CycleTime) {
-  proved require is_acceptable(present, best, pace)
-  claim is_acceptable(present, best, pace)
+// Aims for the time `goal` with up to `count` added workers. What it finds replaces `best`, if it
+// keeps the target or is no slower.
+fn try_with(present: Line, edit best: Line, target: CycleTime, count: Size, goal: CycleTime) {
+  proved require is_acceptable(present, best, target)
+  claim is_acceptable(present, best, target)
   claim best == old best or adds_at_most(present, best, count)
 
   var trial = copy best
@@ -196,28 +137,28 @@ fn try_with(present: Line, edit best: Line, pace: CycleTime, count: Size, goal: 
   prove trial.stations == present.stations
   hire(edit trial, count)
   balance.speed_up(present, edit trial, count, goal)
-  if trial.is_slower_than(fast_enough(best, pace)) { return }
-  release(present, edit trial, pace)
+  if trial.is_slower_than(fast_enough(best, target)) { return }
+  release(present, edit trial, target)
   best = trial
 }
 
 // Puts the added workers where this arrangement needs them, and leaves out those that it doesn't.
-fn restaff(present: Line, edit line: Line, pace: CycleTime, extra: Int) {
-  proved require is_acceptable(present, line, pace) and adds_at_most(present, line, extra)
-  claim is_acceptable(present, line, pace) and adds_at_most(present, line, extra)
-  claim needs_each_worker(present, line, pace)
+fn restaff(present: Line, edit line: Line, target: CycleTime, extra: Int) {
+  proved require is_acceptable(present, line, target) and adds_at_most(present, line, extra)
+  claim is_acceptable(present, line, target) and adds_at_most(present, line, extra)
+  claim needs_each_worker(present, line, target)
 
-  // The line only gets slower if it's on time with fewer workers, or on time at last.
+  // The line only gets slower if it keeps the target with fewer workers, or keeps it at last.
   spec most = total_workers(present.stations) + extra
-  claim standing(line, pace, most) <= standing(old line, pace, most)
-  claim if standing(line, pace, most) == standing(old line, pace, most) {
+  claim standing(line, target, most) <= standing(old line, target, most)
+  claim if standing(line, target, most) == standing(old line, target, most) {
     not line.tallest().exceeds((old line).tallest())
   }
 
-  release(present, edit line, pace)
-  if not line.is_slower_than(pace) { return }
+  release(present, edit line, target)
+  if not line.is_slower_than(target) { return }
   hire(edit line, Size(extra - added(present, line)))
-  release(present, edit line, pace)
+  release(present, edit line, target)
 }
 
 // Each worker goes to the station that's slowest by then.
@@ -238,16 +179,16 @@ fn hire(edit line: Line, count: Size) {
   proof cycle.is_transitive(line.time(last), (old line).time(last), (old line).tallest())
 }
 
-// Takes away each added worker without whom the line is still on time, or no slower.
-fn release(present: Line, edit line: Line, pace: CycleTime) {
-  proved require is_acceptable(present, line, pace)
-  claim is_acceptable(present, line, pace)
+// Takes away each added worker without whom the line still keeps the target, or is no slower.
+fn release(present: Line, edit line: Line, target: CycleTime) {
+  proved require is_acceptable(present, line, target)
+  claim is_acceptable(present, line, target)
   claim line.stations == (old line).stations
     or total_workers(line.stations) < total_workers((old line).stations)
-  claim line.loads == (old line).loads and not line.tallest().exceeds(fast_enough(old line, pace))
-  claim needs_each_worker(present, line, pace)
+  claim line.loads == (old line).loads and not line.tallest().exceeds(fast_enough(old line, target))
+  claim needs_each_worker(present, line, target)
 
-  limit = fast_enough(line, pace)
+  limit = fast_enough(line, target)
 
   for at, station in present.stations {
     invariant is_rearrangement(present, line) and loses_no_worker(present, line)
@@ -281,6 +222,6 @@ fn fewest_workers(time: CycleTime, least: Workers, limit: CycleTime) -> Workers 
 }
 
 // A line with fewer workers is preferred to this one if it keeps this time.
-fn fast_enough(line: Line, pace: CycleTime) -> CycleTime {
-  if line.is_slower_than(pace) { line.tallest() } else { pace }
+fn fast_enough(line: Line, target: CycleTime) -> CycleTime {
+  if line.is_slower_than(target) { line.tallest() } else { target }
 }

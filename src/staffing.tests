@@ -64,14 +64,9 @@ test "a placement can't slow a line, even if it would still be on time" {
   expect workers_of(proposed) == [2, 1, 1] and places_of(proposed) == [0, 0, 1, 2]
 }
 
-test "a station that's too slow but on time is given enough work to need a worker" {
-  proposed = propose(with_placed(early_chain(), [(0, 0), (1, 1), (2, 1)]), usual_pace, 1)
-  expect workers_of(proposed) == [1, 2, 1] and places_of(proposed) == [0, 1, 1, 1]
-}
-
-test "a placement is refused if only a needless worker would make up for it" {
+test "a station that's too slow but on time gets a worker" {
   line = with_placed(early_chain(), [(0, 0), (1, 1), (2, 1), (3, 2)])
-  expect propose(line, usual_pace, each(1, 99)) fails Slower { .. }
+  expect workers_of(propose(line, usual_pace, each(1, 99))) == [1, 2, 1]
   expect workers_of(propose(line, CycleTime { seconds: 45.99 }, 1)) == [1, 2, 1]
 }
 
