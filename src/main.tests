@@ -477,6 +477,50 @@ test "no work is gathered at a station just so that it needs its added worker" w
   )
 }
 
+test "five moves put a line of eight operations on time" with scenarios {
+  rows = """
+    1,Press cuffs,30,,,1
+    2,Hem pocket,39,snls,,1
+    3,Mark fronts,38,,,1
+    4,Pair fronts and back,27,,3,2
+    5,Overlock hem edge,19,overlock,4,3
+    6,Tack shoulder tape,12,snls,4,3
+    7,Turn and press yoke,35,,6,3
+    8,Trim and check,25,,7,3
+    """
+  check_summary(rows, "--quantity 4500 {three_weeks}{each("", " --extra-workers 1")}", [
+    "4,500 garments from 2027-01-11 to ship on 2027-01-30: 18 working days of 8 h at 75% efficiency allow 86.4 s each.",
+    "Present line: Late. Station 1 is slowest at 107 s. The order is finished on 2027-02-05, 867 garments short at shipping.",
+    "Proposed line: On time. Station 3 is slowest at 83 s. The order is finished on 2027-01-30.",
+    "Move Press cuffs (#1, 30 s) from station 1 to station 2.",
+    "Move Hem pocket (#2, 39 s) from station 1 to station 3.",
+    "Move Pair fronts and back (#4, 27 s) from station 2 to station 1.",
+    "Move Tack shoulder tape (#6, 12 s) from station 3 to station 1.",
+    "Move Turn and press yoke (#7, 35 s) from station 3 to station 2.",
+  ])
+}
+
+test "two added workers go where they make a line of eight operations fastest" with scenarios {
+  bulletin = """
+    id,operation,seconds,machine,after,station
+    1,Op 1,32,snls,,1
+    2,Op 2,63,,1,1
+    3,Op 3,16,overlock,2,2
+    4,Op 4,70,,1,2
+    5,Op 5,72,snls,3,3
+    6,Op 6,50,snls,5,4
+    7,Op 7,30,snls,4,5
+    8,Op 8,56,overlock,7,5
+    """
+  said = proposal_for(bulletin, "--quantity 5400 --extra-workers 2")
+  check_on_time(said, added_workers: 2)
+  expect said[0].contains(" is slowest at 69 s.")
+}
+
+test "the polo line is on time with an operation held where its proposal leaves it" with scenarios {
+  check_polo(polo, "--extra-workers 3 --place 1=1")
+}
+
 // A plain model of an order. Its days are counted from Monday 2027-12-20, so that they reach a new
 // year and a leap day.
 data Plan {
