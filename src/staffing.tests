@@ -1,3 +1,4 @@
+import random
 import ./bulletin
 import ./cycle { Seconds }
 import ./exhaustive { best_possible, best_proposal, rank }
@@ -97,11 +98,80 @@ test "around placed operations, it finds the best line that keeps the rules, if 
     garments: tallest.garments * 10,
   }
 
+  check_is_best(present, pace, extra)
+}
+
+fn check_is_best(present: Line, pace: CycleTime, extra: ExtraWorkers) {
   hundredths = F64(pace.seconds.units) / F64(pace.garments)
   match best_proposal(present, extra, hundredths) {
     some(best) => expect rank(present, propose(present, pace, extra), hundredths) == best
     none => expect propose(present, pace, extra) fails _
   }
+}
+
+type UpToTen = Size where 1 <= it <= 10
+
+test "a line of up to ten operations gets the best proposal there is" (
+  seed: Int,
+  count: UpToTen,
+  extra: UpToTen,
+  is_placed: Bool,
+) {
+  set_time_limit(120s)
+
+  // The model is too slow for many stations, unless there are few operations.
+  stations = [10, 10, 10, 7, 5, 4, 4, 3, 3, 3][count - 1]
+  line = with_random_workers(random_line(seed, count, stations), seed)
+  present = if is_placed { with_random_placements(line, seed) } else { line }
+  pace = CycleTime {
+    seconds: line.tallest().seconds * 8,
+    garments: line.tallest().garments * (6 + seed.floor_mod(11)),
+  }
+
+  check_is_best(present, pace, extra % 4)
+}
+
+// With few machines and long operations, the best line is often many bad steps away. Few random
+// lines are like that, so the test varies the timings of some that were.
+const awkward_lines: List<Text> = [
+  "1,A,30,,,1 / 2,B,39,s,,1 / 3,C,38,,,1 / 4,D,27,,3,2 / 5,E,19,o,4,3 / 6,F,12,s,4,3 / 7,G,35,,6,3 / 8,H,25,,7,3",
+  "1,A,32,s,,1 / 2,B,63,,1,1 / 3,C,16,o,2,2 / 4,D,70,,1,2 / 5,E,72,s,3,3 / 6,F,50,s,5,4 / 7,G,30,s,4,5 / 8,H,56,o,7,5",
+  "1,A,17,s,,1 / 2,B,28,o,,1 / 3,C,4,o,1 2,2 / 4,D,63,o,3,3 / 5,E,47,s,,4 / 6,F,18,s,4 5,4 / 7,G,59,s,4 5,4 / 8,H,37,s,6,4 / 9,I,56,o,6 7,4",
+]
+
+test "so does one whose best proposal is hard to reach a step at a time" {
+  set_time_limit(120s)
+  rows = awkward_lines[each(0..3)].replace(" / ", "\n")
+  shape = bulletin.read_line("id,operation,seconds,machine,after,station\n{rows}")
+  var rng = random.new(each(0..12)), operations = copy shape.operations
+  for edit work in operations { work.seconds += Seconds.units(rng.between(-300, 300)) }
+  pace = CycleTime { seconds: Seconds(rng.between(50, 90)) }
+  check_is_best(Line(shape.stations, operations), pace, each(0..4))
+}
+
+test "so does one of ten operations that can each go to any of ten stations" {
+  set_time_limit(120s)
+
+  // The operations are all at one station. Each takes just as long as some station's workers can
+  // share at 7 s a garment, so the best line has no idle second.
+  var rng = random.new(each(0..3))
+  crews = List.filled_by(10, _ => rng.between(1, 99))
+  var timings = crews.map(workers => Seconds(7 * workers))
+  rng.shuffle(edit timings)
+  present = with_workers(Line(tables(10), timings.map(seconds => operation(seconds, 0))), crews)
+  expect not propose(present, CycleTime { seconds: 7 }, 0).is_slower_than(CycleTime { seconds: 7 })
+}
+
+const polo: Str = embed "../examples/polo.csv"
+
+test "on the polo line, asking for what's proposed anyway gets as good a proposal" {
+  set_time_limit(120s)
+  present = bulletin.read_line(polo)
+  pace = CycleTime { seconds: each(37.74, 45) }
+  free = propose(present, pace, 3)
+  at = each(0..present.operations.size)
+  held = propose(with_placed(present, [(at, free.operations[at].station)]), pace, 3)
+  expect rank(present, held) == rank(present, free)
 }
 
 test "enough workers make up for placements on a long line, and each of them is needed" {
