@@ -1,4 +1,5 @@
-// Searches for moves and swaps that lower a line's tallest stack, which is its longest time.
+// Searches for moves and swaps that lower a line's tallest stack, which is its longest time. It's
+// for lines that are too long for `exact.best`.
 //
 // Relieving the slowest station often takes a chain of steps, of which only the last one helps. So
 // the search is simulated annealing: it sometimes takes a step for the worse, and remembers the

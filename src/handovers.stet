@@ -13,18 +13,25 @@ pub fn shift(present: Line, line: Line, extra: Size = 0) -> Line {
   claim is_rearrangement(present, result) and adds_at_most(present, result, extra)
   claim is_as_placed(result.operations)
 
+  time = least_time(line, limit => share_out(present, line, limit, extra))
+  share_out(present, line, Limit { time }, extra) else panic("some line had that time")
+}
+
+// The time of the fastest line there is, if `start` is one, and `find` returns one within a limit
+// whenever it can.
+pub fn least_time<E>(start: Line, find: fn(Limit) -> Line? fails E) -> CycleTime {
   // Only the first try in each turn is exact. The second halves the times that are left to try.
-  var fastest = line.tallest(), too_fast = Seconds(0)
-  while share_out(present, line, Limit { time: fastest, is_strict: true }, extra) is some(faster) {
+  var fastest = start.tallest(), too_fast = Seconds(0)
+  while find(Limit { time: fastest, is_strict: true }) is some(faster) {
     fastest = faster.tallest()
     halfway = CycleTime { seconds: too_fast + (fastest.rounded_down() - too_fast).div(2, :floor) }
-    match share_out(present, line, Limit { time: halfway }, extra) {
+    match find(Limit { time: halfway }) {
       some(found) => fastest = found.tallest()
       none => too_fast = halfway.seconds
     }
   }
 
-  share_out(present, line, Limit { time: fastest }, extra) else panic("some line had that time")
+  fastest
 }
 
 // The best way found for the stations so far to do the start of the sequence. The last of those
@@ -52,8 +59,16 @@ pub fn share_out(present: Line, line: Line, limit: Limit, extra: Size) -> Line? 
     end = share.first
   }
 
+  arranged(present, places, gains, extra)
+}
+
+// The line with each operation at its station in `places`, and each station's `gains` in workers.
+pub fn arranged(present: Line, places: [Size], gains: [Size], extra: Size) -> Line {
+  claim is_rearrangement(present, result) and adds_at_most(present, result, extra)
+  claim is_as_placed(result.operations)
+
   var shared_out = present.rearranged(places) catch _ {
-    panic("the sequence and the machines were kept to")
+    panic("the order and the machines were kept to")
   }
 
   for at, station in present.stations { shared_out.set_workers(at, station.workers + gains[at]) }

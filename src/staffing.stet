@@ -4,10 +4,12 @@
 // it, or else to come as near to it as they can.
 import ./balance { is_candidate, is_settled }
 import ./cycle { CycleTime, ticks }
+import ./exact
 import ./line {
   Line, Workers, adds_at_most, faster_has_fewer_ticks, is_as_placed, is_rearrangement,
   loses_no_worker, total_work, total_workers,
 }
+import ./placing
 
 pub type ExtraWorkers = Int where 0 <= it <= 99
 
@@ -59,10 +61,16 @@ pub fn propose(present: Line, pace: CycleTime, extra: ExtraWorkers) -> Line {
   // Only a placement that changes an operation's station can be refused.
   claim if is_as_placed(present.operations) { succeeds }
 
-  var best = balance.balance(present)
   target = if present.is_slower_than(pace) { pace } else { present.tallest() }
+  var best =
+    exact.best(present, placing.carry_out(present), target, 0) else balance.balance(present)
+  settle(present, edit best, target, 0)
   if extra > 0 and best.is_slower_than(target) {
-    add_workers(present, edit best, target, extra)
+    match exact.best(present, best, target, extra) {
+      some(found) => best = found
+      none => add_workers(present, edit best, target, extra)
+    }
+
     settle(present, edit best, target, extra)
   }
 

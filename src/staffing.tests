@@ -80,8 +80,17 @@ test "on small lines, it does as well as trying every arrangement and every way 
   // The paces run from one that few lines need a worker for, to one that none can keep.
   pace = CycleTime { seconds: present.total(), garments: present.workers() - 1 + seed % 5 }
   hundredths = F64(pace.seconds.units) / F64(pace.garments)
-  expect rank(present, propose(present, pace, extra), hundredths)
-    == best_possible(present, extra, hundredths)
+  best = best_possible(present, extra, hundredths)
+  expect rank(present, propose(present, pace, extra), hundredths) == best
+
+  // So do the walks, which only a longer line would be left to.
+  var walked = balance.balance(present)
+  if walked.is_slower_than(pace) {
+    add_workers(present, edit walked, pace, extra)
+    settle(present, edit walked, pace, extra)
+  }
+
+  expect rank(present, walked, hundredths) == best
 }
 
 test "around placed operations, it finds the best line that keeps the rules, if any does" {
