@@ -477,6 +477,15 @@ test "no work is gathered at a station just so that it needs its added worker" w
   )
 }
 
+test "the polo line gets three workers, however many more are allowed" with scenarios {
+  check_polo(polo, "--extra-workers {each(4, 99)}")
+}
+
+test "the shirt line gets four workers, whether four or five are allowed" with scenarios {
+  options = "--quantity 7800 --extra-workers {each(4, 5)}"
+  check_on_time(proposal_for(shirt, options), added_workers: 4)
+}
+
 test "five moves put a line of eight operations on time" with scenarios {
   rows = """
     1,Press cuffs,30,,,1
