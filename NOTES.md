@@ -22,6 +22,7 @@ A station's *time* is its seconds divided by its workers. Faster, slower and on 
 14. Whenever I get a chart, each placed operation is at the station that I named in its proposed line.
 15. The order of the rows never changes a proposal's slowest time, or how many workers and moves it has.
 16. A line of up to ten operations and ten stations gets the best proposal there is, and its placements are refused only if there's none.
+17. Allowing more workers never turns an on-time proposal late, or makes it hire more.
 
 ## Other rules
 - Machines stay where they are, and an operation is never split. An added worker brings no new kind of machine to a station.

@@ -78,6 +78,21 @@ pub fn propose(present: Line, pace: CycleTime, extra: ExtraWorkers) -> Line {
   best
 }
 
+// If one allowance gets an on-time proposal, a larger one does too, and hires no more.
+pub proof fn allowing_more_never_hurts(
+  present: Line,
+  pace: CycleTime,
+  few: ExtraWorkers,
+  many: ExtraWorkers,
+) {
+  require present.operations.size > 0, few <= many
+  claim if propose(present, pace, few) returns lean and not lean.tallest().exceeds(pace) {
+    propose(present, pace, many) returns other
+      and not other.tallest().exceeds(pace)
+      and total_workers(other.stations) <= total_workers(lean.stations)
+  }
+}
+
 // Tries all the workers, and then one fewer for as long as that's fast enough.
 fn add_workers(present: Line, edit best: Line, target: CycleTime, extra: ExtraWorkers) {
   proved require is_acceptable(present, best, target) and adds_at_most(present, best, extra)
