@@ -28,6 +28,7 @@ A station's *time* is its seconds divided by its workers. Faster, slower and on 
 - Machines stay where they are, and an operation is never split. An added worker brings no new kind of machine to a station.
 - Added workers may take a station past 99. An idle station's workers count among the present ones.
 - Only proposals that are no slower than the present line count. If one is on time, the search prefers the fewest added workers, then the fastest line, then the fewest moves. Otherwise it prefers the fastest line, then the fewest added workers, then the fewest moves. So a line that's already on time gets no workers unless a placement calls for them, but is still made faster by moves. The same input gives the same proposal.
+- Every allowance that's enough gets the same on-time proposal. On a long line, if a smaller one is on time only by the search's luck, it's passed over for a late one, to keep rule 17.
 - A placed operation takes along those that have to come before or after it. Placements that can't be kept together with the rules above are bad input, and the message quotes them.
 - A swap is listed as two moves. The moves are meant to be made together.
 - An operation may share a station with one that it depends on, and is then stacked above it.

@@ -11,7 +11,9 @@ import ./line {
 }
 import ./placing
 
-pub type ExtraWorkers = Int where 0 <= it <= 99
+const most_extra = 99
+
+pub type ExtraWorkers = Int where 0 <= it <= most_extra
 
 // A station's time with one worker fewer.
 spec fn short_handed(line: Line, at: Int) -> CycleTime {
@@ -61,24 +63,13 @@ pub fn propose(present: Line, pace: CycleTime, extra: ExtraWorkers) -> Line {
   // Only a placement that changes an operation's station can be refused.
   claim if is_as_placed(present.operations) { succeeds }
 
-  target = if present.is_slower_than(pace) { pace } else { present.tallest() }
-  var best =
-    exact.best(present, placing.carry_out(present), target, 0) else balance.balance(present)
-  settle(present, edit best, target, 0)
-  if extra > 0 and best.is_slower_than(target) {
-    match exact.best(present, best, target, extra) {
-      some(found) => best = found
-      none => add_workers(present, edit best, target, extra)
-    }
-
-    settle(present, edit best, target, extra)
-  }
-
+  target = target_for(present, pace)
+  best = staffed(present, without_hiring(present, target), target, extra)
   if best.is_slower_than(present.tallest()) { fail Slower { than: present.tallest() } }
   best
 }
 
-// If one allowance gets an on-time proposal, a larger one does too, and hires no more.
+// If one allowance gets an on-time proposal, a larger one isn't refused, and gets the same one.
 pub proof fn allowing_more_never_hurts(
   present: Line,
   pace: CycleTime,
@@ -87,10 +78,131 @@ pub proof fn allowing_more_never_hurts(
 ) {
   require present.operations.size > 0, few <= many
   claim if propose(present, pace, few) returns lean and not lean.tallest().exceeds(pace) {
-    propose(present, pace, many) returns other
-      and not other.tallest().exceeds(pace)
-      and total_workers(other.stations) <= total_workers(lean.stations)
+    (if propose(present, pace, many) fails _ { false })
+      and if propose(present, pace, many) returns other { other == lean }
   }
+}
+
+fn target_for(present: Line, pace: CycleTime) -> CycleTime {
+  if present.is_slower_than(pace) { pace } else { present.tallest() }
+}
+
+// The line is settled, and has up to `extra` more workers, who are all needed.
+spec fn is_finished(present: Line, line: Line, target: CycleTime, extra: Int) -> Bool {
+  is_acceptable(present, line, target)
+    and adds_at_most(present, line, extra)
+    and is_settled(line)
+    and needs_each_worker(present, line, target)
+}
+
+// The best line that's found by moves alone.
+fn without_hiring(present: Line, target: CycleTime) -> Line {
+  proved require present.operations.size > 0 and not target.exceeds(present.tallest())
+  claim if succeeds { is_finished(present, result, target, 0) }
+  claim if is_as_placed(present.operations) { succeeds }
+
+  start = placing.carry_out(present)
+  var best = exact.best(present, start, target, 0) else balance.balance(present)
+  settle(present, edit best, target, 0)
+  best
+}
+
+// The best line that's found with up to `extra` more workers than `start`, which has none.
+fn staffed(present: Line, start: Line, target: CycleTime, extra: ExtraWorkers) -> Line {
+  proved require is_finished(present, start, target, 0)
+  claim is_finished(present, result, target, extra)
+
+  // The allowance only decides whether the leanest line can be had.
+  claim if extra == 0 or not start.tallest().exceeds(target) {
+    result == start
+  } else if leanest(present, start, target) is some(found) and adds_at_most(present, found, extra) {
+    result == found and not result.tallest().exceeds(target)
+  } else {
+    result.tallest().exceeds(target)
+  }
+
+  if extra == 0 or not start.is_slower_than(target) { return start }
+
+  // There's no need to search if they couldn't keep the target even with the work shared evenly.
+  even = CycleTime { seconds: present.total(), garments: present.workers() + extra }
+  prove every other: Line {
+    if is_rearrangement(present, other)
+        and adds_at_most(present, other, extra)
+        and not other.tallest().exceeds(target) {
+      not even.exceeds(target)
+    }
+  } by {
+    no_faster_than_even(present, other, extra, target)
+  }
+
+  if not even.exceeds(target)
+      and leanest(present, start, target) is some(found)
+      and added(present, found) <= extra {
+    return found
+  }
+
+  nearest_miss(present, start, target, extra)
+}
+
+proof fn no_faster_than_even(present: Line, other: Line, extra: Int, time: CycleTime) {
+  require is_rearrangement(present, other), adds_at_most(present, other, extra)
+  require not other.tallest().exceeds(time)
+  claim total_work(present.operations) * time.garments
+    <= time.seconds.units * (total_workers(present.stations) + extra)
+
+  line.work_is_unchanged(present, other)
+  line.has_enough_workers(other, time)
+  prove other.loads[0] >= 0 and not other.time(0).exceeds(time)
+  prove time.seconds >= 0
+}
+
+// Searches with as many workers as anyone may allow, and then with one fewer than that took, for as
+// long as the target is kept. The walks have better luck with some allowances than with others, so
+// this mustn't know the user's.
+fn leanest(present: Line, start: Line, target: CycleTime) -> Line? {
+  proved require is_finished(present, start, target, 0)
+  claim if result is some(found) {
+    is_finished(present, found, target, most_extra) and not found.tallest().exceeds(target)
+  }
+
+  var best: Line? = none, count: Int = most_extra
+  while count > 0 {
+    found = search(present, start, target, count)
+    if found.is_slower_than(target) { break }
+    count = added(present, found) - 1
+    best = found
+  }
+
+  best
+}
+
+// The fastest line that's found with fewer workers than the leanest has. If one keeps the target by
+// luck, it has to be passed over, since a larger allowance would then hire more.
+fn nearest_miss(present: Line, start: Line, target: CycleTime, extra: ExtraWorkers) -> Line {
+  proved require is_finished(present, start, target, 0) and start.tallest().exceeds(target)
+  claim is_finished(present, result, target, extra) and result.tallest().exceeds(target)
+
+  for count in reverse 1..=extra {
+    found = search(present, start, target, count)
+    if found.is_slower_than(target) { return found }
+  }
+
+  start
+}
+
+// The best line that one search finds with up to `extra` more workers.
+fn search(present: Line, start: Line, target: CycleTime, extra: ExtraWorkers) -> Line {
+  proved require is_finished(present, start, target, 0)
+  claim is_finished(present, result, target, extra)
+
+  var best = copy start
+  match exact.best(present, start, target, extra) {
+    some(found) => best = found
+    none => add_workers(present, edit best, target, extra)
+  }
+
+  settle(present, edit best, target, extra)
+  best
 }
 
 // Tries all the workers, and then one fewer for as long as that's fast enough.

@@ -207,6 +207,17 @@ test "enough workers make up for placements on a long line, and each of them is 
   }
 }
 
+test "on a long line, the allowance makes no difference once it's enough" {
+  set_time_limit(120s)
+  present = random_line(each(0..3), 30, 20)
+  pace = CycleTime { seconds: present.total(), garments: 22 }
+  generous = propose(present, pace, 99)
+  needed = added(present, generous)
+  expect needed > 0 and not generous.is_slower_than(pace)
+  expect propose(present, pace, needed) == generous
+  expect propose(present, pace, needed - 1).is_slower_than(pace)
+}
+
 // Writes the line to files whose rows are shuffled by `seed`, and returns what's proposed for them:
 // each id's station, and each station's workers.
 fn proposal_from_files(line: Line, seed: Int, pace: CycleTime) -> (Map<Text, Size>, List<Int>) {
