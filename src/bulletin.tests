@@ -1,3 +1,4 @@
+import random { Rng }
 import ./samples { varied_line, with_random_workers }
 import ./spreadsheet { operations_file, stations_file }
 
@@ -43,6 +44,59 @@ test "a list of stations gives spare machines and idle stations" {
   line = read_line("{header}a,Join,20,overlock,,1\n", stations)
   expect line.stations.map(station => station.machines.join("+")) == ["overlock+bar tack", ""]
   expect line.loads == [20, 0]
+}
+
+// Each row is one letter. A pair is a way to write it, and how that's shown.
+const letters: List<List<(Text, Text)>> = [
+  [("i", "i"), ("I", "i"), ("İ", "i"), ("I\u{307}", "i"), ("i\u{307}", "i"), ("ı", "ı")],
+  [("í", "í"), ("Í", "í"), ("ı\u{301}", "ı\u{301}")],
+  [("ß", "ß"), ("ẞ", "ß"), ("SS", "ss")],
+  [("ς", "ς"), ("σ", "σ")],
+  [("ü", "ü"), ("Ü", "ü"), ("U\u{308}", "ü")],
+  [("u", "u"), ("U", "u")],
+  [("ż", "ż"), ("Z\u{307}", "ż")],
+  [("z", "z"), ("Z", "z")],
+]
+
+// `letters` are positions in that table.
+data Name { letters: List<Int>, written: Text, shown: Text }
+
+fn random_name(edit rng: Rng, word: [Int]) -> Name {
+  forms = word.map(at => letters[at][rng.below(letters[at].size)])
+  Name {
+    letters: word,
+    written: forms.map(form => form.0).join(""),
+    shown: forms.map(form => form.1).join(""),
+  }
+}
+
+test "names with the same letters are one machine, which is shown as it's first spelled" (
+  seed: Int,
+) {
+  var rng = random.new(seed)
+  words =
+    List.filled_by(4, _ => List.filled_by(rng.between(1, 2), _ => Int(rng.below(letters.size))))
+  used = List.filled_by(5, _ => random_name(edit rng, words[rng.below(2)]))
+  listed = List.filled_by(8, at => random_name(edit rng, words[at % 4]))
+
+  // Neither file's first row is first in the line.
+  var rows = Text(header)
+  for at, name in used {
+    rows.add("{at},Sew,1,{name.written},{if at == 0 { "4" } else { "" }},1\n")
+  }
+
+  cells = [listed[..4], listed[4..]].map(names => names.map(name => name.written).join(";"))
+  line = read_line(rows, read_stations("station,machines\n2,{cells[0]}\n1,{cells[1]}\n"))
+
+  wanted = (used + listed).map(name => {
+    ((used + listed).first_where(other => other.letters == name.letters) else name).shown
+  })
+
+  expect line.operations.sorted_by(work => work.id[..]).filter_map(work => work.machine)
+    == wanted[..5]
+  var machines = List<Text>()
+  for machine in wanted[5..] { machines.push_unique(machine) }
+  expect line.stations.all(station => station.machines == machines)
 }
 
 test "a station has one worker, unless its row gives more" {
