@@ -34,12 +34,12 @@ A station's *time* is its seconds divided by its workers. Faster, slower and on 
 - An operation may share a station with one that it depends on, and is then stacked above it.
 - The pace and stations' times are shown rounded down to a hundredth of a second, but compared exactly, so a late station may show the same figure as the pace. A time exactly at the pace is on time.
 - The workers that a late line still needs are counted in full, even if that's more than `--extra-workers` could allow.
-- An added worker's machines are sorted without regard to accents.
+- An added worker's machines are sorted without regard to accents, and with ı as i and ß as ss.
 - A bar's total goes above the pace line if the line would cross it.
 - A pace more than twice the tallest stack is drawn at the top of the plot, and marked as above the scale.
 - A label also goes to the side when its name is too long for its block. A total or an axis number that's too long for its place is drawn smaller.
 - Unseen signs in a name that would set the direction of a whole row of text are left out, and the figures after a right-to-left name read from left to right.
 - If several stations are equally slow, the first is named.
-- Machine names and column headings ignore case, and machines are shown in lower case. Ids don't ignore it.
+- Machine names and column headings ignore case. Ids don't.
 - These are refused: a column that's used and is there twice, a row with too few or too many cells, a circle in the required order, an unknown or repeated id, a timing of zero, `workers` that aren't blank or a whole number from 1 to 99, a present station that `--stations` omits or leaves without the operation's machine, dates with no working day between them, any option but `--holiday` and `--place` given twice, and an `--out` that is one of the inputs.
 - Efficiency is a whole percentage from 1 to 100.

@@ -58,6 +58,8 @@ The operations are a CSV file with these columns, in any order. Other columns ar
 
 Each station is taken to have just the machines that it uses now. To add spare machines or idle stations, give `--stations` a CSV file that lists every `station` with all its `machines`, separated by semicolons. It may also have a `workers` column, from 1 to 99. Where that's blank or absent, a station has one worker.
 
+Machine names ignore case, and I, İ, ı and i count as one letter. A machine is shown as the operations file first spells it, or else the stations file, in lower case, with I and İ as i.
+
 ## Limits
 - The shipping date is a sewing day. If the goods leave in the morning, give the day before.
 - A present line that breaks the required order is refused, and the message names the two operations.

@@ -4,6 +4,7 @@ import graph
 import unicode
 import ./cycle { Seconds }
 import ./line { Fault, Line, Operation, Station, Workers, are_numbered_in_order }
+import ./machines { Spellings }
 
 pub data Mistake { message: Text }
 
@@ -88,8 +89,12 @@ fn station_rows(text: Str) -> List<Row> {
   read_rows(text, ["station", "machines"], optional: ["workers"])
 }
 
+fn station_spellings(rows: [Row]) -> Spellings {
+  Spellings(rows.flat_map(row => split_list(row.cells[1], machine_separators)))
+}
+
 // The station has the row's number and workers, and just the machines that the row lists.
-spec fn is_station_of(station: Station, row: Row) -> Bool {
+spec fn is_station_of(station: Station, row: Row, spellings: Spellings) -> Bool {
   [number, machines, workers] = row.cells else return false
   names = split_list(machines, machine_separators)
   number.parse_digits(10) == station.number
@@ -99,18 +104,18 @@ spec fn is_station_of(station: Station, row: Row) -> Bool {
       workers.parse_digits(10) == station.workers
     })
     and station.workers <= 99
-    and (every name in names { station.machines.has(unicode.name_key(name)) })
+    and (every name in names { station.machines.has(spellings.of(name)) })
     and every machine in station.machines {
-      any name in names { machine == unicode.name_key(name) }
+      any name in names { machine == spellings.of(name) }
     }
 }
 
-fn read_station(row: Row) -> Station {
-  claim if succeeds { is_station_of(result, row) }
+fn read_station(row: Row, spellings: Spellings) -> Station {
+  claim if succeeds { is_station_of(result, row, spellings) }
 
   [number, names, workers] = row.cells else panic("three columns were asked for")
   var machines = List<Text>()
-  for name in split_list(names, machine_separators) { machines.push_unique(unicode.name_key(name)) }
+  for name in split_list(names, machine_separators) { machines.push_unique(spellings.of(name)) }
 
   Station {
     number: read_station_number(row, number),
@@ -122,25 +127,28 @@ fn read_station(row: Row) -> Station {
 // Reads the columns station, machines and, if it's there, workers. The result is in line order.
 pub fn read_stations(text: Str) -> List<Station> {
   claim if succeeds { are_numbered_in_order(result) }
-  claim if succeeds and station_rows(text) returns rows {
+  claim if succeeds
+      and station_rows(text) returns rows
+      and station_spellings(rows) returns spellings {
     result.size == rows.size
       and (every row in rows {
-        any station in result { is_station_of(station, row) }
+        any station in result { is_station_of(station, row, spellings) }
       })
       and every station in result {
-        any row in rows { is_station_of(station, row) }
+        any row in rows { is_station_of(station, row, spellings) }
       }
   }
 
   var stations = List<Station>(), numbers = Set<Int>()
   rows = station_rows(text)
+  spellings = station_spellings(rows)
   for at, row in rows {
     invariant stations.size == at
-    invariant every i, station in stations { is_station_of(station, rows[i]) }
+    invariant every i, station in stations { is_station_of(station, rows[i], spellings) }
     invariant every station in stations { numbers.has(station.number) }
     invariant stations.all_distinct(station => station.number)
 
-    station = read_station(row)
+    station = read_station(row, spellings)
     if not numbers.add(station.number) {
       fail mistake_at(row.number, "station {station.number} is listed twice")
     }
@@ -168,8 +176,10 @@ fn operation_rows(text: Str) -> List<Row> {
   read_rows(text, ["id", "operation", "seconds", "machine", "after", "station"])
 }
 
+fn operation_spellings(rows: [Row]) -> Spellings { Spellings(rows.map(row => row.cells[3])) }
+
 // Each field is what its own cell says.
-spec fn is_entry_of(entry: Entry, row: Row) -> Bool {
+spec fn is_entry_of(entry: Entry, row: Row, spellings: Spellings) -> Bool {
   [id, name, seconds, machine, after, station] = row.cells else return false
   entry.id == id
     and entry.name == name
@@ -177,14 +187,14 @@ spec fn is_entry_of(entry: Entry, row: Row) -> Bool {
     and (if machine.is_empty() {
       entry.machine is none
     } else {
-      entry.machine == unicode.name_key(machine)
+      entry.machine == spellings.of(machine)
     })
     and entry.after == split_list(after, id_separators)
     and station.parse_digits(10) == entry.station
 }
 
-fn read_entry(row: Row) -> Entry {
-  claim if succeeds { is_entry_of(result, row) and result.seconds > 0 }
+fn read_entry(row: Row, spellings: Spellings) -> Entry {
+  claim if succeeds { is_entry_of(result, row, spellings) and result.seconds > 0 }
 
   [id, name, timing, machine, after, station] = row.cells else panic("six columns were asked for")
   if id.is_empty() or id.find_in(id_separators) is not none {
@@ -210,17 +220,19 @@ fn read_entry(row: Row) -> Entry {
     id,
     name,
     seconds,
-    machine: if machine.is_empty() { none } else { unicode.name_key(machine) },
+    machine: if machine.is_empty() { none } else { spellings.of(machine) },
     after: split_list(after, id_separators),
     station: read_station_number(row, station),
   }
 }
 
-fn read_entries(rows: [Row]) -> List<Entry> {
+fn read_entries(rows: [Row], spellings: Spellings) -> List<Entry> {
   claim if succeeds {
     result.size == rows.size > 0
       and result.all_distinct(entry => entry.id)
-      and every at, entry in result { is_entry_of(entry, rows[at]) and entry.seconds > 0 }
+      and every at, entry in result {
+        is_entry_of(entry, rows[at], spellings) and entry.seconds > 0
+      }
   }
 
   var entries = List<Entry>(), ids = Set<Text>(), total = Seconds(0)
@@ -228,7 +240,7 @@ fn read_entries(rows: [Row]) -> List<Entry> {
     invariant entries.size == at
     invariant every done in entries { ids.has(done.id) }
 
-    entry = read_entry(row)
+    entry = read_entry(row, spellings)
     if not ids.add(entry.id) {
       fail mistake_at(row.number, "the id \"{entry.id}\" is used twice")
     }
@@ -300,6 +312,24 @@ fn stations_in_use(entries: [Entry]) -> List<Station> {
   }
 
   stations.values().sorted_by(station => station.number)
+}
+
+// The stations are the listed ones, but for how their machines are spelled.
+spec fn are_respelled(listed: [Station], stations: [Station], spellings: Spellings) -> Bool {
+  stations.size == listed.size and every at, station in stations {
+    station == Station { ..listed[at], machines: station.machines }
+      and station.machines.size == listed[at].machines.size
+      and every i, machine in station.machines { machine == spellings.of(listed[at].machines[i]) }
+  }
+}
+
+fn respelled(listed: [Station], spellings: Spellings) -> List<Station> {
+  claim are_respelled(listed, result, spellings)
+
+  listed.map(station => Station {
+    ..station,
+    machines: station.machines.map(name => spellings.of(name)),
+  })
 }
 
 fn explain(fault: Fault, entries: [Entry]) -> Mistake {
@@ -387,7 +417,7 @@ fn assemble(entries: [Entry], take stations: List<Station>) -> Line {
 }
 
 // One of the line's operations is all that the row says, and depends on just the ids that it lists.
-spec fn is_as_written(line: Line, operation: Operation, row: Row) -> Bool {
+spec fn is_as_written(line: Line, operation: Operation, row: Row, spellings: Spellings) -> Bool {
   [id, name, seconds, machine, after, station] = row.cells else return false
   earlier_ids = split_list(after, id_separators)
   operation.id == id
@@ -396,7 +426,7 @@ spec fn is_as_written(line: Line, operation: Operation, row: Row) -> Bool {
     and (if machine.is_empty() {
       operation.machine is none
     } else {
-      operation.machine == unicode.name_key(machine)
+      operation.machine == spellings.of(machine)
     })
     and operation.station < line.stations.size
     and station.parse_digits(10) == line.stations[operation.station].number
@@ -413,18 +443,26 @@ pub fn read_line(text: Str, take listed_stations: List<Station>? = none) -> Line
 
   // Each row is one operation, and there are no others.
   claim if succeeds { result.operations.all_distinct(operation => operation.id) }
-  claim if succeeds and operation_rows(text) returns rows {
+  claim if succeeds
+      and operation_rows(text) returns rows
+      and operation_spellings(rows) returns spellings {
     result.operations.size == rows.size
       and (every row in rows {
-        any operation in result.operations { is_as_written(result, operation, row) }
+        any operation in result.operations { is_as_written(result, operation, row, spellings) }
       })
       and every operation in result.operations {
-        any row in rows { is_as_written(result, operation, row) }
+        any row in rows { is_as_written(result, operation, row, spellings) }
       }
   }
 
   // A station has no machine but those that are listed for it, or with no list, those that it uses.
-  claim if succeeds and old listed_stations is some(listed) { result.stations == listed }
+  claim if succeeds
+      and old listed_stations is some(listed)
+      and operation_rows(text) returns rows
+      and operation_spellings(rows) returns spellings {
+    are_respelled(listed, result.stations, spellings)
+  }
+
   claim if succeeds and old listed_stations is none {
     every at, station in result.stations {
       every machine in station.machines {
@@ -435,6 +473,11 @@ pub fn read_line(text: Str, take listed_stations: List<Station>? = none) -> Line
     }
   }
 
-  entries = in_sewing_order(read_entries(operation_rows(text)))
-  assemble(entries, listed_stations else stations_in_use(entries))
+  rows = operation_rows(text)
+  spellings = operation_spellings(rows)
+  entries = in_sewing_order(read_entries(rows, spellings))
+  assemble(entries, match listed_stations {
+    some(listed) => respelled(listed, spellings)
+    none => stations_in_use(entries)
+  })
 }

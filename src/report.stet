@@ -5,6 +5,7 @@ import ./balance
 import ./cycle { CycleTime, Seconds }
 import ./direction { confine }
 import ./line { Line, total_work, total_workers }
+import ./machines
 import ./order { Forecast, Order, is_done_by, is_finish_of, time_sewn }
 import ./staffing { ExtraWorkers }
 
@@ -177,8 +178,13 @@ fn Report.additions(self) -> List<Addition> {
 
     added = @added_workers(at)
     if added == 0 { continue }
-    machines = @proposed.machines_in_use(at).sorted_by(machine => without_accents(machine))
-    additions.push(Addition { station: station.number, added, total: station.workers, machines })
+    used = @proposed.machines_in_use(at).sorted_by(name => without_accents(machines.key(name)))
+    additions.push(Addition {
+      station: station.number,
+      added,
+      total: station.workers,
+      machines: used,
+    })
   }
 
   additions

@@ -72,6 +72,16 @@ test "an added worker needs the machines of the proposed operations, in alphabet
   ]
 }
 
+test "ı and ß are sorted as i and ss" {
+  names: List<Text> = ["kot", "kılavuz", "stoßband", "stoty"]
+  line = Line(
+    [Station { number: 1, machines: names }],
+    names.map(name => operation(20, 0, machine: name)),
+  )
+  expect Report(two_weeks(7200), line, 1).additions()[0].machines
+    == ["kılavuz", "kot", "stoßband", "stoty"]
+}
+
 test "an obstacle allows for the extra workers" {
   line = with_workers(Line(tables(2), [operation(192, 0), operation(96, 1)]), [1, 2])
   start = "No arrangement can keep the pace:"
