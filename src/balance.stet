@@ -186,20 +186,10 @@ fn relieving_step(line: Line) -> Step? {
     }
 
     prove every step: Step {
-      if step.operation == operation and step.partner is none { not is_relief(line, step) }
-    }
-
-    prove every step: Step {
       if step.operation == operation and step.partner is some(partner) and order.has(partner) {
         not is_relief(line, step)
       }
     }
-
-    prove gives_no_relief(line, operation)
-  }
-
-  prove every at, work in line.operations {
-    if work.station == slowest { order.has(at) and gives_no_relief(line, at) }
   }
 
   prove every step: Step {

@@ -41,9 +41,10 @@ proof fn quotients_differ(a: Int, b: Int, c: Int, d: Int, scale: Int) {
   require a >= 0, b >= 1, d >= 1, a * d < c * b, b * d <= scale
   claim 0 <= a * scale / b < c * scale / d
 
-  // So once they're scaled, the next whole number after the lower one is within the higher.
   low = a * scale / b
   prove low * b * d <= a * scale * d
+
+  // So once they're scaled, the next whole number after the lower one is within the higher.
   prove (low + 1) * d <= c * scale
 }
 

@@ -152,7 +152,6 @@ proof fn no_faster_than_even(present: Line, other: Line, extra: Int, time: Cycle
 
   line.work_is_unchanged(present, other)
   line.has_enough_workers(other, time)
-  prove other.loads[0] >= 0 and not other.time(0).exceeds(time)
   prove time.seconds >= 0
 }
 
@@ -338,7 +337,6 @@ fn release(present: Line, edit line: Line, target: CycleTime) {
   }
 
   prove not line.tallest().exceeds(limit)
-  proof cycle.is_transitive(line.tallest(), limit, present.tallest())
 }
 
 // How many of its workers a station with this time has to keep, if it can't have below `least`.
