@@ -53,6 +53,10 @@ test "the picture shows the line as it is, and every label can be read" (
   check_chart(present, max(1, quantity), extra else 0)
 }
 
+test "the axis is true even if a hundredth of a second is shared among many workers" {
+  check_chart(with_workers(Line(tables(1), [operation(0.01, 0)]), [each(1..=99)]), 7200)
+}
+
 test "a total is clear of the pace line, however near its bar comes" {
   check_chart(Line(tables(1), [operation(Seconds.units(each(440..490) * 10), 0)]), 7200)
 }
