@@ -143,6 +143,9 @@ fn Page.add_grid(edit self, scale: layout.Scale, axis: F64, pace_y: F64) {
   )
 
   step = tick_step(scale.top_seconds)
+
+  // The finest step is for a hundredth of a second that 99 workers share, and has five decimals.
+  decimals = if step < 0.01 { 5 } else { 3 }
   for tick in 0..=8 {
     seconds = F64(tick) * step
     if seconds > scale.top_seconds { break }
@@ -151,7 +154,7 @@ fn Page.add_grid(edit self, scale: layout.Scale, axis: F64, pace_y: F64) {
     @shapes.push(
       "<line x1='{plot_left}' x2='{right}' y1='{px(y)}' y2='{px(y)}' stroke='{stroke}'/>\n"
     )
-    text = "{seconds.to_fixed(3).without_trailing_zeros()} s"
+    text = "{seconds.to_fixed(decimals).without_trailing_zeros()} s"
     size = labels.size_to_fit(text, F64(plot_left - 8))
     @shapes.push(
       "<text x='{plot_left - 8}' y='{px(y + F64(size) * 4.0 / F64(font_size))}' text-anchor='end' font-size='{size}' fill='{faint_ink}'>{text}</text>\n"
