@@ -1,10 +1,9 @@
 import ./bulletin
 import ./exhaustive { arrangements, best_possible, rank }
 import ./line { Operation, Station }
-import ./picture
 import ./samples {
-  keeps_rules, operation, places_of, random_chain, random_line, tables, with_random_workers,
-  with_placed, with_random_placements, with_workers, workers_of,
+  keeps_rules, loads_of, operation, places_of, random_chain, random_line, tables,
+  with_random_workers, with_placed, with_random_placements, with_workers, workers_of,
 }
 
 test "a move relieves the slowest station" {
@@ -99,14 +98,14 @@ test "on small lines, it does as well as trying every arrangement" {
   expect rank(present, balance(present)) == best_possible(present)
 }
 
-test "it does as well where stations have several workers" {
+test "where stations have several workers, it does as well as trying every arrangement" {
   set_time_limit(120s)
   seed = each(0..50)
   present = with_random_workers(random_line(seed, 8, 4), 2 * seed + 1)
   expect rank(present, balance(present)) == best_possible(present)
 }
 
-test "it does as well around placed operations" {
+test "around placed operations, it does as well as trying every arrangement" {
   set_time_limit(120s)
   seed = each(0..120)
   present = with_random_placements(with_random_workers(random_line(seed, 8, 4), seed), seed)
@@ -127,7 +126,10 @@ test "on a short chain, shifting the handovers does as well as trying every arra
   expect rank(present, handovers.shift(present, present, extra)) == best_possible(present, extra)
 }
 
-test "shifting the handovers does as well around a placed operation" (seed: Int, count: Few) {
+test "around a placed operation, shifting the handovers does as well as trying every arrangement" (
+  seed: Int,
+  count: Few,
+) {
   chain = with_random_workers(random_chain(seed, count, 3), seed)
   present = with_placed(chain, [(count / 2, chain.operations[count / 2].station)])
   extra = each(0, 2)
@@ -174,7 +176,7 @@ fn best_after_one_step(line: Line) -> Seconds {
   }
 
   allowed = choices.filter(places => keeps_rules(line, places))
-  allowed.filter_map(places => picture.loads_of(line, places).max()).min()
+  allowed.filter_map(places => loads_of(line, places).max()).min()
     else panic("an operation can stay where it is")
 }
 

@@ -1,8 +1,6 @@
 import random { Rng }
-import ./samples { varied_line, with_random_workers }
+import ./samples { header, polo, varied_line, with_random_workers }
 import ./spreadsheet { operations_file, stations_file }
-
-const header = "id,operation,seconds,machine,after,station\n"
 
 fn mistake_in(rows: Str, stations: Str? = none) -> Text {
   {
@@ -12,7 +10,7 @@ fn mistake_in(rows: Str, stations: Str? = none) -> Text {
       none
     }
 
-    _ = read_line("{header}{rows}", listed)
+    _ = read_line("{header}\n{rows}", listed)
     "no mistake"
   } catch mistake {
     mistake.message
@@ -20,7 +18,7 @@ fn mistake_in(rows: Str, stations: Str? = none) -> Text {
 }
 
 test "stations are in the order of their numbers, and have the machines that they use" {
-  line = read_line("{header}a,Join,20,Overlock,,10\nb,Mark,4.5,,,2\nc,Hem,9,OVERLOCK,a b,10\n")
+  line = read_line("{header}\na,Join,20,Overlock,,10\nb,Mark,4.5,,,2\nc,Hem,9,OVERLOCK,a b,10\n")
   expect line.stations
     == [Station { number: 2, machines: [] }, Station { number: 10, machines: ["overlock"] }]
   expect line.loads == [4.5, 29]
@@ -35,13 +33,14 @@ test "stations are in the order of their numbers, and have the machines that the
 }
 
 test "rows keep their order, unless one depends on a later row" {
-  ids = read_line("{header}a,A,1,,,1\nb,B,1,,d,1\nc,C,1,,,1\nd,D,1,,,1\n").operations.map(o => o.id)
+  ids = read_line("{header}\na,A,1,,,1\nb,B,1,,d,1\nc,C,1,,,1\nd,D,1,,,1\n").operations
+    .map(o => o.id)
   expect ids == ["a", "d", "b", "c"]
 }
 
 test "a list of stations gives spare machines and idle stations" {
   stations = read_stations("station,machines\n2,\n1,Overlock; bar tack\n")
-  line = read_line("{header}a,Join,20,overlock,,1\n", stations)
+  line = read_line("{header}\na,Join,20,overlock,,1\n", stations)
   expect line.stations.map(station => station.machines.join("+")) == ["overlock+bar tack", ""]
   expect line.loads == [20, 0]
 }
@@ -80,7 +79,7 @@ test "names with the same letters are one machine, which is shown as it's first 
   listed = List.filled_by(8, at => random_name(edit rng, words[at % 4]))
 
   // Neither file's first row is first in the line.
-  var rows = Text(header)
+  var rows = "{header}\n"
   for at, name in used {
     rows.add("{at},Sew,1,{name.written},{if at == 0 { "4" } else { "" }},1\n")
   }
@@ -128,7 +127,7 @@ test "columns that aren't used are ignored, even if they have the same heading" 
 
 test "a column that's used can't be there twice" {
   column = each("id", "operation", "seconds", "machine", "after", "station")
-  text = "{header.trim()}, {column.upper_ascii()}\na,Join,20,,,1,2\n"
+  text = "{header}, {column.upper_ascii()}\na,Join,20,,,1,2\n"
   expect (read_line(text).operations[0].name catch mistake { mistake.message })
     == "there's more than one \"{column}\" column"
 }
@@ -219,8 +218,6 @@ test "a list of stations has to agree with the operations" {
   expect mistake_in("a,Join,1,,,1", "") == "line 2: station 1 isn't in the list of stations"
   expect mistake_in("a,Join,1,,,1", "1,\n1,") == "line 3: station 1 is listed twice"
 }
-
-const polo: Str = embed "../examples/polo.csv"
 
 test "a damaged bulletin is read or refused, and never crashes" (position: u16, new_byte: u8?) {
   var bytes = copy polo.bytes

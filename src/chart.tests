@@ -4,12 +4,11 @@ import ./bulletin
 import ./cycle { Seconds }
 import ./line { Operation }
 import ./picture { check_picture }
-import ./samples { operation, tables, two_weeks, varied_line, with_random_workers, with_workers }
+import ./samples {
+  operation, polo, polo_stations, tables, two_weeks, varied_line, with_random_workers, with_workers,
+}
 import ./shapes
 import ./staffing { ExtraWorkers }
-
-const polo: Str = embed "../examples/polo.csv"
-const polo_stations: Str = embed "../examples/polo-stations.csv"
 
 test "each operation has one block in each arrangement, and moved ones are highlighted in both" {
   present = bulletin.read_line(polo, bulletin.read_stations(polo_stations))

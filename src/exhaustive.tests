@@ -1,8 +1,7 @@
 // A slow model of the search, which tries every arrangement with every way to add workers.
 import ./cycle { Seconds }
 import ./line { Line }
-import ./picture { loads_of }
-import ./samples { places_of, workers_of }
+import ./samples { loads_of, places_of, workers_of }
 
 // Lower is better: whether the line is late, its added workers if it isn't, its time, its added
 // workers and its moves. Times and paces are in hundredths of a second, and are such small
@@ -27,25 +26,21 @@ fn rank_of(present: Line, places: [Size], loads: [Seconds], gains: [Int], pace: 
   (time > pace, if time > pace { 0 } else { gains.sum() }, time, gains.sum(), moves)
 }
 
+// The best of all lines, however slow.
 pub fn best_possible(present: Line, extra: Int = 0, pace: F64 = 0.0) -> Rank {
-  ways = ways_to_add(extra, present.stations.size)
-  var best: Rank? = none
-  for places in arrangements(present) {
-    loads = loads_of(present, places)
-    for gains in ways {
-      found = rank_of(present, places, loads, gains, pace)
-      if found <= (best else found) { best = found }
-    }
-  }
-
-  best else panic("some arrangement keeps the placements")
+  best_within(present, extra, pace, F64.infinity())
+    else panic("some arrangement keeps the placements")
 }
 
 // The best of the lines that are no slower than the present one, which a placement may leave none
 // of.
 pub fn best_proposal(present: Line, extra: Int, pace: F64) -> Rank? {
+  best_within(present, extra, pace, rank(present, present).2)
+}
+
+// The best of the lines whose time is at most `limit`.
+fn best_within(present: Line, extra: Int, pace: F64, limit: F64) -> Rank? {
   ways = ways_to_add(extra, present.stations.size)
-  limit = rank(present, present).2
   var best: Rank? = none
   for places in arrangements(present) {
     loads = loads_of(present, places)

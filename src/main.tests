@@ -3,9 +3,10 @@ import random
 import server/scenarios { CommandResult, read_file, run_command, write_file }
 import ./cycle { CycleTime, Seconds }
 import ./exhaustive { best_proposal, rank }
-import ./picture { check_picture, seconds_text, squeezed, text_of, time_text, times_of }
+import ./picture { check_picture, seconds_text, squeezed, text_of, time_text }
 import ./samples {
-  keeps_placed, places_of, varied_line, with_random_placements, with_random_workers, workers_of,
+  keeps_placed, places_of, polo, polo_stations, shirt, times_of, varied_line,
+  with_random_placements, with_random_workers, workers_of,
 }
 import ./shapes { read_shapes }
 import ./spreadsheet { operations_file, stations_file }
@@ -242,8 +243,6 @@ test "a line that stays late gets the workers that help, and is told what it lac
   ])
 }
 
-const shirt: Str = embed "../examples/shirt.csv"
-
 test "the shirt line needs a second worker at just its two long operations" with scenarios {
   with_tool(() => {
     write_file("ops.csv", shirt)
@@ -402,7 +401,6 @@ test "placements that slow the line are refused" with scenarios {
   )
 }
 
-const polo: Str = embed "../examples/polo.csv"
 const three_weeks = "--start 2027-01-11 --ship 2027-01-30 --efficiency 75"
 
 // Charts these files, and returns what's said from the proposed line's verdict on.
@@ -437,8 +435,6 @@ test "the polo line is on time with its rows reversed" with scenarios {
   check_polo(polo, "--extra-workers 3")
   check_polo("{rows[0]}\n{rows[1..].reversed().join("\n")}", "--extra-workers 3")
 }
-
-const polo_stations: Str = embed "../examples/polo-stations.csv"
 
 fn check_on_time(said: [Text], added_workers: Int) {
   expect said[0].starts_with("Proposed line: On time.")

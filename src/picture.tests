@@ -1,7 +1,7 @@
 // The rules, checked on a chart's SVG. Nothing here asks the layout or the report what they meant.
 import ./cycle { CycleTime, Seconds }
 import ./line { Line, Operation, Station }
-import ./samples { keeps_rules, places_of, with_workers }
+import ./samples { keeps_rules, places_of, times_of, with_workers }
 import ./shapes { Area, Shape, is_near, read_shapes }
 
 const red = "#c0262d"
@@ -33,20 +33,6 @@ pub fn squeezed(text: Str) -> Text {
 
 pub fn text_of(shapes: [Shape]) -> Text {
   squeezed(shapes.filter(shape => shape.tag == "text").map(shape => shape.text).join(""))
-}
-
-pub fn loads_of(line: Line, places: [Size]) -> List<Seconds> {
-  var loads = List.filled(line.stations.size, Seconds(0))
-  for at, work in line.operations { loads[places[at]] += work.seconds }
-  loads
-}
-
-pub fn times_of(line: Line, places: [Size]) -> List<CycleTime> {
-  loads = loads_of(line, places)
-  List.filled_by(loads.size, at => CycleTime {
-    seconds: loads[at],
-    garments: line.stations[at].workers,
-  })
 }
 
 // Checks a chart of `line`, and returns the line that it proposes.

@@ -1,9 +1,16 @@
-// Lines for the other tests to share.
+// Lines and files for the other tests to share.
 import random
 import time { Date }
-import ./cycle { Quantity, Seconds }
+import ./cycle { CycleTime, Quantity, Seconds }
 import ./line { Line, Operation, Station, Workers }
 import ./order { Order }
+
+// The first line of an operations file.
+pub const header = "id,operation,seconds,machine,after,station"
+
+pub const polo: Str = embed "../examples/polo.csv"
+pub const polo_stations: Str = embed "../examples/polo-stations.csv"
+pub const shirt: Str = embed "../examples/shirt.csv"
 
 pub fn operation(
   seconds: Seconds,
@@ -124,6 +131,20 @@ pub fn keeps_placed(line: Line, places: [Size]) -> Bool {
 }
 
 pub fn places_of(line: Line) -> List<Size> { line.operations.map(each_one => each_one.station) }
+
+pub fn loads_of(line: Line, places: [Size]) -> List<Seconds> {
+  var loads = List.filled(line.stations.size, Seconds(0))
+  for at, work in line.operations { loads[places[at]] += work.seconds }
+  loads
+}
+
+pub fn times_of(line: Line, places: [Size]) -> List<CycleTime> {
+  loads = loads_of(line, places)
+  List.filled_by(loads.size, at => CycleTime {
+    seconds: loads[at],
+    garments: line.stations[at].workers,
+  })
+}
 
 // Plain words, and ones that are wide, narrow, long, foreign, or special in CSV or XML.
 const words: List<Text> = [

@@ -3,7 +3,7 @@ import ./bulletin
 import ./cycle { Seconds }
 import ./exhaustive { best_possible, best_proposal, rank }
 import ./samples {
-  keeps_rules, numbered, operation, places_of, random_line, tables, with_placed,
+  header, keeps_rules, numbered, operation, places_of, polo, random_line, tables, with_placed,
   with_random_placements, with_random_workers, with_workers, workers_of,
 }
 import ./spreadsheet { operations_file, stations_file }
@@ -148,17 +148,17 @@ const awkward_lines: List<Text> = [
   "1,A,17,s,,1 / 2,B,28,o,,1 / 3,C,4,o,1 2,2 / 4,D,63,o,3,3 / 5,E,47,s,,4 / 6,F,18,s,4 5,4 / 7,G,59,s,4 5,4 / 8,H,37,s,6,4 / 9,I,56,o,6 7,4",
 ]
 
-test "so does one whose best proposal is hard to reach a step at a time" {
+test "a short line gets the best proposal, even if that's hard to reach a step at a time" {
   set_time_limit(120s)
   rows = awkward_lines[each(0..3)].replace(" / ", "\n")
-  shape = bulletin.read_line("id,operation,seconds,machine,after,station\n{rows}")
+  shape = bulletin.read_line("{header}\n{rows}")
   var rng = random.new(each(0..12)), operations = copy shape.operations
   for edit work in operations { work.seconds += Seconds.units(rng.between(-300, 300)) }
   pace = CycleTime { seconds: Seconds(rng.between(50, 90)) }
   check_is_best(Line(shape.stations, operations), pace, each(0..4))
 }
 
-test "so does one of ten operations that can each go to any of ten stations" {
+test "ten operations that can each go to any of ten stations get the best proposal" {
   set_time_limit(120s)
 
   // The operations are all at one station. Each takes just as long as some station's workers can
@@ -171,8 +171,6 @@ test "so does one of ten operations that can each go to any of ten stations" {
   expect not propose(present, CycleTime { seconds: 7 }, 0).is_slower_than(CycleTime { seconds: 7 })
 }
 
-const polo: Str = embed "../examples/polo.csv"
-
 test "on the polo line, asking for what's proposed anyway gets as good a proposal" {
   set_time_limit(120s)
   present = bulletin.read_line(polo)
@@ -181,6 +179,19 @@ test "on the polo line, asking for what's proposed anyway gets as good a proposa
   at = each(0..present.operations.size)
   held = propose(with_placed(present, [(at, free.operations[at].station)]), pace, 3)
   expect rank(present, held) == rank(present, free)
+}
+
+// For each station that gained workers, the proposed line's time if that station had one fewer.
+fn times_without_one_worker(present: Line, proposed: Line) -> List<CycleTime> {
+  var times = List<CycleTime>()
+  for at, station in present.stations {
+    var workers = workers_of(proposed)
+    if workers[at] == station.workers { continue }
+    workers[at] -= 1
+    times.push(with_workers(proposed, workers).tallest())
+  }
+
+  times
 }
 
 test "enough workers make up for placements on a long line, and each of them is needed" {
@@ -199,12 +210,7 @@ test "enough workers make up for placements on a long line, and each of them is 
 
   proposed = propose(present, CycleTime { seconds: present.total() }, 99)
   expect not proposed.is_slower_than(present.tallest())
-  for at, station in present.stations {
-    var workers = workers_of(proposed)
-    if workers[at] == station.workers { continue }
-    workers[at] -= 1
-    expect with_workers(proposed, workers).is_slower_than(present.tallest())
-  }
+  expect times_without_one_worker(present, proposed).all(time => time.exceeds(present.tallest()))
 }
 
 test "on a long line, the allowance makes no difference once it's enough" {
@@ -251,12 +257,8 @@ test "the proposal keeps the rules, and needs each worker that it adds" (
   expect keeps_rules(present, places_of(proposed))
   expect not proposed.tallest().exceeds(present.tallest())
   expect workers_of(proposed).sum() <= workers_of(present).sum() + extra
-  for at, station in present.stations {
-    var workers = workers_of(proposed)
-    expect workers[at] >= station.workers
-    if workers[at] == station.workers { continue }
-    workers[at] -= 1
-    without = with_workers(proposed, workers).tallest()
-    expect without.exceeds(pace) and without.exceeds(proposed.tallest())
+  for at, station in present.stations { expect proposed.stations[at].workers >= station.workers }
+  for time in times_without_one_worker(present, proposed) {
+    expect time.exceeds(pace) and time.exceeds(proposed.tallest())
   }
 }
