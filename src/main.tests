@@ -1,15 +1,6 @@
 // These tests run the real main on a simulated machine.
-import random
 import server/scenarios { CommandResult, read_file, run_command, write_file }
-import ./cycle { CycleTime, Seconds }
-import ./exhaustive { best_proposal, rank }
-import ./picture { check_picture, seconds_text, squeezed, text_of, time_text }
-import ./samples {
-  header, keeps_placed, places_of, polo, polo_stations, shirt, times_of, varied_line,
-  with_random_placements, with_random_workers, workers_of,
-}
-import ./shapes { read_shapes }
-import ./spreadsheet { operations_file, stations_file }
+import ./samples { header, polo, polo_stations, shirt }
 
 const three_operations = """
   {header}
@@ -31,10 +22,10 @@ const week_at_48 = "--quantity 3600 {one_week}"
 const pace_of_48 = "3,600 garments from 2027-01-11 to ship on 2027-01-16: 6 working days of 8 h at 100% efficiency allow 48 s each."
 
 // Runs `scene` on a machine that has the command, and no files yet.
-fn with_tool(scene: fn()) { scenarios.run(main, autostart: false, scene) }
+pub fn with_tool(scene: fn()) { scenarios.run(main, autostart: false, scene) }
 
 // Inside `with_tool`, saves the files as ops.csv and stations.csv, and runs the command on them.
-fn run_on(operations: Str, options: Str, stations: Str? = none) -> CommandResult {
+pub fn run_on(operations: Str, options: Str, stations: Str? = none) -> CommandResult {
   write_file("ops.csv", operations)
   listed = stations else return run_command("ops.csv {options}")
   write_file("stations.csv", listed)
@@ -64,7 +55,7 @@ fn check_refusal(operations: Str, options: Str, message: Str, stations: Str? = n
   })
 }
 
-fn refusal(message: Str) -> CommandResult {
+pub fn refusal(message: Str) -> CommandResult {
   CommandResult { exit_code: 2, stderr: "linebalance: {message}\n" }
 }
 
@@ -558,254 +549,4 @@ test "machines in capitals are matched, and keep the operations file's letters" 
     "Add 1 worker to station 3, making 2. Machines for each: κοπτοράπτης.",
     "Add 1 worker to station 4, making 2. Machines for each: schließmaschine.",
   ]
-}
-
-// A plain model of an order. Its days are counted from Monday 2027-12-20, so that they reach a new
-// year and a leap day.
-data Plan {
-  start: Int,
-  ship: Int,
-  days_off: List<Int>,
-  holidays: List<Int>,
-  hours: Int,  // In hundredths.
-  efficiency: Int,
-  quantity: Int,
-  extra_workers: Int = 0,
-}
-
-fn day_text(day: Int) -> Text {
-  "{samples.date("2027-12-20").plus_days(day) else panic("it's in the calendar")}"
-}
-
-// The quantity is near what a line can sew whose slowest station takes `tallest`.
-fn random_plan(seed: Int, tallest: CycleTime) -> Plan {
-  var rng = random.new(seed)
-  start = rng.below(60)
-  var plan = Plan {
-    start,
-    ship: start + rng.below(30),
-    days_off: rng.sample([0, 1, 2, 3, 4, 5, 6], rng.below(4)),
-    holidays: List.filled_by(rng.below(5), _ => start - 2 + rng.below(40)),
-    hours: rng.between(100, 2400),
-    efficiency: rng.between(10, 100),
-    quantity: 1,
-  }
-
-  percent = if rng.chance(0.3) { 100 } else { rng.between(70, 250) }
-  capacity = plan.available() * tallest.garments / tallest.seconds.units
-  plan.quantity = max(1, capacity * percent / 100 + rng.below(2))
-  if rng.chance(0.6) { plan.extra_workers = rng.between(1, 4) }
-  plan
-}
-
-fn Plan.options(self) -> Text {
-  names = @days_off.map(day => ["mon", "tue", "wed", "thu", "fri", "sat", "sun"][day])
-  "--quantity {@quantity} --start {day_text(@start)} --ship {day_text(@ship)}"
-    + " --hours {Seconds.units(@hours)} --efficiency {@efficiency}"
-    + " --days-off {if names.is_empty() { "none" } else { names.join(",") }}"
-    + (if @extra_workers == 0 { "" } else { " --extra-workers {@extra_workers}" })
-    + @holidays.map(day => " --holiday {day_text(day)}").join("")
-}
-
-// These two are in hundredths of a second.
-fn Plan.sewn_on(self, day: Int) -> Int {
-  if @days_off.has(day % 7) or @holidays.has(day) { 0 } else { @hours * 3600 * @efficiency / 100 }
-}
-
-fn Plan.available(self) -> Int {
-  List.filled_by(@ship - @start + 1, at => @sewn_on(@start + at)).sum()
-}
-
-// The fewest workers who can do this work on every garment before shipping.
-fn Plan.workers_for(self, work: Seconds) -> Int {
-  available = @available()
-  var workers = 1
-  while available * workers < work.units * @quantity { workers += 1 }
-  workers
-}
-
-// Sews a day at a time, and returns the verdict and the sentences that follow it.
-fn Plan.outcome(self, line: Line) -> (Text, Text) {
-  times = times_of(line, places_of(line))
-  slowest = times.find_where(time => not times.any(other => other.exceeds(time)))
-    else panic("one is slowest")
-  load = times[slowest].seconds
-  var day = @start - 1, work_left = load.units * @quantity, shortfall = ""
-  while work_left > 0 {
-    day += 1
-    work_left -= @sewn_on(day) * line.stations[slowest].workers
-    if day == @ship and work_left > 0 {
-      short = work_left.ceil_div(load.units)
-      shortfall =
-        ", {short.with_commas()} garment{if short == 1 { "" } else { "s" }} short at shipping"
-    }
-  }
-
-  (
-    if day <= @ship { "On time" } else { "Late" },
-    "Station {line.stations[slowest].number} is slowest at {time_text(times[slowest])}. "
-      + "The order is finished on {day_text(day)}{shortfall}.",
-  )
-}
-
-// Does as the sentences say, and returns where that leaves each operation.
-fn make_moves(line: Line, sentences: [Str]) -> List<Size> {
-  var places = places_of(line)
-  for sentence in sentences {
-    at = line.operations.find_where(work => sentence.contains(" (#{work.id}, "))
-      else panic("a move names an operation")
-    work = line.operations[at]
-    start = "Move {work.name} (#{work.id}, {seconds_text(work.seconds)}) from station {line.stations[places[at]].number}"
-    to = line.stations.find_where(station => sentence == "{start} to station {station.number}.")
-      else panic("a move is from the operation's station to one of the line's")
-    expect places[at] == work.station and to != work.station
-    places[at] = to
-  }
-
-  places
-}
-
-fn true_additions(present: Line, proposed: Line) -> List<Text> {
-  var sentences = List<Text>()
-  for at, station in proposed.stations {
-    added = station.workers - present.stations[at].workers
-    if added == 0 { continue }
-    used = station.machines.sorted().filter(machine => {
-      proposed.operations.any(work => work.station == at and work.machine == machine)
-    })
-
-    sentences.push(
-      "Add {added} worker{if added == 1 { "" } else { "s" }} to station {station.number}, making {station.workers}. "
-        + "Machines for each: {if used.is_empty() { "none" } else { used.join(", ") }}."
-    )
-  }
-
-  sentences
-}
-
-// What may be said to stand in the way of every arrangement.
-fn true_obstacles(line: Line, plan: Plan) -> List<Text> {
-  start = "No arrangement can keep the pace:"
-  too_long = line.operations.filter(
-    work => workers_of(line)
-      .all(workers => plan.workers_for(work.seconds) > workers + plan.extra_workers)
-  )
-  if not too_long.is_empty() {
-    return too_long.map(work => "{start} {work.name} alone takes {seconds_text(work.seconds)}.")
-  }
-
-  needed = plan.workers_for(line.total())
-  if needed <= workers_of(line).sum() + plan.extra_workers { return [] }
-  ["{start} {seconds_text(line.total())} of work needs at least {needed} workers."]
-}
-
-fn true_shortages(line: Line, plan: Plan) -> List<Text> {
-  var total = 0, parts = List<Text>()
-  for at, time in times_of(line, places_of(line)) {
-    more = plan.workers_for(time.seconds) - time.garments
-    if more <= 0 { continue }
-    total += more
-    parts.push("{more} at station {line.stations[at].number}")
-  }
-
-  if total == 0 { return [] }
-  plural = if total == 1 { "" } else { "s" }
-  ["Without further moves, the order needs {total} more worker{plural}: {parts.join(", ")}."]
-}
-
-// The seed chooses how the files are written.
-fn run_on_line(line: Line, seed: Int, options: Str) -> CommandResult {
-  run_on(operations_file(line, seed), options, stations_file(line, seed))
-}
-
-type Count = Size where 1 <= it <= 10
-type Few = Size where 1 <= it <= 4
-
-test "all that's drawn and said is true of the files and options" (
-  line_seed: Int,
-  plan_seed: Int,
-  count: Count,
-  stations: Few,
-) with scenarios {
-  set_time_limit(120s)
-  line = with_random_workers(varied_line(line_seed, count, stations), line_seed)
-  plan = random_plan(plan_seed, line.tallest())
-  with_tool(() => {
-    result = run_on_line(line, line_seed, plan.options())
-    if plan.available() == 0 {
-      expect result == refusal("there's no working day from --start to --ship")
-    } else {
-      _ = check_run(result, line, plan)
-    }
-  })
-}
-
-type Several = Size where 1 <= it <= 6
-
-test "placements get the best chart that keeps the rules, or are refused if none does" (
-  line_seed: Int,
-  plan_seed: Int,
-  count: Several,
-  stations: Few,
-) with scenarios {
-  set_time_limit(120s)
-  line = with_random_workers(varied_line(line_seed, count, stations), line_seed)
-  plan = Plan { ..random_plan(plan_seed, line.tallest()), days_off: [], holidays: [] }
-  placed = with_random_placements(line, plan_seed)
-  places = placed.operations.filter_map(work => {
-    "--place {work.id}={line.stations[try work.placed].number}"
-  })
-
-  pace = F64(plan.available()) / F64(plan.quantity)
-  with_tool(() => {
-    result = run_on_line(line, line_seed, "{plan.options()} {places.join(" ")}")
-    if best_proposal(placed, plan.extra_workers, pace) is some(best) {
-      proposed = check_run(result, line, plan)
-      expect keeps_placed(placed, places_of(proposed)) and rank(line, proposed, pace) == best
-    } else {
-      expect result.exit_code == 2 and result.stdout == ""
-      expect result.stderr.starts_with("linebalance: --place \"")
-    }
-  })
-}
-
-// Returns the line that the chart proposes.
-fn check_run(result: CommandResult, line: Line, plan: Plan) -> Line {
-  expect result.exit_code == 0
-  pace = CycleTime { seconds: Seconds.units(plan.available()), garments: plan.quantity }
-  proposed = check_picture(result.stdout, line, pace)
-  expect workers_of(proposed).sum() <= workers_of(line).sum() + plan.extra_workers
-  drawn = text_of(read_shapes(result.stdout))
-  said = result.stderr.lines()
-  expect said[0].ends_with(" allow {time_text(pace)} each.") and drawn.contains(squeezed(said[0]))
-
-  for at, (title, arrangement) in [("Present line", line), ("Proposed line", proposed)] {
-    (verdict, details) = plan.outcome(arrangement)
-    expect said[1 + at] == "{title}: {verdict}. {details}"
-    expect drawn.contains(
-      squeezed("{title}: {verdict} {details} Total work is {seconds_text(line.total())}.")
-    )
-  }
-
-  advice = said[3..]
-  expect drawn.ends_with(squeezed("What to change {advice.join("")}"))
-  check_advice(advice, line, proposed, plan)
-  proposed
-}
-
-fn check_advice(advice: [Str], line: Line, proposed: Line, plan: Plan) {
-  moves = advice.filter(sentence => sentence.starts_with("Move "))
-  expect make_moves(line, moves) == places_of(proposed)
-
-  obstacles = true_obstacles(line, plan)
-  stated = advice.filter(sentence => sentence.starts_with("No arrangement"))
-  expect stated.size == min(obstacles.size, 1) and stated.all(sentence => obstacles.has(sentence))
-
-  var wanted = true_additions(line, proposed)
-  if proposed == line {
-    wanted.push("No moves or swaps were found that lower the tallest stack.")
-  }
-
-  for sentence in moves + stated { wanted.push(sentence) }
-  expect advice.map(sentence => Text(sentence)) == wanted + true_shortages(proposed, plan)
 }
