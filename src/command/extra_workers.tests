@@ -72,6 +72,25 @@ test "a line that stays late gets the workers that help, and is told what it lac
   ]
 }
 
+test "an operation that's too long even with the extra workers is named" with scenarios {
+  operations = """
+    {header}
+    1,Mark fronts,12,,,1
+    2,Set zipper,100,snls,1,2
+    3,Trim threads,8,,2,2
+    4,Press,20,iron,3,3
+    """
+  expect summary_of(operations, "{week_at_48} --extra-workers 1") == [
+    pace_of_48,
+    "Present line: Late. Station 2 is slowest at 108 s. The order is finished on 2027-01-26, 2,000 garments short at shipping.",
+    "Proposed line: Late. Station 2 is slowest at 50 s. The order is finished on 2027-01-18, 144 garments short at shipping.",
+    "Add 1 worker to station 2, making 2. Machines for each: snls.",
+    "Move Trim threads (#3, 8 s) from station 2 to station 3.",
+    "No arrangement can keep the pace: Set zipper alone takes 100 s.",
+    "Without further moves, the order needs 1 more worker: 1 at station 2.",
+  ]
+}
+
 test "two added workers go where they make a line of eight operations fastest" with scenarios {
   operations = """
     {header}

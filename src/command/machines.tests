@@ -1,6 +1,6 @@
 // How the command matches machine names, and shows them.
 import server/scenarios
-import /src/main { summary_of, three_weeks_at_75_percent }
+import /src/main { pace_of_48, summary_of, three_weeks_at_75_percent, week_at_48 }
 import /src/samples { header }
 
 test "a Turkish machine name is the same machine with a capital" with scenarios {
@@ -34,5 +34,23 @@ test "machines in capitals are matched, and keep the operations file's letters" 
     "Add 1 worker to station 2, making 2. Machines for each: düz dikiş.",
     "Add 1 worker to station 3, making 2. Machines for each: κοπτοράπτης.",
     "Add 1 worker to station 4, making 2. Machines for each: schließmaschine.",
+  ]
+}
+
+test "an added worker's machines are sorted without their accents, and leave out a spare one"
+    with scenarios {
+  operations = """
+    {header}
+    1,Sew elastic,40,zickzack,,1
+    2,Close sides,45,Überwendlich,1,1
+    3,Tack seams,35,riegel,2,1
+    4,Press,39,bügeleisen,3,2
+    """
+  stations = "station,machines,workers\n1,zickzack;ÜBERWENDLICH;riegel;knopfloch,2\n2,bügeleisen,\n"
+  expect summary_of(operations, "{week_at_48} --extra-workers 5", stations) == [
+    pace_of_48,
+    "Present line: Late. Station 1 is slowest at 60 s. The order is finished on 2027-01-19, 720 garments short at shipping.",
+    "Proposed line: On time. Station 1 is slowest at 40 s. The order is finished on 2027-01-15.",
+    "Add 1 worker to station 1, making 3. Machines for each: riegel, überwendlich, zickzack.",
   ]
 }

@@ -62,6 +62,26 @@ test "a placed operation is moved even if that gains nothing, whatever its id" w
   ]
 }
 
+test "a placed operation takes a later one along, to the next station with its machine"
+    with scenarios {
+  operations = """
+    {header}
+    1,Join shoulders,44,overlock,,1
+    2,Attach label,10,snls,1,2
+    3,Tack label,6,bartack,2,2
+    4,Hem cuffs,20,coverstitch,,2
+    5,Hem pocket,22,snls,,3
+    6,Tack pocket,25,bartack,5,4
+    """
+  expect summary_of(operations, "{week_at_48} --place 2=3") == [
+    pace_of_48,
+    "Present line: On time. Station 1 is slowest at 44 s. The order is finished on 2027-01-16.",
+    "Proposed line: On time. Station 1 is slowest at 44 s. The order is finished on 2027-01-16.",
+    "Move Attach label (#2, 10 s) from station 2 to station 3.",
+    "Move Tack label (#3, 6 s) from station 2 to station 4.",
+  ]
+}
+
 test "a worker is added where only moving a placed operation would have saved one" with scenarios {
   operations = """
     {header}
@@ -137,10 +157,39 @@ test "placements that break the required order are refused" with scenarios {
   )
 }
 
+test "a placement that leaves a later operation without its machine is refused" with scenarios {
+  operations = """
+    {header}
+    1,Attach label,10,snls,,1
+    2,Tack label,6,bartack,1,1
+    3,Hem pocket,22,snls,,2
+    """
+  check_refusal(
+    operations,
+    "{week_at_48} --place 1=2",
+    "--place \"1=2\": the required order leaves no station for \"Attach label\"",
+  )
+}
+
 test "placements that slow the line are refused" with scenarios {
   check_refusal(
     cuffs_and_pocket,
     "{week_at_48} --place 1=20 --place 2=20",
     "--place \"1=20\" --place \"2=20\": no proposal was found that's as fast as the present line's 53 s",
+  )
+}
+
+test "a placement that slows the line is refused, even if the order would be on time"
+    with scenarios {
+  operations = """
+    {header}
+    1,Attach collar,30,snls,,1
+    2,Topstitch collar,30,snls,1,2
+    3,Sew care label,5,snls,2,3
+    """
+  check_refusal(
+    operations,
+    "{week_at_48} --place 3=2",
+    "--place \"3=2\": no proposal was found that's as fast as the present line's 30 s",
   )
 }
