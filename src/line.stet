@@ -113,6 +113,14 @@ pub spec fn adds_at_most(before: Line, after: Line, extra: Int) -> Bool {
     and total_workers(after.stations) <= total_workers(before.stations) + extra
 }
 
+// All that the user permits: the operations are rearranged with the placed ones at their stations,
+// and up to `extra` workers are added.
+pub spec fn is_permitted(present: Line, line: Line, extra: Int) -> Bool {
+  is_rearrangement(present, line)
+    and is_as_placed(line.operations)
+    and adds_at_most(present, line, extra)
+}
+
 // These two are in hundredths of a second.
 pub spec fn total_work(operations: [Operation]) -> Int {
   operations.sum(operation => operation.seconds.units)
@@ -242,6 +250,26 @@ fn positions_where(operations: [Operation], matches: pure fn(Operation) -> Bool)
   }
 
   positions
+}
+
+// The operations that are at another station in `proposed`.
+pub fn moved_operations(present: Line, proposed: Line) -> List<Size> {
+  require present.operations.size == proposed.operations.size
+  claim every at in result { at < present.operations.size }
+  claim every at, operation in proposed.operations {
+    result.has(at) == (operation.station != present.operations[at].station)
+  }
+
+  claim result.all_distinct(at => at)
+
+  var moved = List<Size>()
+  for at, operation in proposed.operations {
+    invariant moved.all_distinct(earlier => earlier) and every earlier in moved { earlier < at }
+
+    if operation.station != present.operations[at].station { moved.push(at) }
+  }
+
+  moved
 }
 
 // A station's seconds divided by its workers.

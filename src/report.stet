@@ -1,12 +1,12 @@
 // What was found, in the sentences that the chart and the terminal share.
 import time { Date, epoch_day }
 import unicode
-import ./balance
 import ./cycle { CycleTime, Seconds }
 import ./direction { confine }
 import ./line { Line, total_work, total_workers }
 import ./machines
 import ./order { Forecast, Order, is_done_by, is_finish_of, time_sewn }
+import ./settling
 import ./staffing { ExtraWorkers }
 
 pub type Report {
@@ -18,7 +18,7 @@ pub type Report {
   claim line.is_rearrangement(@present, @proposed)
   claim line.adds_at_most(@present, @proposed, @extra_workers)
   claim line.is_as_placed(@proposed.operations)
-  claim balance.is_settled(@proposed)
+  claim settling.is_settled(@proposed)
   claim not @proposed.tallest().exceeds(@present.tallest())
 
 pub fn Report.new(
@@ -229,7 +229,7 @@ fn Report.moves(self) -> List<Move> {
     }
   }
 
-  moves = balance.moved_operations(@present, @proposed).map(at => Move {
+  moves = line.moved_operations(@present, @proposed).map(at => Move {
     operation: at,
     from: @present.stations[@present.operations[at].station].number,
     to: @proposed.stations[@proposed.operations[at].station].number,

@@ -2,14 +2,15 @@
 //
 // The *target* is the pace, or the present line's time if that's faster. Workers are added to keep
 // it, or else to come as near to it as they can.
-import ./balance { is_candidate, is_settled }
 import ./cycle { CycleTime, ticks }
 import ./exact
 import ./line {
-  Line, Workers, adds_at_most, faster_has_fewer_ticks, is_as_placed, is_rearrangement,
+  Line, Workers, adds_at_most, faster_has_fewer_ticks, is_as_placed, is_permitted, is_rearrangement,
   loses_no_worker, total_work, total_workers,
 }
 import ./placing
+import ./settling { is_settled }
+import ./walks
 
 const most_extra = 99
 
@@ -43,7 +44,7 @@ spec fn is_acceptable(present: Line, line: Line, target: CycleTime) -> Bool {
 
 // All that the proposed line has to be.
 spec fn is_proposal(present: Line, line: Line, pace: CycleTime, extra: Int) -> Bool {
-  is_candidate(present, line, extra)
+  is_permitted(present, line, extra)
     and not line.tallest().exceeds(present.tallest())
     and is_settled(line)
     and needs_each_worker(present, line, pace)
@@ -102,7 +103,7 @@ fn without_hiring(present: Line, target: CycleTime) -> Line {
   claim if is_as_placed(present.operations) { succeeds }
 
   start = placing.carry_out(present)
-  var best = exact.best(present, start, target, 0) else balance.balance(present)
+  var best = exact.best(present, start, target, 0) else walks.balance(present)
   settle(present, edit best, target, 0)
   best
 }
@@ -218,7 +219,7 @@ fn add_workers(present: Line, edit best: Line, target: CycleTime, extra: ExtraWo
     if added(present, best) > fewer { break }
   }
 
-  balance.improve(present, edit best, added(present, best))
+  walks.improve(present, edit best, added(present, best))
 }
 
 // Other workers may make a step worth taking, and a step may free a worker.
@@ -235,7 +236,7 @@ fn settle(present: Line, edit best: Line, target: CycleTime, extra: ExtraWorkers
     spec before = best
     restaff(present, edit best, target, extra)
     spec staffed = best
-    if not balance.relieve(edit best) { return }
+    if not settling.relieve(edit best) { return }
     proof cycle.is_transitive(best.tallest(), staffed.tallest(), target)
     prove if not staffed.tallest().exceeds(before.tallest()) {
       0 <= ticks(best.tallest(), most) < ticks(before.tallest(), most)
@@ -270,7 +271,7 @@ fn try_with(present: Line, edit best: Line, target: CycleTime, count: Size, goal
 
   prove trial.stations == present.stations
   hire(edit trial, count)
-  balance.speed_up(present, edit trial, count, goal)
+  walks.speed_up(present, edit trial, count, goal)
   if trial.is_slower_than(fast_enough(best, target)) { return }
   release(present, edit trial, target)
   best = trial
@@ -298,11 +299,11 @@ fn restaff(present: Line, edit line: Line, target: CycleTime, extra: Int) {
 // Each worker goes to the station that's slowest by then.
 fn hire(edit line: Line, count: Size) {
   proved require is_as_placed(line.operations)
-  claim is_candidate(old line, line, count)
+  claim is_permitted(old line, line, count)
   claim not line.tallest().exceeds((old line).tallest())
 
   for hired in 0..count {
-    invariant is_candidate(old line, line, hired) and line.loads == (old line).loads
+    invariant is_permitted(old line, line, hired) and line.loads == (old line).loads
 
     slowest = line.slowest()
     line.set_workers(slowest, line.stations[slowest].workers + 1)

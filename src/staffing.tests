@@ -84,7 +84,7 @@ test "on small lines, it does as well as trying every arrangement and every way 
   expect rank(present, propose(present, pace, extra), hundredths) == best
 
   // So do the walks, which only a longer line would be left to.
-  var walked = balance.balance(present)
+  var walked = walks.balance(present)
   if walked.is_slower_than(pace) {
     add_workers(present, edit walked, pace, extra)
     settle(present, edit walked, pace, extra)
@@ -98,7 +98,7 @@ test "around placed operations, it finds the best line that keeps the rules, if 
   seed = each(0..150)
 
   // A line that's already balanced is the easiest to slow down.
-  balanced = balance.balance(with_random_workers(random_line(seed, 6, 3), seed))
+  balanced = walks.balance(with_random_workers(random_line(seed, 6, 3), seed))
   present = with_random_placements(balanced, seed)
   extra = [0, 1, 2, 4][seed / 2 % 4]
   tallest = present.tallest()
@@ -197,7 +197,7 @@ fn times_without_one_worker(present: Line, proposed: Line) -> List<CycleTime> {
 test "enough workers make up for placements on a long line, and each of them is needed" {
   set_time_limit(120s)
   seed = each(0..8)
-  balanced = balance.balance(random_line(seed, 30, 12))
+  balanced = walks.balance(random_line(seed, 30, 12))
 
   // The slowest station has to keep its work, and to take all that it can of its neighbors'.
   var present = copy balanced

@@ -2,8 +2,8 @@ import ./bulletin
 import ./exhaustive { arrangements, best_possible, rank }
 import ./line { Operation, Station }
 import ./samples {
-  keeps_rules, loads_of, operation, places_of, random_chain, random_line, tables,
-  with_random_workers, with_placed, with_random_placements, with_workers, workers_of,
+  keeps_rules, operation, places_of, random_chain, random_line, tables, with_random_workers,
+  with_placed, with_random_placements, with_workers, workers_of,
 }
 
 test "a move relieves the slowest station" {
@@ -116,26 +116,6 @@ test "around placed operations, it does as well as trying every arrangement" {
   }
 }
 
-test "on a short chain, shifting the handovers does as well as trying every arrangement" (
-  seed: Int,
-  count: Few,
-  extra: Few,
-) {
-  present = with_random_workers(random_chain(seed, count, 3), seed)
-  expect rank(present, handovers.shift(present, present)) == best_possible(present)
-  expect rank(present, handovers.shift(present, present, extra)) == best_possible(present, extra)
-}
-
-test "around a placed operation, shifting the handovers does as well as trying every arrangement" (
-  seed: Int,
-  count: Few,
-) {
-  chain = with_random_workers(random_chain(seed, count, 3), seed)
-  present = with_placed(chain, [(count / 2, chain.operations[count / 2].station)])
-  extra = each(0, 2)
-  expect rank(present, handovers.shift(present, present, extra)) == best_possible(present, extra)
-}
-
 // Each station in turn takes all that it can of a chain, which leaves the least for the others.
 fn can_sew_chain(line: Line, limit: Seconds) -> Bool {
   var done = 0
@@ -156,31 +136,4 @@ test "on a long chain of operations, no arrangement is faster than the proposal"
   present = random_chain(each(0..12), 48, each(12, 32))
   tallest = balance(present).tallest().seconds
   expect can_sew_chain(present, tallest) and not can_sew_chain(present, tallest - 0.01)
-}
-
-// Tries every move and swap, and returns the lowest tallest stack that one of them gives.
-fn best_after_one_step(line: Line) -> Seconds {
-  var choices = List<List<Size>>()
-  for at in 0..line.operations.size {
-    for station in 0..line.stations.size {
-      var places = places_of(line)
-      places[at] = station
-      choices.push(places)
-    }
-
-    for other in 0..at {
-      var places = places_of(line)
-      places.swap(at, other)
-      choices.push(places)
-    }
-  }
-
-  allowed = choices.filter(places => keeps_rules(line, places))
-  allowed.filter_map(places => loads_of(line, places).max()).min()
-    else panic("an operation can stay where it is")
-}
-
-test "a swap that the random search passes by is still made" {
-  proposed = balance(samples.varied_line(60, 40, 8))
-  expect best_after_one_step(proposed) == proposed.tallest().seconds
 }

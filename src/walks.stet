@@ -15,35 +15,17 @@ import random { Rng }
 import ./cycle { CycleTime, Limit, Seconds, ticks }
 import ./handovers
 import ./line {
-  Line, adds_at_most, faster_has_fewer_ticks, is_as_placed, is_rearrangement, total_work,
-  total_workers,
+  Line, faster_has_fewer_ticks, is_as_placed, is_permitted, is_rearrangement, moved_operations,
+  total_work, total_workers,
 }
 import ./placing
-
-// The operations that are at another station in `proposed`.
-pub fn moved_operations(present: Line, proposed: Line) -> List<Size> {
-  require present.operations.size == proposed.operations.size
-  claim every at in result { at < present.operations.size }
-  claim every at, operation in proposed.operations {
-    result.has(at) == (operation.station != present.operations[at].station)
-  }
-
-  claim result.all_distinct(at => at)
-
-  var moved = List<Size>()
-  for at, operation in proposed.operations {
-    invariant moved.all_distinct(earlier => earlier) and every earlier in moved { earlier < at }
-
-    if operation.station != present.operations[at].station { moved.push(at) }
-  }
-
-  moved
-}
+import ./settling { is_settled, relieve }
+import ./steps { Step, is_allowed, take_step }
 
 // Returns the fastest arrangement that the search finds, and of those, the one with fewest moves.
 pub fn balance(present: Line) -> Line {
   require present.operations.size > 0
-  claim if succeeds { is_candidate(present, result, 0) and is_settled(result) }
+  claim if succeeds { is_permitted(present, result, 0) and is_settled(result) }
   claim if succeeds {
     total_work(result.operations) == total_work(present.operations)
   }
@@ -62,7 +44,7 @@ pub fn balance(present: Line) -> Line {
 fn settle(edit line: Line) {
   proved require is_as_placed(line.operations)
   claim terminates
-  claim is_candidate(old line, line, 0) and is_settled(line)
+  claim is_permitted(old line, line, 0) and is_settled(line)
   claim not line.tallest().exceeds((old line).tallest())
 
   spec most = total_workers(line.stations)
@@ -75,18 +57,10 @@ fn settle(edit line: Line) {
   }
 }
 
-// The line has the present one's operations, with the placed ones at their stations, and up to
-// `extra` more workers.
-pub spec fn is_candidate(present: Line, line: Line, extra: Int) -> Bool {
-  is_rearrangement(present, line)
-    and is_as_placed(line.operations)
-    and adds_at_most(present, line, extra)
-}
-
 // Replaces `best` with each better line that the search finds.
 pub fn improve(present: Line, edit best: Line, extra: Size) {
-  proved require is_candidate(present, best, extra)
-  claim is_candidate(present, best, extra) and not best.tallest().exceeds((old best).tallest())
+  proved require is_permitted(present, best, extra)
+  claim is_permitted(present, best, extra) and not best.tallest().exceeds((old best).tallest())
 
   var rng = random.new(1)
   for aim in Aim.all {
@@ -101,8 +75,8 @@ pub fn improve(present: Line, edit best: Line, extra: Size) {
 
 // A shorter search, which stops as soon as `best` keeps the time `goal`.
 pub fn speed_up(present: Line, edit best: Line, extra: Size, goal: CycleTime) {
-  proved require is_candidate(present, best, extra)
-  claim is_candidate(present, best, extra)
+  proved require is_permitted(present, best, extra)
+  claim is_permitted(present, best, extra)
 
   var rng = random.new(2)
   for round in rounds.filter(round => round.aim is :lower_tallest) {
@@ -113,100 +87,6 @@ pub fn speed_up(present: Line, edit best: Line, extra: Size, goal: CycleTime) {
       anneal(present, edit best, extra, round, edit rng)
     }
   }
-}
-
-// Takes a step that lowers the tallest stack. Returns false if there's none.
-pub fn relieve(edit line: Line) -> Bool {
-  claim is_rearrangement(old line, line) and line.stations == (old line).stations
-  claim if is_as_placed((old line).operations) { is_as_placed(line.operations) }
-  claim if result {
-    (old line).tallest().exceeds(line.tallest())
-  } else {
-    line == old line and is_settled(line)
-  }
-
-  step = relieving_step(line) else return false
-  take_step(edit line, step)
-  true
-}
-
-// A move or a swap that lowers the tallest stack, if there is one.
-fn relieving_step(line: Line) -> Step? {
-  claim match result {
-    some(step) => is_relief(line, step)
-    none => is_settled(line)
-  }
-
-  tallest = line.tallest()
-  slowest = line.slowest()
-
-  // One step can't lower two stacks.
-  for station in slowest + 1..line.stations.size {
-    if not tallest.exceeds(line.time(station)) { return none }
-  }
-
-  order = line.search_order()
-  for turn, operation in order {
-    invariant every tried in order[..turn] {
-      if line.operations[tried].station == slowest { gives_no_relief(line, tried) }
-    }
-
-    work = line.operations[operation]
-    if work.station != slowest { continue }
-    for station in 0..line.stations.size {
-      invariant every step: Step {
-        if step.operation == operation and step.partner is none and step.station < station {
-          not is_relief(line, step)
-        }
-      }
-
-      if station == slowest { continue }
-      if tallest.exceeds(line.time(station).plus(work.seconds))
-          and line.can_move(operation, station) {
-        return Step { operation, station, partner: none }
-      }
-    }
-
-    for partner_turn, partner in order {
-      invariant every step: Step {
-        if step.operation == operation
-            and step.partner is some(tried)
-            and order[..partner_turn].has(tried) {
-          not is_relief(line, step)
-        }
-      }
-
-      other = line.operations[partner]
-      shifted = work.seconds - other.seconds
-      if other.station == slowest or shifted <= 0 { continue }
-      if tallest.exceeds(line.time(other.station).plus(shifted))
-          and line.can_swap(operation, partner) {
-        return Step { operation, station: other.station, partner }
-      }
-    }
-
-    prove every step: Step {
-      if step.operation == operation and step.partner is some(partner) and order.has(partner) {
-        not is_relief(line, step)
-      }
-    }
-  }
-
-  prove every step: Step {
-    if step.operation < line.operations.size
-        and line.operations[step.operation].station == slowest {
-      not is_relief(line, step)
-    }
-  }
-
-  // A swap is the same whichever of its two operations is named first.
-  prove every step: Step {
-    if step.partner is some(partner) and is_relief(line, step) {
-      is_relief(line, Step { ..step, operation: partner, partner: step.operation })
-    }
-  }
-
-  none
 }
 
 // The line is faster than its rival, or as fast with fewer changes.
@@ -255,54 +135,11 @@ const walks_per_round = 4
 const tries_per_operation = 2000
 const final_heat = 0.005
 
-// One operation goes to `station`. In a swap, a partner from there takes its place.
-data Step { operation: Size, station: Size, partner: Size? }
-
-spec fn is_allowed(line: Line, step: Step) -> Bool {
-  step.operation < line.operations.size and match step.partner {
-    some(partner) => partner < line.operations.size and line.can_swap(step.operation, partner)
-    none => line.can_move(step.operation, step.station)
-  }
-}
-
-// A station's work once the step is taken, in hundredths of a second.
-spec fn load_after(line: Line, step: Step, station: Int) -> Int {
-  work = line.operations[step.operation]
-  (shifted, to) = match step.partner {
-    some(at) =>
-      (work.seconds.units - line.operations[at].seconds.units, line.operations[at].station)
-    none => (work.seconds.units, step.station)
-  }
-
-  given = if station == work.station { shifted } else { 0 }
-  taken = if station == to { shifted } else { 0 }
-  line.loads[station].units - given + taken
-}
-
-// The step is allowed, and would leave every stack below the tallest.
-spec fn is_relief(line: Line, step: Step) -> Bool {
-  tallest = line.tallest()
-  is_allowed(line, step) and every at, station in line.stations {
-    load_after(line, step, at) * tallest.garments < tallest.seconds.units * station.workers
-  }
-}
-
-spec fn gives_no_relief(line: Line, operation: Int) -> Bool {
-  every step: Step {
-    if step.operation == operation { not is_relief(line, step) }
-  }
-}
-
-// No one move or swap would lower the tallest stack.
-pub spec fn is_settled(line: Line) -> Bool {
-  every step: Step { not is_relief(line, step) }
-}
-
 // Walks away from `best`, and replaces it whenever it passes through a better line.
 fn anneal(present: Line, edit best: Line, extra: Size, round: Round, edit rng: Rng) {
   require present.operations.size == best.operations.size > 0
-  proved require is_candidate(present, best, extra)
-  claim is_candidate(present, best, extra) and not best.tallest().exceeds((old best).tallest())
+  proved require is_permitted(present, best, extra)
+  claim is_permitted(present, best, extra) and not best.tallest().exceeds((old best).tallest())
 
   average = F64(present.total()) / F64(present.operations.size)
   tries = tries_per_operation * present.operations.size
@@ -316,7 +153,7 @@ fn anneal(present: Line, edit best: Line, extra: Size, round: Round, edit rng: R
   var best_tallest = best.tallest()
 
   for _ in 0..tries {
-    invariant is_candidate(present, line, extra) and is_candidate(present, best, extra)
+    invariant is_permitted(present, line, extra) and is_permitted(present, best, extra)
     invariant made.workers == total_workers(line.stations) - total_workers(present.stations)
     invariant best_tallest == best.tallest() and not best_tallest.exceeds((old best).tallest())
 
@@ -445,18 +282,6 @@ fn pick_step(
   partner = if rng.chance(0.5) { rng.choice(stacks[station]) } else { none }
   if partner is some(other) and not line.can_swap(operation, other) { return none }
   Step { operation, station, partner }
-}
-
-fn take_step(edit line: Line, step: Step) {
-  proved require is_allowed(line, step)
-  claim every station, load in line.loads { load.units == load_after(old line, step, station) }
-  claim is_rearrangement(old line, line) and line.stations == (old line).stations
-  claim if is_as_placed((old line).operations) { is_as_placed(line.operations) }
-
-  match step.partner {
-    some(partner) => line.swap(step.operation, partner)
-    none => line.move(step.operation, step.station)
-  }
 }
 
 // `stacks` lists each station's operations, so that a partner can be picked without a search.
