@@ -3,6 +3,7 @@ import time { Date, epoch_day }
 import unicode
 import ./cycle { CycleTime, Seconds }
 import ./direction { confine }
+import ./hiring
 import ./line { Line, total_work, total_workers }
 import ./machines
 import ./order { Forecast, Order, is_done_by, is_finish_of, time_sewn }
@@ -31,7 +32,7 @@ pub fn Report.new(
     identical(result.order, old order)
       and result.present == old present
       and result.extra_workers == extra_workers
-      and staffing.needs_each_worker(result.present, result.proposed, result.order.pace())
+      and hiring.needs_each_worker(result.present, result.proposed, result.order.pace())
   }
 
   claim if line.is_as_placed((old present).operations) { succeeds }

@@ -1,5 +1,10 @@
-// The last stage of every search, which is proved to leave no move or swap that would help.
-import ./line { Line, is_as_placed, is_rearrangement }
+// The last stage of every search. A search may end a step short, or with a worker to spare, and
+// this is proved to leave neither.
+import ./cycle { CycleTime, ticks }
+import ./hiring { is_fast_enough, needs_each_worker, standing }
+import ./line {
+  Line, faster_has_fewer_ticks, is_as_placed, is_permitted, is_rearrangement, total_workers,
+}
 import ./steps { Step, is_allowed, load_after, take_step }
 
 // The step is allowed, and would leave every stack below the tallest.
@@ -19,6 +24,36 @@ spec fn gives_no_relief(line: Line, operation: Int) -> Bool {
 // No one move or swap would lower the tallest stack.
 pub spec fn is_settled(line: Line) -> Bool {
   every step: Step { not is_relief(line, step) }
+}
+
+// No one step would make the line faster, and no added worker could be spared.
+pub spec fn has_no_slack(present: Line, line: Line, target: CycleTime) -> Bool {
+  is_settled(line) and needs_each_worker(present, line, target)
+}
+
+// Other workers may make a step worth taking, and a step may free a worker, so the two take turns.
+pub fn settle(present: Line, edit best: Line, target: CycleTime, extra: Size) {
+  proved require is_permitted(present, best, extra)
+  claim is_permitted(present, best, extra) and is_fast_enough(best, old best, target)
+  claim has_no_slack(present, best, target)
+  claim terminates
+
+  spec most = total_workers(present.stations) + extra
+  loop {
+    decreases (standing(best, target, most), ticks(best.tallest(), most))
+
+    spec before = best
+    hiring.restaff(present, edit best, target, extra)
+    spec staffed = best
+    if not relieve(edit best) { return }
+    proof cycle.is_transitive(best.tallest(), staffed.tallest(), target)
+    prove if not staffed.tallest().exceeds(before.tallest()) {
+      0 <= ticks(best.tallest(), most) < ticks(before.tallest(), most)
+    } by {
+      cycle.is_transitive(staffed.tallest(), before.tallest(), best.tallest())
+      faster_has_fewer_ticks(best, before, most)
+    }
+  }
 }
 
 // Takes a step that lowers the tallest stack. Returns false if there's none.
