@@ -1,6 +1,6 @@
 import ./cycle { Seconds }
 import ./samples { keeps_rules, loads_of, places_of, varied_line }
-import ./walks { balance }
+import ./staffing { balance }
 
 // Tries every move and swap, and returns the lowest tallest stack that one of them gives.
 fn best_after_one_step(line: Line) -> Seconds {

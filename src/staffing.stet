@@ -1,7 +1,17 @@
-// Decides how many workers to add to a line, and where.
+// Proposes a line: which station does each operation, and where workers are added.
 //
 // The *target* is the pace, or the present line's time if that's faster. Workers are added to keep
-// it, or else to come as near to it as they can.
+// it, or else to come as near to it as they can. The plan is:
+//
+// 1. Carry out the placements, and search with no added workers. If that keeps the target, or none
+//    are allowed, it's the proposal.
+// 2. Find the line that keeps the target with the fewest added workers, whatever the allowance
+//    (`leanest_on_target`). If that many are allowed, it's the proposal.
+// 3. Otherwise the target is missed, and the proposal is the fastest line that's found within the
+//    allowance (`fastest_off_target`).
+//
+// Each of those calls `search_once`, which tries every arrangement where that's quick (exact.stet),
+// and otherwise takes random walks (walks.stet). Either way, it ends with settling.stet.
 import ./cycle { CycleTime }
 import ./exact
 import ./hiring { added, fast_enough, is_fast_enough }
@@ -35,7 +45,11 @@ pub fn propose(present: Line, pace: CycleTime, extra: ExtraWorkers) -> Line {
   claim if is_as_placed(present.operations) { succeeds }
 
   target = target_for(present, pace)
-  best = staffed(present, without_hiring(present, target), target, extra)
+  by_moves = search_once(present, placing.carry_out(present), target, 0)
+  best = within_allowance(present, by_moves, target, extra)
+  prove if is_as_placed(present.operations) { not by_moves.tallest().exceeds(present.tallest()) }
+  proof cycle.is_transitive(best.tallest(), by_moves.tallest(), present.tallest())
+  proof cycle.is_transitive(best.tallest(), target, present.tallest())
   if best.is_slower_than(present.tallest()) { fail Slower { than: present.tallest() } }
   best
 }
@@ -58,23 +72,8 @@ fn target_for(present: Line, pace: CycleTime) -> CycleTime {
   if present.is_slower_than(pace) { pace } else { present.tallest() }
 }
 
-// The best line that's found by moves alone.
-fn without_hiring(present: Line, target: CycleTime) -> Line {
-  proved require present.operations.size > 0
-  claim if succeeds {
-    is_permitted(present, result, 0) and has_no_slack(present, result, target)
-  }
-
-  claim if is_as_placed(present.operations) { succeeds and is_fast_enough(result, present, target) }
-
-  start = placing.carry_out(present)
-  var best = exact.best(present, start, target, 0) else walks.balance(present)
-  settle(present, edit best, target, 0)
-  best
-}
-
-// The best line that's found with up to `extra` more workers than `start`, which has none.
-fn staffed(present: Line, start: Line, target: CycleTime, extra: ExtraWorkers) -> Line {
+// Chooses among the plan's three lines. `start` is the first of them, which has no added workers.
+fn within_allowance(present: Line, start: Line, target: CycleTime, extra: ExtraWorkers) -> Line {
   proved require is_permitted(present, start, 0) and has_no_slack(present, start, target)
   claim is_permitted(present, result, extra) and has_no_slack(present, result, target)
   claim is_fast_enough(result, start, target)
@@ -82,7 +81,8 @@ fn staffed(present: Line, start: Line, target: CycleTime, extra: ExtraWorkers) -
   // The allowance only decides whether the leanest line can be had.
   claim if extra == 0 or not start.tallest().exceeds(target) {
     result == start
-  } else if leanest(present, start, target) is some(found) and adds_at_most(present, found, extra) {
+  } else if leanest_on_target(present, start, target) is some(found)
+      and adds_at_most(present, found, extra) {
     result == found and not result.tallest().exceeds(target)
   } else {
     result.tallest().exceeds(target)
@@ -103,12 +103,12 @@ fn staffed(present: Line, start: Line, target: CycleTime, extra: ExtraWorkers) -
   }
 
   if not even.exceeds(target)
-      and leanest(present, start, target) is some(found)
+      and leanest_on_target(present, start, target) is some(found)
       and added(present, found) <= extra {
     return found
   }
 
-  nearest_miss(present, start, target, extra)
+  fastest_off_target(present, start, target, extra)
 }
 
 proof fn no_faster_than_even(present: Line, other: Line, extra: Int, time: CycleTime) {
@@ -125,8 +125,12 @@ proof fn no_faster_than_even(present: Line, other: Line, extra: Int, time: Cycle
 // Searches with as many workers as anyone may allow, and then with one fewer than that took, for as
 // long as the target is kept. The walks have better luck with some allowances than with others, so
 // this mustn't know the user's.
-fn leanest(present: Line, start: Line, target: CycleTime) -> Line? {
-  proved require is_permitted(present, start, 0) and has_no_slack(present, start, target)
+//
+// Each search has already counted its workers down, but by short walks that go on from its own best
+// line, and it stops at the first that misses. A whole new search from `start` may still get by
+// with fewer.
+fn leanest_on_target(present: Line, start: Line, target: CycleTime) -> Line? {
+  proved require is_permitted(present, start, 0)
   claim if result is some(found) {
     is_permitted(present, found, most_extra)
       and has_no_slack(present, found, target)
@@ -135,7 +139,7 @@ fn leanest(present: Line, start: Line, target: CycleTime) -> Line? {
 
   var best: Line? = none, count: Int = most_extra
   while count > 0 {
-    found = search(present, start, target, count)
+    found = search_once(present, start, target, count)
     if found.is_slower_than(target) { break }
     count = added(present, found) - 1
     best = found
@@ -146,57 +150,69 @@ fn leanest(present: Line, start: Line, target: CycleTime) -> Line? {
 
 // The fastest line that's found with fewer workers than the leanest has. If one keeps the target by
 // luck, it has to be passed over, since a larger allowance would then hire more.
-fn nearest_miss(present: Line, start: Line, target: CycleTime, extra: ExtraWorkers) -> Line {
-  proved require is_permitted(present, start, 0)
-    and has_no_slack(present, start, target)
-    and start.tallest().exceeds(target)
+fn fastest_off_target(present: Line, start: Line, target: CycleTime, extra: ExtraWorkers) -> Line {
+  proved require is_permitted(present, start, 0) and has_no_slack(present, start, target)
+  proved require start.tallest().exceeds(target)
   claim is_permitted(present, result, extra) and has_no_slack(present, result, target)
   claim result.tallest().exceeds(target) and is_fast_enough(result, start, target)
 
   for count in reverse 1..=extra {
-    found = search(present, start, target, count)
+    found = search_once(present, start, target, count)
     if found.is_slower_than(target) { return found }
   }
 
   start
 }
 
-// The best line that one search finds with up to `extra` more workers.
-fn search(present: Line, start: Line, target: CycleTime, extra: ExtraWorkers) -> Line {
-  proved require is_permitted(present, start, 0) and has_no_slack(present, start, target)
+// The best line that one search from `start` finds, with up to `extra` more workers.
+fn search_once(present: Line, start: Line, target: CycleTime, extra: ExtraWorkers) -> Line {
+  proved require is_permitted(present, start, 0)
   claim is_permitted(present, result, extra) and has_no_slack(present, result, target)
   claim is_fast_enough(result, start, target)
 
-  var best = copy start
-  match exact.best(present, start, target, extra) {
-    some(found) => best = found
-    none => add_workers(present, edit best, target, extra)
-  }
-
+  var best = exact.best(present, start, target, extra) else by_walks(present, start, target, extra)
   settle(present, edit best, target, extra)
   best
 }
 
-// Tries all the workers, and then one fewer for as long as that's fast enough.
-fn add_workers(present: Line, edit best: Line, target: CycleTime, extra: ExtraWorkers) {
+// For a line that's too long for `exact.best`. Short walks choose how many workers to add, and then
+// long ones make the most of that many.
+fn by_walks(present: Line, start: Line, target: CycleTime, extra: ExtraWorkers) -> Line {
+  proved require is_permitted(present, start, 0)
+  claim is_permitted(present, result, extra) and is_fast_enough(result, start, target)
+
+  var best = copy start
+  if extra > 0 { count_workers_down(present, edit best, target, extra) }
+  walks.improve(present, edit best, added(present, best))
+  best
+}
+
+// Tries all the workers, and then one fewer for as long as that's fast enough. It's much quicker
+// than a whole search for each count, so `leanest_on_target` only has to make a few of those. It
+// also saves workers on a line that misses the target.
+fn count_workers_down(present: Line, edit best: Line, target: CycleTime, extra: ExtraWorkers) {
   proved require is_permitted(present, best, extra)
   claim is_permitted(present, best, extra) and is_fast_enough(best, old best, target)
 
-  try_with(present, edit best, target, extra, goal: target)
+  rehire_and_walk(present, edit best, target, extra, goal: target)
   while added(present, best) > 1 {
     invariant is_permitted(present, best, extra) and is_fast_enough(best, old best, target)
 
     fewer = Size(added(present, best) - 1)
-    try_with(present, edit best, target, fewer, goal: fast_enough(best, target))
+    rehire_and_walk(present, edit best, target, fewer, goal: fast_enough(best, target))
     if added(present, best) > fewer { break }
   }
-
-  walks.improve(present, edit best, added(present, best))
 }
 
-// Aims for the time `goal` with up to `count` added workers. What it finds replaces `best`, if it
-// keeps the target or is no slower.
-fn try_with(present: Line, edit best: Line, target: CycleTime, count: Size, goal: CycleTime) {
+// Takes short walks toward the time `goal`, with up to `count` added workers. What they find
+// replaces `best`, if it keeps the target or is no slower.
+fn rehire_and_walk(
+  present: Line,
+  edit best: Line,
+  target: CycleTime,
+  count: Size,
+  goal: CycleTime,
+) {
   proved require is_rearrangement(present, best) and is_as_placed(best.operations)
   claim best == old best or is_permitted(present, best, count)
   claim is_fast_enough(best, old best, target)

@@ -10,6 +10,13 @@ import ./spreadsheet { operations_file, stations_file }
 
 const usual_pace = CycleTime { seconds: 48 }
 
+// What a long line gets with no added workers, however short this one is.
+pub fn balance(present: Line) -> Line {
+  var best = by_walks(present, placing.carry_out(present), present.tallest(), 0)
+  settle(present, edit best, present.tallest(), 0)
+  best
+}
+
 // One operation at each station.
 fn line_of(timings: [Seconds]) -> Line {
   Line(tables(timings.size), List.filled_by(timings.size, at => operation(timings[at], at)))
@@ -84,9 +91,9 @@ test "on small lines, it does as well as trying every arrangement and every way 
   expect rank(present, propose(present, pace, extra), hundredths) == best
 
   // So do the walks, which only a longer line would be left to.
-  var walked = walks.balance(present)
+  var walked = balance(present)
   if walked.is_slower_than(pace) {
-    add_workers(present, edit walked, pace, extra)
+    walked = by_walks(present, walked, pace, extra)
     settle(present, edit walked, pace, extra)
   }
 
@@ -98,7 +105,7 @@ test "around placed operations, it finds the best line that keeps the rules, if 
   seed = each(0..150)
 
   // A line that's already balanced is the easiest to slow down.
-  balanced = walks.balance(with_random_workers(random_line(seed, 6, 3), seed))
+  balanced = balance(with_random_workers(random_line(seed, 6, 3), seed))
   present = with_random_placements(balanced, seed)
   extra = [0, 1, 2, 4][seed / 2 % 4]
   tallest = present.tallest()
@@ -197,7 +204,7 @@ fn times_without_one_worker(present: Line, proposed: Line) -> List<CycleTime> {
 test "enough workers make up for placements on a long line, and each of them is needed" {
   set_time_limit(120s)
   seed = each(0..8)
-  balanced = walks.balance(random_line(seed, 30, 12))
+  balanced = balance(random_line(seed, 30, 12))
 
   // The slowest station has to keep its work, and to take all that it can of its neighbors'.
   var present = copy balanced

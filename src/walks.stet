@@ -12,50 +12,10 @@
 // The search starts from a line whose placed operations are at their stations, and no step takes
 // one away.
 import random { Rng }
-import ./cycle { CycleTime, Limit, Seconds, ticks }
+import ./cycle { CycleTime, Limit, Seconds }
 import ./handovers
-import ./line {
-  Line, faster_has_fewer_ticks, is_as_placed, is_permitted, is_rearrangement, moved_operations,
-  total_work, total_workers,
-}
-import ./placing
-import ./settling { is_settled, relieve }
+import ./line { Line, is_permitted, is_rearrangement, moved_operations, total_workers }
 import ./steps { Step, is_allowed, take_step }
-
-// Returns the fastest arrangement that the search finds, and of those, the one with fewest moves.
-pub fn balance(present: Line) -> Line {
-  require present.operations.size > 0
-  claim if succeeds { is_permitted(present, result, 0) and is_settled(result) }
-  claim if succeeds {
-    total_work(result.operations) == total_work(present.operations)
-  }
-
-  claim if is_as_placed(present.operations) {
-    succeeds and not result.tallest().exceeds(present.tallest())
-  }
-
-  var best = placing.carry_out(present)
-  improve(present, edit best, 0)
-  settle(edit best)
-  best
-}
-
-// The walks are random, and may end a step short. This takes each step that still helps.
-fn settle(edit line: Line) {
-  proved require is_as_placed(line.operations)
-  claim terminates
-  claim is_permitted(old line, line, 0) and is_settled(line)
-  claim not line.tallest().exceeds((old line).tallest())
-
-  spec most = total_workers(line.stations)
-  loop {
-    decreases ticks(line.tallest(), most)
-
-    spec before = line
-    if not relieve(edit line) { return }
-    proof faster_has_fewer_ticks(line, before, most)
-  }
-}
 
 // Replaces `best` with each better line that the search finds.
 pub fn improve(present: Line, edit best: Line, extra: Size) {

@@ -1,10 +1,12 @@
 import ./bulletin
 import ./exhaustive { arrangements, best_possible, rank }
 import ./line { Operation, Station }
+import ./placing
 import ./samples {
   keeps_rules, operation, places_of, random_chain, random_line, tables, with_random_workers,
   with_placed, with_random_placements, with_workers, workers_of,
 }
+import ./staffing { balance }
 
 test "a move relieves the slowest station" {
   present = Line(tables(2), [operation(30, 0), operation(10, 0, after: [0]), operation(15, 1)])
