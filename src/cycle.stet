@@ -53,6 +53,13 @@ pub fn CycleTime.plus(self, work: Seconds) -> CycleTime {
   CycleTime { ..self, seconds: @seconds + work }
 }
 
+// A station finishes a garment for each of its workers in its seconds, so its time holds their
+// number.
+pub fn CycleTime.workers(self) -> Quantity { @garments }
+
+// A station's time once one more worker shares its work.
+pub fn CycleTime.plus_worker(self) -> CycleTime { CycleTime { ..self, garments: @garments + 1 } }
+
 // The seconds for one garment, as they're shown.
 pub fn CycleTime.rounded_down(self) -> Seconds {
   claim result.units * @garments <= @seconds.units < (result.units + 1) * @garments

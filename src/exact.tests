@@ -1,6 +1,7 @@
 import ./cycle { Seconds }
 import ./exhaustive { rank }
 import ./samples { operation, random_chain, tables, with_workers }
+import ./handovers
 
 // Any operation can go to any station, and station 1 has the workers for them all.
 fn free_line(count: Size) -> Line {

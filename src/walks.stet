@@ -40,7 +40,7 @@ pub fn speed_up(present: Line, edit best: Line, extra: Size, goal: CycleTime) {
 
   var rng = random.new(2)
   for round in rounds.filter(round => round.aim is :lower_tallest) {
-    best = handovers.share_out(present, best, Limit { time: goal }, extra)
+    best = handovers.shift_within(present, best, Limit { time: goal }, extra)
       else handovers.shift(present, best, extra)
     for _ in 0..walks_per_round {
       if not best.is_slower_than(goal) { return }
