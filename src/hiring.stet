@@ -123,12 +123,12 @@ pub fn release(present: Line, edit line: Line, target: CycleTime) {
 
 // How many of its workers a station with this time has to keep, if it can't have below `least`.
 fn fewest_workers(time: CycleTime, least: Workers, limit: CycleTime) -> Workers {
-  proved require least <= time.garments and not time.exceeds(limit)
-  claim least <= result <= time.garments
+  proved require least <= time.workers() and not time.exceeds(limit)
+  claim least <= result <= time.workers()
   claim not CycleTime { ..time, garments: result }.exceeds(limit)
   claim result == least or CycleTime { ..time, garments: result - 1 }.exceeds(limit)
 
-  var workers = time.garments
+  var workers = time.workers()
   while workers > least and not CycleTime { ..time, garments: workers - 1 }.exceeds(limit) {
     workers -= 1
   }

@@ -1,5 +1,5 @@
-// Searches for moves and swaps that lower a line's tallest stack, which is its longest time. It's
-// for lines that are too long for `exact.best`.
+// Random walks of moves and swaps that lower a line's tallest stack, which is its longest time.
+// They're for lines that are too long for `exact.best`.
 //
 // Relieving the slowest station often takes a chain of steps, of which only the last one helps. So
 // the search is simulated annealing: it sometimes takes a step for the worse, and remembers the
@@ -95,59 +95,124 @@ const walks_per_round = 4
 const tries_per_operation = 2000
 const final_heat = 0.005
 
+// How often a try passes workers between two stations, if any may be added, and moves no work.
+const chance_of_passing_workers = 0.1
+
+// Going back to the present station gets extra chances, since it's one among many on a long line.
+const chance_of_going_back = 0.1
+const chance_of_swap = 0.5
+
+// Being over the goal at all has a price, or a miss by a hundredth of a second would look like
+// success. It's a share of the average operation's seconds.
+const price_of_missing = 0.1
+
 // Walks away from `best`, and replaces it whenever it passes through a better line.
 fn anneal(present: Line, edit best: Line, extra: Size, round: Round, edit rng: Rng) {
   require present.operations.size == best.operations.size > 0
   proved require is_permitted(present, best, extra)
   claim is_permitted(present, best, extra) and not best.tallest().exceeds((old best).tallest())
 
-  average = F64(present.total()) / F64(present.operations.size)
   tries = tries_per_operation * present.operations.size
   cooling = (final_heat / round.heat).pow(1.0 / F64(tries))
-  var heat = round.heat * average
-  order = present.search_order()
-  var line = copy best, stacks = List.filled(best.stations.size, List<Size>())
-  for operation in order { stacks[line.operations[operation].station].push(operation) }
-  var made = changes(present, best)
-  var best_made = made
-  var best_tallest = best.tallest()
-
+  var walk = Walk(present, best, round)
+  var best_made = walk.made, best_tallest = best.tallest()
   for _ in 0..tries {
-    invariant is_permitted(present, line, extra) and is_permitted(present, best, extra)
-    invariant made.workers == total_workers(line.stations) - total_workers(present.stations)
+    invariant is_walk_of(present, walk, extra) and is_permitted(present, best, extra)
     invariant best_tallest == best.tallest() and not best_tallest.exceeds((old best).tallest())
 
-    heat *= cooling
+    walk.heat *= cooling
     goal = Limit { time: best_tallest, is_strict: round.aim is :lower_tallest }
-    spare = extra - made.workers
-    if extra > 0 and rng.chance(0.1) {
-      // Workers can also pass between stations that no operation could.
-      (from, to) = (Size(rng.below(line.stations.size)), Size(rng.below(line.stations.size)))
-      if from == to { continue }
-      pair = pair_after(present, line, from, to, 0, spare, goal)
-      made.workers += seat_workers(edit line, pair)
+    has_changed = if extra > 0 and rng.chance(chance_of_passing_workers) {
+      walk.try_passing_workers(present, extra, goal, edit rng)
     } else {
-      step = pick_step(present, line, order, stacks, edit rng) else continue
-      from = line.operations[step.operation].station
-      pair = pair_after(present, line, from, step.station, shifted_work(line, step), spare, goal)
-      more_moves = added_moves(present, line, step)
-      harm = added_overload(line, pair, goal, average) + F64(more_moves) * round.move_cost * heat
-      if harm > 0.0 and rng.float() >= (-harm / heat).exp() { continue }
-
-      restack(edit stacks, step.operation, from, step.station)
-      if step.partner is some(partner) { restack(edit stacks, partner, step.station, from) }
-      take_step(edit line, step)
-      made.moves += more_moves
-      if extra > 0 { made.workers += seat_workers(edit line, pair) }
+      walk.try_step(present, extra, goal, edit rng)
     }
 
-    if line.is_slower_than(best_tallest) { continue }
-    if best_tallest.exceeds(line.tallest()) or made < best_made {
-      best = copy line
-      best_made = made
-      best_tallest = line.tallest()
+    if not has_changed or walk.line.is_slower_than(best_tallest) { continue }
+    if best_tallest.exceeds(walk.line.tallest()) or walk.made < best_made {
+      best = copy walk.line
+      best_made = walk.made
+      best_tallest = best.tallest()
     }
   }
+}
+
+// Where a walk has got to, and how it prices its next step. Its two kinds of try are inline, since
+// the calls would add up to 5% to a search.
+type Walk {
+  line: Line,
+  made: Changes,             // How `line` differs from the present one.
+  order: List<Size>,         // The operations that a step is picked from.
+  stacks: List<List<Size>>,  // Each station's operations, so that a partner is quick to pick.
+  average: F64,              // The average operation's seconds.
+  move_cost: F64,
+  heat: F64,  // In seconds.
+}
+
+spec fn is_walk_of(present: Line, walk: Walk, extra: Int) -> Bool {
+  is_permitted(present, walk.line, extra)
+    and walk.made.workers == total_workers(walk.line.stations) - total_workers(present.stations)
+}
+
+fn Walk.new(present: Line, start: Line, round: Round) -> Walk {
+  average = F64(present.total()) / F64(present.operations.size)
+  order = present.search_order()
+  var stacks = List.filled(start.stations.size, List<Size>())
+  for operation in order { stacks[start.operations[operation].station].push(operation) }
+  Walk {
+    line: start,
+    made: changes(present, start),
+    order,
+    stacks,
+    average,
+    move_cost: round.move_cost,
+    heat: round.heat * average,
+  }
+}
+
+// Workers can also pass between stations that no operation could. Returns false if it picks the
+// same station twice.
+inline fn Walk.try_passing_workers(
+  edit self,
+  present: Line,
+  extra: Size,
+  goal: Limit,
+  edit rng: Rng,
+) -> Bool {
+  proved require is_walk_of(present, self, extra)
+  claim is_walk_of(present, self, extra)
+
+  (from, to) = (Size(rng.below(@line.stations.size)), Size(rng.below(@line.stations.size)))
+  if from == to { return false }
+  pair = pair_after(present, @line, from, to, 0, extra - @made.workers, goal)
+  @made.workers += seat_workers(edit @line, pair)
+  true
+}
+
+// Picks a move or a swap, and returns whether it was taken. One that does harm is taken by chance,
+// and less often as the walk cools.
+inline fn Walk.try_step(edit self, present: Line, extra: Size, goal: Limit, edit rng: Rng) -> Bool {
+  proved require is_walk_of(present, self, extra)
+  claim is_walk_of(present, self, extra)
+
+  step = pick_step(present, @line, @order, @stacks, edit rng) else return false
+  from = @line.operations[step.operation].station
+  spare = extra - @made.workers
+  pair = pair_after(present, @line, from, step.station, shifted_work(@line, step), spare, goal)
+  more_moves = added_moves(present, @line, step)
+  harm = @harm(pair, more_moves, goal)
+  if harm > 0.0 and rng.float() >= (-harm / @heat).exp() { return false }
+
+  restack(edit @stacks, step, from)
+  take_step(edit @line, step)
+  @made.moves += more_moves
+  if extra > 0 { @made.workers += seat_workers(edit @line, pair) }
+  true
+}
+
+// A step's price, in seconds. It's below 0 if the step helps.
+fn Walk.harm(self, pair: Pair, more_moves: Int, goal: Limit) -> F64 {
+  added_overload(@line, pair, goal, @average) + F64(more_moves) * @move_cost * @heat
 }
 
 // Two stations, with the seconds and workers that each would have.
@@ -165,9 +230,9 @@ fn pair_after(
   goal: Limit,
 ) -> Pair {
   claim result.from == from and result.to == to
-  claim result.giver.garments >= present.stations[from].workers
-  claim result.taker.garments >= present.stations[to].workers
-  claim result.giver.garments + result.taker.garments <= max(
+  claim result.giver.workers() >= present.stations[from].workers
+  claim result.taker.workers() >= present.stations[to].workers
+  claim result.giver.workers() + result.taker.workers() <= max(
     present.stations[from].workers + present.stations[to].workers,
     line.stations[from].workers + line.stations[to].workers + spare,
   )
@@ -179,8 +244,13 @@ fn pair_after(
 
   var taker = CycleTime { seconds: line.loads[to] + work, garments: present.stations[to].workers }
   most = line.stations[from].workers + line.stations[to].workers + spare
-  while giver.garments + taker.garments < most and not (goal.allows(giver) and goal.allows(taker)) {
-    if goal.excess(giver) > goal.excess(taker) { giver.garments += 1 } else { taker.garments += 1 }
+  while giver.workers() + taker.workers() < most
+      and not (goal.allows(giver) and goal.allows(taker)) {
+    if goal.excess(giver) > goal.excess(taker) {
+      giver = giver.plus_worker()
+    } else {
+      taker = taker.plus_worker()
+    }
   }
 
   Pair { from, to, giver, taker }
@@ -192,25 +262,25 @@ fn seat_workers(edit line: Line, pair: Pair) -> Int {
   claim is_rearrangement(old line, line) and line.operations == (old line).operations
   claim total_workers(line.stations) == total_workers((old line).stations) + result
   claim result
-    == pair.giver.garments
-      + pair.taker.garments
+    == pair.giver.workers()
+      + pair.taker.workers()
       - (old line).stations[pair.from].workers
       - (old line).stations[pair.to].workers
   claim every at, station in line.stations {
     station.workers
       == if at == pair.from {
-        pair.giver.garments
+        pair.giver.workers()
       } else if at == pair.to {
-        pair.taker.garments
+        pair.taker.workers()
       } else {
         (old line).stations[at].workers
       }
   }
 
   before = line.stations[pair.from].workers + line.stations[pair.to].workers
-  line.set_workers(pair.from, pair.giver.garments)
-  line.set_workers(pair.to, pair.taker.garments)
-  pair.giver.garments + pair.taker.garments - before
+  line.set_workers(pair.from, pair.giver.workers())
+  line.set_workers(pair.to, pair.taker.workers())
+  pair.giver.workers() + pair.taker.workers() - before
 }
 
 // Picks a move or a swap at random. It's none if the pick would break a rule.
@@ -227,9 +297,7 @@ fn pick_step(
 
   operation = order[rng.below(order.size)]
   (first, last) = line.window(operation)
-
-  // Going back gets extra chances, since it's one station among many on a long line.
-  station = if rng.chance(0.1) {
+  station = if rng.chance(chance_of_going_back) {
     present.operations[operation].station
   } else {
     Size(rng.between(first, last))
@@ -239,15 +307,18 @@ fn pick_step(
     return none
   }
 
-  partner = if rng.chance(0.5) { rng.choice(stacks[station]) } else { none }
+  partner = if rng.chance(chance_of_swap) { rng.choice(stacks[station]) } else { none }
   if partner is some(other) and not line.can_swap(operation, other) { return none }
   Step { operation, station, partner }
 }
 
-// `stacks` lists each station's operations, so that a partner can be picked without a search.
-fn restack(edit stacks: [List<Size>], operation: Size, from: Size, to: Size) {
-  stacks[from].retain(other => other != operation)
-  stacks[to].push(operation)
+// Makes the step in each station's list of operations. It's from the station `from`.
+fn restack(edit stacks: [List<Size>], step: Step, from: Size) {
+  stacks[from].retain(other => other != step.operation)
+  stacks[step.station].push(step.operation)
+  partner = step.partner else return
+  stacks[step.station].retain(other => other != partner)
+  stacks[from].push(partner)
 }
 
 // How many more operations a step would leave away from their present stations.
@@ -277,7 +348,6 @@ fn added_overload(line: Line, pair: Pair, goal: Limit, average: F64) -> F64 {
     - overload(line.time(pair.to), goal, average)
 }
 
-// Being over at all has a price, or a miss by a hundredth of a second would look like success.
 fn overload(time: CycleTime, goal: Limit, average: F64) -> F64 {
-  if goal.allows(time) { 0.0 } else { F64(goal.excess(time)) + 0.1 * average }
+  if goal.allows(time) { 0.0 } else { F64(goal.excess(time)) + price_of_missing * average }
 }
