@@ -1,6 +1,7 @@
 import random { Rng }
 import ./samples { header, polo, varied_line, with_random_workers }
 import ./spreadsheet { operations_file, stations_file }
+import ./station_list { read_stations }
 
 fn mistake_in(rows: Str, stations: Str? = none) -> Text {
   {
@@ -96,21 +97,6 @@ test "names with the same letters are one machine, which is shown as it's first 
   var machines = List<Text>()
   for machine in wanted[5..] { machines.push_unique(machine) }
   expect line.stations.all(station => station.machines == machines)
-}
-
-test "a station has one worker, unless its row gives more" {
-  expect read_stations("Workers,station,machines\n99,1,\n,2,\n 2 ,3,\n").map(each => each.workers)
-    == [99, 1, 2]
-  expect read_stations("station,machines\n1,\n")[0].workers == 1
-}
-
-test "a bad number of workers is refused, and so is a second column of them" {
-  cell = each("0", "100", "-1", "+2", "1.5", "2.0", "1 2", "two", "99999999999999999999")
-  expect ("{read_stations("station,machines,workers\n1,,1\n2,,{cell}\n")}" catch e { e.message })
-    == "line 3: the workers have to be a whole number from 1 to 99, not \"{cell}\""
-  expect read_stations("station,machines,workers,Workers\n1,,1,2\n") fails Mistake {
-    message: "there's more than one \"workers\" column",
-  }
 }
 
 test "a spreadsheet's export is read" {

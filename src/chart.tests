@@ -9,9 +9,10 @@ import ./samples {
 }
 import ./shapes
 import ./staffing { ExtraWorkers }
+import ./station_list { read_stations }
 
 test "each operation has one block in each arrangement, and moved ones are highlighted in both" {
-  present = bulletin.read_line(polo, bulletin.read_stations(polo_stations))
+  present = bulletin.read_line(polo, read_stations(polo_stations))
   (before, some(after)) = draw(Report(two_weeks(7200), present)).cut_text("Proposed line")
     else panic("there are two panels")
   for work in present.operations {
@@ -30,7 +31,7 @@ fn check_chart(present: Line, quantity: Int, extra: ExtraWorkers = 0) {
 }
 
 test "the example's picture keeps the rules" {
-  check_chart(bulletin.read_line(polo, bulletin.read_stations(polo_stations)), 7200)
+  check_chart(bulletin.read_line(polo, read_stations(polo_stations)), 7200)
 }
 
 type Count = Size where 1 <= it <= 12

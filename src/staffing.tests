@@ -7,6 +7,7 @@ import ./samples {
   with_random_placements, with_random_workers, with_workers, workers_of,
 }
 import ./spreadsheet { operations_file, stations_file }
+import ./station_list { read_stations }
 
 const usual_pace = CycleTime { seconds: 48 }
 
@@ -234,7 +235,7 @@ test "on a long line, the allowance makes no difference once it's enough" {
 // Writes the line to files whose rows are shuffled by `seed`, and returns what's proposed for them:
 // each id's station, and each station's workers.
 fn proposal_from_files(line: Line, seed: Int, pace: CycleTime) -> (Map<Text, Size>, List<Int>) {
-  stations = bulletin.read_stations(stations_file(line, seed))
+  stations = read_stations(stations_file(line, seed))
   proposed = propose(bulletin.read_line(operations_file(line, seed), stations), pace, 2)
   (Map.of(proposed.operations, work => (work.id, work.station)), workers_of(proposed))
 }

@@ -7,6 +7,7 @@ import ./samples {
   with_placed, with_random_placements, with_workers, workers_of,
 }
 import ./staffing { balance }
+import ./station_list { read_stations }
 
 test "a move relieves the slowest station" {
   present = Line(tables(2), [operation(30, 0), operation(10, 0, after: [0]), operation(15, 1)])
@@ -50,8 +51,7 @@ test "work is shifted along the whole line, even if each move on the way is for 
     m,Sew,24,l,l,8
     n,Sew,28,l,m,8
     """
-  expect balance(bulletin.read_line(operations, bulletin.read_stations(stations))).tallest().seconds
-    == 81
+  expect balance(bulletin.read_line(operations, read_stations(stations))).tallest().seconds == 81
 }
 
 test "an idle station gets no work that it lacks the machine for, or that's out of order" {
