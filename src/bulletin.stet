@@ -1,11 +1,18 @@
 // Assembles a line from its operation bulletin, and from the list of its stations if there is one.
 import ./cycle { Seconds }
 import ./line { Fault, Line, Operation, Station, are_numbered_in_order }
-import ./machines { Spellings }
+import ./machine_names { Spellings }
 import ./operation_list {
-  Entry, id_separators, in_sewing_order, operation_rows, operation_spellings, read_entries,
+  Entry, id_separators, in_sewing_order, machine_cells, operation_rows, read_entries,
 }
 import ./sheet { Mistake, Row, mistake_at, split_list }
+import ./station_list { Listing }
+
+// A machine is shown as the operations file first spells it, or else the stations file.
+fn first_spellings(rows: [Row], listings: List<Listing>?) -> Spellings {
+  listed = listings else return Spellings(machine_cells(rows))
+  Spellings(machine_cells(rows) + listed.flat_map(listing => listing.machines))
+}
 
 // With no list of stations, each has just the machines that it uses now.
 fn stations_in_use(entries: [Entry]) -> List<Station> {
@@ -33,22 +40,40 @@ fn stations_in_use(entries: [Entry]) -> List<Station> {
   stations.values().sorted_by(station => station.number)
 }
 
-// The stations are the listed ones, but for how their machines are spelled.
-spec fn are_respelled(listed: [Station], stations: [Station], spellings: Spellings) -> Bool {
-  stations.size == listed.size and every at, station in stations {
-    station == Station { ..listed[at], machines: station.machines }
-      and station.machines.size == listed[at].machines.size
-      and every i, machine in station.machines { machine == spellings.of(listed[at].machines[i]) }
-  }
+// The station has the listing's number and workers, and just the machines that it names.
+spec fn is_station_of(station: Station, listing: Listing, spellings: Spellings) -> Bool {
+  station.number == listing.number
+    and station.workers == listing.workers
+    and (every name in listing.machines { station.machines.has(spellings.of(name)) })
+    and every machine in station.machines {
+      any name in listing.machines { machine == spellings.of(name) }
+    }
 }
 
-fn respelled(listed: [Station], spellings: Spellings) -> List<Station> {
-  claim are_respelled(listed, result, spellings)
+// Each listing is one station, and there are no others.
+spec fn are_as_listed(stations: [Station], listings: [Listing], spellings: Spellings) -> Bool {
+  stations.size == listings.size
+    and (every listing in listings {
+      any station in stations { is_station_of(station, listing, spellings) }
+    })
+    and every station in stations {
+      any listing in listings { is_station_of(station, listing, spellings) }
+    }
+}
 
-  listed.map(station => Station {
-    ..station,
-    machines: station.machines.map(name => spellings.of(name)),
-  })
+fn station_of(listing: Listing, spellings: Spellings) -> Station {
+  claim is_station_of(result, listing, spellings)
+
+  var machines = List<Text>()
+  for name in listing.machines { machines.push_unique(spellings.of(name)) }
+  Station { number: listing.number, machines, workers: listing.workers }
+}
+
+fn stations_listed(listings: [Listing], spellings: Spellings) -> List<Station> {
+  proved require listings.all_distinct(listing => listing.number)
+  claim are_numbered_in_order(result) and are_as_listed(result, listings, spellings)
+
+  listings.map(listing => station_of(listing, spellings)).sorted_by(station => station.number)
 }
 
 fn explain(fault: Fault, entries: [Entry]) -> Mistake {
@@ -157,14 +182,14 @@ spec fn is_as_written(line: Line, operation: Operation, row: Row, spellings: Spe
 }
 
 // Reads the columns id, operation, seconds, machine, after and station.
-pub fn read_line(text: Str, take listed_stations: List<Station>? = none) -> Line {
-  proved require if listed_stations is some(listed) { are_numbered_in_order(listed) }
+pub fn read_line(text: Str, listings: List<Listing>? = none) -> Line {
+  proved require if listings is some(listed) { listed.all_distinct(listing => listing.number) }
 
   // Each row is one operation, and there are no others.
   claim if succeeds { result.operations.all_distinct(operation => operation.id) }
   claim if succeeds
       and operation_rows(text) returns rows
-      and operation_spellings(rows) returns spellings {
+      and first_spellings(rows, listings) returns spellings {
     result.operations.size == rows.size
       and (every row in rows {
         any operation in result.operations { is_as_written(result, operation, row, spellings) }
@@ -176,13 +201,13 @@ pub fn read_line(text: Str, take listed_stations: List<Station>? = none) -> Line
 
   // A station has no machine but those that are listed for it, or with no list, those that it uses.
   claim if succeeds
-      and old listed_stations is some(listed)
+      and listings is some(listed)
       and operation_rows(text) returns rows
-      and operation_spellings(rows) returns spellings {
-    are_respelled(listed, result.stations, spellings)
+      and first_spellings(rows, listings) returns spellings {
+    are_as_listed(result.stations, listed, spellings)
   }
 
-  claim if succeeds and old listed_stations is none {
+  claim if succeeds and listings is none {
     every at, station in result.stations {
       every machine in station.machines {
         any operation in result.operations {
@@ -193,10 +218,10 @@ pub fn read_line(text: Str, take listed_stations: List<Station>? = none) -> Line
   }
 
   rows = operation_rows(text)
-  spellings = operation_spellings(rows)
+  spellings = first_spellings(rows, listings)
   entries = in_sewing_order(read_entries(rows, spellings))
-  assemble(entries, match listed_stations {
-    some(listed) => respelled(listed, spellings)
+  assemble(entries, match listings {
+    some(listed) => stations_listed(listed, spellings)
     none => stations_in_use(entries)
   })
 }

@@ -5,7 +5,7 @@ import ./station_list { read_stations }
 
 fn mistake_in(rows: Str, stations: Str? = none) -> Text {
   {
-    listed: List<Station>? = if stations is some(text) {
+    listed: List<Listing>? = if stations is some(text) {
       read_stations("station,machines\n{text}")
     } else {
       none

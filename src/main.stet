@@ -9,13 +9,13 @@ import ./bulletin
 import ./chart
 import ./cycle { Quantity }
 import ./direction
-import ./line { Line, Station }
+import ./line { Line }
 import ./order { Hours, Order, Percent, Weekday }
 import ./placing { NoStation }
 import ./report { Report }
 import ./sheet { Mistake }
 import ./staffing { ExtraWorkers, Slower }
-import ./station_list
+import ./station_list { Listing }
 
 // Charts a sewing line against an order's pace, before and after moving operations to relieve the
 // slowest station. OPERATIONS is a CSV file with the columns id, operation, seconds, machine, after
@@ -84,7 +84,7 @@ fn parse_file<T: Owned>(file: cli.File, parse: fn(Str) -> T fails Mistake) -> T 
 }
 
 fn read_line(options: Options) -> Line {
-  var stations: List<Station>? = none
+  var stations: List<Listing>? = none
   if options.stations is some(file) { stations = parse_file(file, station_list.read_stations) }
   parse_file(options.operations, text => bulletin.read_line(text, stations))
 }

@@ -1,7 +1,7 @@
 // Reads the operations file, and puts its entries in the required order.
 import graph
 import ./cycle { Seconds }
-import ./machines { Spellings }
+import ./machine_names { Spellings }
 import ./sheet { Mistake, Row, mistake_at, read_rows, read_station_number, split_list }
 
 // An operation as it's written, which names others by their ids and its station by its number.
@@ -21,10 +21,11 @@ pub fn operation_rows(text: Str) -> List<Row> {
   read_rows(text, ["id", "operation", "seconds", "machine", "after", "station"])
 }
 
-pub fn operation_spellings(rows: [Row]) -> Spellings { Spellings(rows.map(row => row.cells[3])) }
+// Each row's machine as it's written, which is blank for handwork.
+pub fn machine_cells(rows: [Row]) -> List<Text> { rows.map(row => row.cells[3]) }
 
 // Each field is what its own cell says.
-pub spec fn is_entry_of(entry: Entry, row: Row, spellings: Spellings) -> Bool {
+spec fn is_entry_of(entry: Entry, row: Row, spellings: Spellings) -> Bool {
   [id, name, seconds, machine, after, station] = row.cells else return false
   entry.id == id
     and entry.name == name

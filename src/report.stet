@@ -1,11 +1,10 @@
 // What was found, in the sentences that the chart and the terminal share.
 import time { Date, epoch_day }
-import unicode
 import ./cycle { CycleTime, Seconds }
 import ./direction { confine }
 import ./hiring
 import ./line { Line, total_work, total_workers }
-import ./machines
+import ./machine_names
 import ./order { Forecast, Order, is_done_by, is_finish_of, time_sewn }
 import ./settling
 import ./staffing { ExtraWorkers }
@@ -179,21 +178,15 @@ fn Report.additions(self) -> List<Addition> {
 
     added = @added_workers(at)
     if added == 0 { continue }
-    used = @proposed.machines_in_use(at).sorted_by(name => without_accents(machines.key(name)))
     additions.push(Addition {
       station: station.number,
       added,
       total: station.workers,
-      machines: used,
+      machines: machine_names.sorted(@proposed.machines_in_use(at)),
     })
   }
 
   additions
-}
-
-// For sorting, so that "überwendlich" comes before "zigzag".
-fn without_accents(name: Str) -> List<Char> {
-  unicode.nfd(name).char_list().filter(character => character is not '\u{300}'..='\u{36f}')
 }
 
 fn Addition.describe(self) -> Text {

@@ -1,5 +1,4 @@
-// Splits a CSV file into rows and cells. Both the operations file and the stations file are read
-// so.
+// Splits a CSV file into rows and cells, for both the operations file and the stations file.
 import csv
 import unicode
 
