@@ -36,7 +36,7 @@ pub spec fn standing(line: Line, target: CycleTime, most: Int) -> Int {
 pub fn added(present: Line, line: Line) -> Size { Size(line.workers() - present.workers()) }
 
 // A line with fewer workers is preferred to this one if it keeps this time.
-pub fn fast_enough(line: Line, target: CycleTime) -> CycleTime {
+pub fn time_to_keep(line: Line, target: CycleTime) -> CycleTime {
   if line.is_slower_than(target) { line.tallest() } else { target }
 }
 
@@ -104,7 +104,7 @@ pub fn release(present: Line, edit line: Line, target: CycleTime) {
   claim line.loads == (old line).loads and is_fast_enough(line, old line, target)
   claim needs_each_worker(present, line, target)
 
-  limit = fast_enough(line, target)
+  limit = time_to_keep(line, target)
 
   for at, station in present.stations {
     invariant is_rearrangement(present, line) and loses_no_worker(present, line)

@@ -57,7 +57,7 @@ pub fn settle(present: Line, edit best: Line, target: CycleTime, extra: Size) {
 }
 
 // Takes a step that lowers the tallest stack. Returns false if there's none.
-pub fn relieve(edit line: Line) -> Bool {
+fn relieve(edit line: Line) -> Bool {
   claim is_rearrangement(old line, line) and line.stations == (old line).stations
   claim if is_as_placed((old line).operations) { is_as_placed(line.operations) }
   claim if result {

@@ -10,11 +10,11 @@
 // 3. Otherwise the target is missed, and the proposal is the fastest line that's found within the
 //    allowance (`fastest_off_target`).
 //
-// Each of those calls `search_once`, which tries every arrangement where that's quick (exact.stet),
-// and otherwise takes random walks (walks.stet). Either way, it ends with settling.stet.
+// All three use `search_once`. That tries every arrangement where it's quick to (exact.stet), and
+// otherwise takes random walks (walks.stet). Either way, it ends by settling (settling.stet).
 import ./cycle { CycleTime }
 import ./exact
-import ./hiring { added, fast_enough, is_fast_enough }
+import ./hiring { added, time_to_keep, is_fast_enough }
 import ./line {
   Line, adds_at_most, is_as_placed, is_permitted, is_rearrangement, total_work, total_workers,
 }
@@ -199,7 +199,7 @@ fn count_workers_down(present: Line, edit best: Line, target: CycleTime, extra: 
     invariant is_permitted(present, best, extra) and is_fast_enough(best, old best, target)
 
     fewer = Size(added(present, best) - 1)
-    rehire_and_walk(present, edit best, target, fewer, goal: fast_enough(best, target))
+    rehire_and_walk(present, edit best, target, fewer, goal: time_to_keep(best, target))
     if added(present, best) > fewer { break }
   }
 }
@@ -219,7 +219,7 @@ fn rehire_and_walk(
 
   var trial = hiring.rehired(present, best, count)
   walks.speed_up(present, edit trial, count, goal)
-  if trial.is_slower_than(fast_enough(best, target)) { return }
+  if trial.is_slower_than(time_to_keep(best, target)) { return }
   hiring.release(present, edit trial, target)
   best = trial
 }
