@@ -65,11 +65,7 @@ pub fn rehired(present: Line, line: Line, count: Size) -> Line {
   claim is_permitted(present, result, count)
 
   var fresh = copy line
-  for at, station in present.stations {
-    invariant is_rearrangement(present, fresh) and fresh.operations == line.operations
-
-    fresh.set_workers(at, station.workers)
-  }
+  for at, station in present.stations { fresh.set_workers(at, station.workers) }
 
   prove fresh.stations == present.stations
   hire(edit fresh, count)

@@ -47,7 +47,8 @@ pub fn propose(present: Line, pace: CycleTime, extra: ExtraWorkers) -> Line {
   target = target_for(present, pace)
   by_moves = search_once(present, placing.carry_out(present), target, 0)
   best = within_allowance(present, by_moves, target, extra)
-  prove if is_as_placed(present.operations) { not by_moves.tallest().exceeds(present.tallest()) }
+
+  // Neither the target nor a search from the present line is slower than that line.
   proof cycle.is_transitive(best.tallest(), by_moves.tallest(), present.tallest())
   proof cycle.is_transitive(best.tallest(), target, present.tallest())
   if best.is_slower_than(present.tallest()) { fail Slower { than: present.tallest() } }

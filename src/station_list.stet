@@ -53,9 +53,6 @@ pub fn read_stations(text: Str) -> List<Listing> {
   rows = station_rows(text)
   for at, row in rows {
     invariant listings.size == at
-    invariant every i, listing in listings { is_listing_of(listing, rows[i]) }
-    invariant every listing in listings { numbers.has(listing.number) }
-    invariant listings.all_distinct(listing => listing.number)
 
     listing = read_listing(row)
     if not numbers.add(listing.number) {

@@ -117,6 +117,7 @@ fn anneal(present: Line, edit best: Line, extra: Size, round: Round, edit rng: R
   var walk = Walk(present, best, round)
   var best_made = walk.made, best_tallest = best.tallest()
   for _ in 0..tries {
+    // Every line on the way is permitted, so any of them may become the best.
     invariant is_walk_of(present, walk, extra) and is_permitted(present, best, extra)
     invariant best_tallest == best.tallest() and not best_tallest.exceeds((old best).tallest())
 
