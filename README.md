@@ -72,8 +72,8 @@ A placement is bad input if it isn't in that form, names an unknown id or statio
 ## How sure it is
 **These are proved,** from the files' cells up to the figures and the layout:
 - The line that's read has each row's operation once, with all that it depends on, and no others. Its stations have just the machines and workers that the stations file lists, or without that file, no machine that they don't use.
-- The proposal has the same operations and total seconds, keeps to the required order, the machines and your placements, and is no slower than the present line. No one move or swap would make it faster. If you're told that the required order leaves no station for an operation, no arrangement keeps your placements.
-- No more workers are added than you allow, no station loses one, and none that's added could be spared. Once an allowance gets an on-time proposal, a larger one gets the same.
+- The proposal has the same operations and total seconds, keeps to the required order, the machines and your placements, and is no slower than the present line. No one move or swap that keeps to those rules would make it faster. If you're told that the required order leaves no station for an operation, no arrangement keeps your placements.
+- No more workers are added than you allow, no station loses one, and with the proposed moves, none that's added could be spared. Once an allowance gets an on-time proposal, a larger one gets the same.
 - Each verdict, slowest station, finish date and shortfall is right for its own arrangement and your calendar.
 - The listed additions and moves give exactly the proposed line. If you're told that no arrangement can keep the pace, none can, and the workers that a station is said to lack are the fewest that would do.
 - Each bar is given one block for each of its operations, and just those that move are marked. Its side labels are given places that don't overlap.
